@@ -1,0 +1,3 @@
+# answerkey
+
+Exact reference answers for a spreadsheet's counting and discrete probability functions.

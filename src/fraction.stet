@@ -1,0 +1,130 @@
+// Exact fractions of any size.
+import big { Integer }
+
+// A fraction isn't kept in lowest terms, since on long numbers that costs far more than the
+// arithmetic does. So compare values with `compare`, and not with `==`.
+pub type Fraction { pub readonly numerator: Integer, pub readonly denominator: Integer }
+  claim @denominator.value() > 0
+
+pub fn Fraction.new(take numerator: Integer, take denominator: Integer) -> Fraction {
+  require denominator.sign() > 0
+  claim result.top() == (old numerator).value() and result.bottom() == (old denominator).value()
+
+  Fraction { numerator, denominator }
+}
+
+pub spec fn Fraction.top(self) -> Int { @numerator.value() }
+
+pub spec fn Fraction.bottom(self) -> Int { @denominator.value() }
+
+pub fn Fraction.whole(take number: Integer) -> Fraction { Fraction(number, Integer.from_int(1)) }
+
+pub fn Fraction.from_int(number: Int) -> Fraction { Fraction.whole(Integer.from_int(number)) }
+
+pub fn Fraction.sign(self) -> Int { @numerator.sign() }
+
+pub fn Fraction.abs(self) -> Fraction { Fraction(@numerator.abs(), @denominator) }
+
+// Returns -1, 0 or 1, as this is less than, equal to or greater than `other`.
+pub fn Fraction.compare(self, other: Fraction) -> Int {
+  claim result == (@top() * other.bottom() - other.top() * @bottom()).sign()
+
+  @numerator.mul(other.denominator).compare(other.numerator.mul(@denominator))
+}
+
+pub fn Fraction.sub(self, other: Fraction) -> Fraction {
+  claim result.top() == @top() * other.bottom() - other.top() * @bottom()
+  claim result.bottom() == @bottom() * other.bottom()
+
+  Fraction(
+    @numerator.mul(other.denominator).sub(other.numerator.mul(@denominator)),
+    @denominator.mul(other.denominator),
+  )
+}
+
+pub fn Fraction.mul(self, other: Fraction) -> Fraction {
+  claim result.top() == @top() * other.top() and result.bottom() == @bottom() * other.bottom()
+
+  Fraction(@numerator.mul(other.numerator), @denominator.mul(other.denominator))
+}
+
+// Returns none if `divisor` is 0.
+pub fn Fraction.div(self, divisor: Fraction) -> Fraction? {
+  if divisor.sign() == 0 { return none }
+  numerator = @numerator.mul(divisor.denominator).mul_int(divisor.sign())
+  Fraction(numerator, @denominator.mul(divisor.numerator.abs()))
+}
+
+// Returns 1 minus this.
+pub fn Fraction.complement(self) -> Fraction {
+  Fraction(@denominator.sub(@numerator), @denominator)
+}
+
+pub fn Fraction.to_whole(self, rounding: Round) -> Integer {
+  claim big.is_rounded_quotient(result.value(), @top(), @bottom(), rounding)
+
+  @numerator.div_rounded(@denominator, rounding) else panic("a denominator is positive")
+}
+
+pub fn Fraction.in_lowest_terms(self) -> Fraction {
+  common = @numerator.magnitude.gcd(@denominator.magnitude).to_integer()
+  Fraction(
+    Fraction(@numerator, common).to_whole(:down),
+    Fraction(@denominator, common).to_whole(:down),
+  )
+}
+
+// 10 to the power `n`, or 1 if `n` is negative.
+pub spec fn ten_to(n: Int) -> Int { big.power(10, n) }
+
+// Returns this times 10 to the power `places`.
+pub fn Fraction.shifted(self, places: Int) -> Fraction {
+  claim result.top() == @top() * ten_to(places) and result.bottom() == @bottom() * ten_to(-places)
+
+  scale = Integer.from_int(10).pow(places.abs())
+  if places >= 0 {
+    Fraction(@numerator.mul(scale), @denominator)
+  } else {
+    Fraction(@numerator, @denominator.mul(scale))
+  }
+}
+
+// Whether 10^place <= |top / bottom| < 10^(place + 1).
+pub spec fn leads_at(top: Int, bottom: Int, place: Int) -> Bool {
+  unit = bottom * ten_to(place)
+  unit <= top.abs() * ten_to(-place) < 10 * unit
+}
+
+// Returns the power of ten that the first digit stands for, such as -2 for 0.03.
+pub fn Fraction.leading_place(self) -> Int {
+  require @sign() != 0
+  claim leads_at(@top(), @bottom(), result)
+
+  // The float is only a first guess, which the exact comparisons correct.
+  guess = rough_log10(@numerator.magnitude) - rough_log10(@denominator.magnitude)
+  var place = guess.floor().to_int() else panic("a number's length fits in an Int")
+  loop {
+    scaled = @abs().shifted(-place)
+    if scaled.numerator.compare(scaled.denominator) < 0 {
+      place -= 1
+    } else if scaled.numerator.compare(scaled.denominator.mul_int(10)) >= 0 {
+      place += 1
+    } else {
+      return place
+    }
+  }
+}
+
+fn rough_log10(number: big.Nat) -> F64 {
+  dropped = max(number.bit_length() - 64, 0)
+  head = number.shr(dropped).to_u64() else panic("at most 64 bits are left")
+  F64(head).log10() + F64(dropped) * F64(2).log10()
+}
+
+pub Fraction is Shown {
+  fn text(self) -> Text {
+    lowest = @in_lowest_terms()
+    if lowest.denominator.to_int() == 1 { return "{lowest.numerator}" }
+    "{lowest.numerator}/{lowest.denominator}"
+  }
+}
