@@ -1,0 +1,31 @@
+// A few characters, such as FACT(1E15), can ask for a number that no machine could hold. So each
+// calculation first asks the budget, and such a case is reported without stopping the others.
+import big { Integer }
+
+// A million million digits is already more than memory holds.
+pub type Millions = Int where 1 <= it <= 1_000_000, "has to be from 1 to 1000000"
+
+pub const default_millions: Millions = 20
+
+// Roughly how long a number in a calculation may get.
+pub data Budget { million_digits: Millions = default_millions }
+
+pub data TooLarge {}
+
+pub TooLarge is Shown {
+  fn text(self) -> Text { "too large to compute exactly without raising --max-work" }
+}
+
+const bits_in_million_digits = 3_321_929
+
+// Returns `count` as an Int, if a product of that many factors, none of them above `largest`, is
+// within the budget.
+pub fn Budget.allow(self, count: Integer, largest: Integer) -> Size {
+  require count.sign() >= 0
+  claim if succeeds { result == count.value() }
+
+  most = @million_digits * bits_in_million_digits / max(largest.magnitude.bit_length(), 1)
+  allowed = count.to_int() else fail TooLarge {}
+  if allowed > most { fail TooLarge {} }
+  allowed
+}

@@ -1,0 +1,70 @@
+// Numbers in decimal notation: reading them exactly, and rounding a fraction for printing.
+import big { Integer }
+import system
+import ./budget { Budget }
+import ./fraction { Fraction, leads_at, ten_to }
+
+// The number significand * 10^exponent. The exponent is the place of the last digit that's written,
+// so 1.50 and 1.5 are different numerals.
+pub data Numeral { significand: Integer, exponent: Int }
+
+pub fn Numeral.value(self) -> Fraction { Fraction.whole(@significand).shifted(@exponent) }
+
+// Reads a number such as 12, -.5 or 1.25E-30, or returns none if the text isn't one.
+pub fn parse(text: Str, budget: Budget) -> Numeral? {
+  lowered = text.lower_ascii()
+  (mantissa, power) = lowered.cut('e')
+  (whole, after_point) = mantissa.cut('.')
+  decimals = after_point else ""
+  if not decimals.bytes.all(byte => byte.is_digit()) { return none }
+
+  significand = try Integer.parse_decimal("{whole}{decimals}", system.no_limit)
+  exponent = (try Integer.parse_decimal(power else "0", system.no_limit)).sub_int(decimals.size)
+  places = budget.allow(exponent.abs(), largest: Integer.from_int(10))
+  Numeral { significand, exponent: exponent.sign() * places }
+}
+
+// Rounds to this many significant digits.
+pub fn round(value: Fraction, digits: Size, rounding: Round = :half_even) -> Numeral {
+  require digits >= 1
+
+  // The result comes from the exact value by one rounding, at the place of its last digit.
+  claim big.is_rounded_quotient(
+    result.significand.value(),
+    value.top() * ten_to(-result.exponent),
+    value.bottom() * ten_to(result.exponent),
+    rounding,
+  )
+
+  // That place leaves as many digits as were asked for.
+  claim value.top() == 0 or leads_at(value.top(), value.bottom(), result.exponent + digits - 1)
+
+  exponent = if value.sign() == 0 { 0 } else { value.leading_place() - digits + 1 }
+  Numeral { significand: value.shifted(-exponent).to_whole(rounding), exponent }
+}
+
+// Like a spreadsheet, this drops zeros at the end, and gives a very small or large number an
+// exponent.
+pub Numeral is Shown {
+  fn text(self) -> Text {
+    if @significand.is_zero() { return "0" }
+    sign = if @significand.negative { "-" } else { "" }
+    digits = @significand.magnitude.decimal()
+    place = @exponent + digits.size - 1
+    if place < -5 or @exponent > 0 {
+      return "{sign}{with_point(digits, 1)}E{if place > 0 { "+" } else { "" }}{place}"
+    }
+
+    if place >= 0 { return sign + with_point(digits, place + 1) }
+    sign + with_point("0".repeat(-place) + digits, 1)
+  }
+}
+
+fn with_point(digits: Str, whole_digits: Size) -> Text {
+  last = digits.bytes.find_last_where(digit => digit != '0')
+  if last is some(at) and at >= whole_digits {
+    "{digits[..whole_digits]}.{digits[whole_digits..at + 1]}"
+  } else {
+    digits[..whole_digits]
+  }
+}
