@@ -1,0 +1,134 @@
+// Sums of terms in which each is a simple multiple of the one before, as the chances of 0, 1, 2, …
+// successes are. Sums are built by halves (binary splitting), with no division anywhere.
+import big { Integer }
+import ./budget { Budget }
+import ./fraction { Fraction }
+
+// A number of things that changes by `step` from each term to the next, until none are left.
+pub data Factor { start: Integer, step: Int = 0 }
+
+pub spec fn Factor.value(self, index: Int) -> Int { max(@start.value() + @step * index, 0) }
+
+fn Factor.at(self, index: Size) -> Integer {
+  claim result.value() == @value(index)
+
+  value = @start.add_int(@step * index)
+  if value.negative { Integer.from_int(0) } else { value }
+}
+
+// Term i + 1 is term i times gains.0(i) * gains.1(i) / ((i + 1) * loss(i)).
+pub data Series { first: Fraction, gains: (Factor, Factor), loss: Factor }
+  where first.sign() > 0, loss.start.sign() > 0, loss.step >= 0
+
+pub spec fn Series.gain_at(self, index: Int) -> Int {
+  claim result >= 0
+
+  @gains.0.value(index) * @gains.1.value(index)
+}
+
+pub spec fn Series.loss_at(self, index: Int) -> Int {
+  claim index < 0 or result > 0
+
+  (index + 1) * @loss.value(index)
+}
+
+// Term `to` is term `from` times gain_over / loss_over.
+pub spec fn Series.gain_over(self, from: Int, to: Int) -> Int {
+  decreases to - from
+  claim result >= 0
+
+  if to <= from { 1 } else { @gain_over(from, to - 1) * @gain_at(to - 1) }
+}
+
+pub spec fn Series.loss_over(self, from: Int, to: Int) -> Int {
+  decreases to - from
+  claim from < 0 or result > 0
+
+  if to <= from { 1 } else { @loss_over(from, to - 1) * @loss_at(to - 1) }
+}
+
+// The terms from..to, added one at a time, come to term `from` times sum_over / loss_over.
+pub spec fn Series.sum_over(self, from: Int, to: Int) -> Int {
+  decreases to - from
+
+  if to <= from {
+    0
+  } else {
+    (@sum_over(from, to - 1) + @gain_over(from, to - 1)) * @loss_at(to - 1)
+  }
+}
+
+// The first `count` terms come to total_top / total_bottom.
+pub spec fn Series.total_top(self, count: Int) -> Int { @first.top() * @sum_over(0, count) }
+
+pub spec fn Series.total_bottom(self, count: Int) -> Int { @first.bottom() * @loss_over(0, count) }
+
+data Run { gain: Integer, loss: Integer, sum: Integer }
+
+fn Series.run(self, from: Size, to: Size) -> Run {
+  require from <= to
+  decreases to - from
+  claim result.gain.value() == @gain_over(from, to)
+  claim result.loss.value() == @loss_over(from, to)
+  claim result.sum.value() == @sum_over(from, to)
+
+  if from == to {
+    return Run { gain: Integer.from_int(1), loss: Integer.from_int(1), sum: Integer.from_int(0) }
+  }
+
+  if to == from + 1 {
+    loss = @loss.at(from).mul_int(from + 1)
+    return Run { gain: @gains.0.at(from).mul(@gains.1.at(from)), loss, sum: loss }
+  }
+
+  middle = (from + to) / 2
+  (left, right) = (@run(from, middle), @run(middle, to))
+  proof runs_join(self, from, middle, to)
+  Run {
+    gain: left.gain.mul(right.gain),
+    loss: left.loss.mul(right.loss),
+    sum: left.sum.mul(right.loss).add(left.gain.mul(right.sum)),
+  }
+}
+
+fn Series.allow(self, count: Integer, budget: Budget) -> Size {
+  require count.sign() >= 0
+  claim if succeeds { result == count.value() }
+
+  largest_gain = @gains.0.start.add(count).mul(@gains.1.start.add(count))
+  largest_loss = @loss.start.add(count).mul(count)
+  budget.allow(count, largest: largest_gain.add(largest_loss))
+}
+
+pub fn Series.term(self, index: Integer, budget: Budget) -> Fraction {
+  require index.sign() >= 0
+  claim if succeeds { result.top() == @first.top() * @gain_over(0, index.value()) }
+  claim if succeeds {
+    result.bottom() == @first.bottom() * @loss_over(0, index.value())
+  }
+
+  run = @run(0, @allow(index, budget))
+  @first.mul(Fraction(run.gain, run.loss))
+}
+
+// Returns the sum of the first `count` terms.
+pub fn Series.total(self, count: Integer, budget: Budget) -> Fraction {
+  require count.sign() >= 0
+  claim if succeeds { result.top() == @total_top(count.value()) }
+  claim if succeeds { result.bottom() == @total_bottom(count.value()) }
+
+  run = @run(0, @allow(count, budget))
+  @first.mul(Fraction(run.sum, run.loss))
+}
+
+proof fn runs_join(series: Series, from: Int, middle: Int, to: Int) {
+  require from <= middle <= to
+  decreases to - middle
+  claim series.gain_over(from, to) == series.gain_over(from, middle) * series.gain_over(middle, to)
+  claim series.loss_over(from, to) == series.loss_over(from, middle) * series.loss_over(middle, to)
+  claim series.sum_over(from, to)
+    == series.sum_over(from, middle) * series.loss_over(middle, to)
+      + series.gain_over(from, middle) * series.sum_over(middle, to)
+
+  if middle < to { runs_join(series, from, middle, to - 1) }
+}
