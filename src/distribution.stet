@@ -1,0 +1,122 @@
+// The binomial, negative binomial and hypergeometric distributions.
+import big { Integer }
+import ./budget { Budget }
+import ./counting
+import ./fraction { Fraction }
+import ./series { Factor, Series }
+
+// The counts from `least` to `most` are possible, and `chances` has a term for each, in order.
+pub type Distribution { least: Integer, most: Integer?, chances: Series } where least.sign() >= 0
+
+pub type Event =
+  | exactly(Integer)
+  | at_most(Integer)
+  | more_than(Integer)
+  | between(low: Integer, high: Integer)  // This includes both.
+
+pub fn is_chance(value: Fraction) -> Bool { value.sign() >= 0 and value.complement().sign() >= 0 }
+
+// The number of successes in `trials`.
+pub fn binomial(trials: Integer, chance: Fraction, budget: Budget) -> Distribution {
+  require trials.sign() >= 0, is_chance(chance)
+
+  success = chance.in_lowest_terms()
+  failure = success.complement()
+  if success.sign() == 0 { return certain(Integer.from_int(0)) }
+  if failure.sign() == 0 { return certain(trials) }
+  chances = Series {
+    first: in_a_row(failure, trials, budget),
+    gains: (Factor { start: trials, step: -1 }, Factor { start: success.numerator }),
+    loss: Factor { start: failure.numerator },
+  }
+
+  Distribution { least: Integer.from_int(0), most: trials, chances }
+}
+
+// The number of failures before there have been this many successes.
+pub fn negative_binomial(successes: Integer, chance: Fraction, budget: Budget) -> Distribution {
+  require successes.sign() > 0, is_chance(chance), chance.sign() > 0
+
+  success = chance.in_lowest_terms()
+  failure = success.complement()
+  if failure.sign() == 0 { return certain(Integer.from_int(0)) }
+  chances = Series {
+    first: in_a_row(success, successes, budget),
+    gains: (Factor { start: successes, step: 1 }, Factor { start: failure.numerator }),
+    loss: Factor { start: failure.denominator },
+  }
+
+  Distribution { least: Integer.from_int(0), most: none, chances }
+}
+
+// The number of marked items among `draws` that are drawn without replacement.
+pub fn hypergeometric(
+  draws: Integer,
+  marked: Integer,
+  population: Integer,
+  budget: Budget,
+) -> Distribution {
+  require draws.sign() >= 0, draws.compare(population) <= 0
+  require marked.sign() >= 0, marked.compare(population) <= 0
+
+  // If some marked items have to be drawn, then each further one that's drawn leaves one more
+  // unmarked item behind. So count those, which start from 0.
+  forced = draws.add(marked).sub(population)
+  (least, a, b) = if forced.sign() > 0 {
+    (forced, population.sub(draws), population.sub(marked))
+  } else {
+    (Integer.from_int(0), draws, marked)
+  }
+
+  // The two numbers play the same part, and the products are shorter with the smaller as the draws.
+  (fewer, more) = if a.compare(b) <= 0 { (a, b) } else { (b, a) }
+  others = population.sub(more)
+  chances = Series {
+    first: Fraction(
+      counting.permutations(others, fewer, budget),
+      counting.permutations(population, fewer, budget),
+    ),
+    gains: (Factor { start: fewer, step: -1 }, Factor { start: more, step: -1 }),
+    loss: Factor { start: others.sub(fewer).add_int(1), step: 1 },
+  }
+
+  Distribution { least, most: least.add(fewer), chances }
+}
+
+fn certain(count: Integer) -> Distribution {
+  nothing = Factor { start: Integer.from_int(0) }
+  chances = Series {
+    first: Fraction.from_int(1),
+    gains: (nothing, nothing),
+    loss: Factor { start: Integer.from_int(1) },
+  }
+
+  Distribution { least: count, most: count, chances }
+}
+
+fn in_a_row(chance: Fraction, times: Integer, budget: Budget) -> Fraction {
+  // The denominator goes first, so that the budget refuses it before any work is done.
+  denominator = counting.power(chance.denominator, times, budget)
+  Fraction(counting.power(chance.numerator, times, budget), denominator)
+}
+
+pub fn Distribution.chance(self, event: Event, budget: Budget) -> Fraction {
+  match event {
+    :exactly(count) => @mass(count, budget)
+    :at_most(count) => @cumulative(count, budget)
+    :more_than(count) => @cumulative(count, budget).complement()
+    :between(low, high) => @cumulative(high, budget).sub(@cumulative(low.sub_int(1), budget))
+  }
+}
+
+fn Distribution.mass(self, count: Integer, budget: Budget) -> Fraction {
+  if count.compare(@least) < 0 { return Fraction.from_int(0) }
+  if @most is some(most) and count.compare(most) > 0 { return Fraction.from_int(0) }
+  @chances.term(count.sub(@least), budget)
+}
+
+pub fn Distribution.cumulative(self, count: Integer, budget: Budget) -> Fraction {
+  if count.compare(@least) < 0 { return Fraction.from_int(0) }
+  if @most is some(most) and count.compare(most) >= 0 { return Fraction.from_int(1) }
+  @chances.total(count.sub(@least).add_int(1), budget)
+}
