@@ -120,3 +120,29 @@ pub fn Distribution.cumulative(self, count: Integer, budget: Budget) -> Fraction
   if @most is some(most) and count.compare(most) >= 0 { return Fraction.from_int(1) }
   @chances.total(count.sub(@least).add_int(1), budget)
 }
+
+// Whether the chances of the counts up to and including `count` add up to `target` or more.
+pub spec fn Distribution.reaches(self, count: Int, target: Fraction) -> Bool {
+  @chances.shortfall(max(count - @least.value() + 1, 0), target) <= 0
+}
+
+// Returns the smallest count whose cumulative chance reaches `target`. There's none if the target
+// is 1 and the counts have no end.
+pub fn Distribution.inverse(self, target: Fraction, budget: Budget) -> Integer? {
+  require is_chance(target)
+  claim if succeeds {
+    (result is none) == (@most is none and target.top() == target.bottom())
+  }
+
+  claim if succeeds and result is some(count) {
+    count.value() >= 0 and @reaches(count.value(), target)
+  }
+
+  claim if succeeds and result is some(count) {
+    every smaller in 0..count.value() { not @reaches(smaller, target) }
+  }
+
+  if target.sign() == 0 { return Integer.from_int(0) }
+  if @most is none and target.complement().sign() == 0 { return none }
+  @least.add_int(@chances.terms_to_reach(target, budget) - 1)
+}

@@ -1,4 +1,5 @@
 // The models here list every equally likely outcome, and use no formula.
+import ./budget { TooLarge }
 import ./helpers { integer, ratio }
 
 const usual = Budget {}
@@ -20,6 +21,17 @@ fn expect_to_match(distribution: Distribution, counts: [Int], known: Int) {
 
     for (event, ways) in events {
       expect "{distribution.chance(event, usual)}" == "{ratio(ways, counts.size)}"
+    }
+
+    // These targets are just below, on and just above the point where the inverse jumps.
+    for nudge in -1..=1 {
+      thousandths = 1000 * counts.count(count => count <= k) + nudge
+      if not (0 <= thousandths <= 1000 * counts.size) { continue }
+      var smallest = 0
+      while 1000 * counts.count(count => count <= smallest) < thousandths { smallest += 1 }
+      if smallest > known { continue }
+      expect distribution.inverse(ratio(thousandths, 1000 * counts.size), usual)
+        == integer(smallest)
     }
   }
 }
@@ -67,4 +79,13 @@ test "a huge population is fine when few are marked" {
   distribution = hypergeometric(half, integer(1), half.mul_int(2), usual)
   expect "{distribution.chance(:exactly(integer(1)), usual)}" == "1/2"
   expect "{distribution.chance(:at_most(half), usual)}" == "1"
+}
+
+test "no number of failures makes a success certain" {
+  expect negative_binomial(integer(1), ratio(1, 2), usual).inverse(ratio(1, 1), usual) is none
+}
+
+test "an inverse that's too far out is refused" {
+  distribution = negative_binomial(integer(1), ratio(1, 1).shifted(-20_000), usual)
+  expect distribution.inverse(ratio(1, 2), Budget { million_digits: 1 }) fails TooLarge {}
 }

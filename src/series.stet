@@ -121,6 +121,66 @@ pub fn Series.total(self, count: Integer, budget: Budget) -> Fraction {
   @first.mul(Fraction(run.sum, run.loss))
 }
 
+// This is positive if the first `count` terms come to less than `target`.
+pub spec fn Series.shortfall(self, count: Int, target: Fraction) -> Int {
+  target.top() * @total_bottom(count) - target.bottom() * @total_top(count)
+}
+
+// Returns the fewest terms whose sum reaches `target`. It doubles the count until that's enough,
+// and then bisects. Terms that have fallen short are taken off the target, and never added again.
+pub fn Series.terms_to_reach(self, target: Fraction, budget: Budget) -> Size {
+  require target.sign() > 0
+  claim if succeeds { result >= 1 and @shortfall(result, target) <= 0 }
+  claim if succeeds {
+    every fewer in 0..result { @shortfall(fewer, target) > 0 }
+  }
+
+  // After `done` terms, the sum is short of the target by missing / unit times the next term.
+  var missing = target.numerator.mul(@first.denominator)
+  var unit = target.denominator.mul(@first.numerator)
+  var done: Size = 0, enough: Size? = none
+  loop {
+    invariant missing.value() == @shortfall(done, target) and missing.value() > 0
+    invariant unit.value() == target.bottom() * @first.top() * @gain_over(0, done)
+    invariant if enough is some(count) { done < count and @shortfall(count, target) <= 0 }
+
+    if enough == done + 1 {
+      proof fewer_terms_fall_short(self, done, target)
+      return done + 1
+    }
+
+    next = if enough is some(count) {
+      (done + count) / 2
+    } else {
+      @allow(Integer.from_int(2 * done + 1), budget)
+    }
+
+    run = @run(done, next)
+    still_missing = missing.mul(run.loss).sub(unit.mul(run.sum))
+    proof runs_join(self, 0, done, next)
+    prove still_missing.value() == @shortfall(next, target)
+    if still_missing.sign() > 0 {
+      (done, missing, unit) = (next, still_missing, unit.mul(run.gain))
+    } else {
+      enough = next
+    }
+  }
+}
+
+proof fn fewer_terms_fall_short(series: Series, count: Int, target: Fraction) {
+  require count >= 0, series.shortfall(count, target) > 0
+  decreases count
+  claim every fewer in 0..=count { series.shortfall(fewer, target) > 0 }
+
+  if count > 0 {
+    spec term = target.bottom() * series.first.top() * series.gain_over(0, count - 1)
+    prove term >= 0
+    prove series.shortfall(count, target)
+      == (series.shortfall(count - 1, target) - term) * series.loss_at(count - 1)
+    fewer_terms_fall_short(series, count - 1, target)
+  }
+}
+
 proof fn runs_join(series: Series, from: Int, middle: Int, to: Int) {
   require from <= middle <= to
   decreases to - middle
