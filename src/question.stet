@@ -1,0 +1,150 @@
+// What each function asks for, which of its arguments are valid, and the exact answer.
+import big { Integer }
+import ./budget { Budget }
+import ./counting
+import ./distribution { Distribution, Event }
+import ./formula { Formula }
+import ./fraction { Fraction }
+import ./numeral
+
+// A chance or an inverse keeps its distribution, so that related questions can be asked of it.
+pub type Question =
+  | ways(Integer)
+  | chance(Distribution, Event)
+  | inverse(Distribution, target: Fraction)
+  | invalid
+
+// A spreadsheet has to give an error where the answer is `invalid`.
+pub type Answer = whole(Integer) | chance(Fraction) | invalid
+
+pub fn evaluate(formula: Formula, budget: Budget) -> Answer { ask(formula, budget).answer(budget) }
+
+pub fn Question.answer(self, budget: Budget) -> Answer {
+  match self {
+    :ways(ways) => :whole(ways)
+    :chance(counts, event) => :chance(counts.chance(event, budget))
+    :inverse(counts, target) => :whole(counts.inverse(target, budget) else return :invalid)
+    :invalid => :invalid
+  }
+}
+
+// A whole number is printed in full, whatever `digits` is.
+pub fn Answer.rounded(self, digits: Size) -> Text {
+  if self is :chance(chance) { "{numeral.round(chance, digits)}" } else { @exact() }
+}
+
+pub fn Answer.exact(self) -> Text {
+  match self {
+    :whole(number) => "{number}"
+    :chance(chance) => "{chance}"
+    :invalid => "#NUM!"
+  }
+}
+
+type OutOfDomain {}
+
+pub fn ask(formula: Formula, budget: Budget) -> Question {
+  ask_if_valid(formula, budget) catch OutOfDomain(_) { :invalid }
+}
+
+fn ask_if_valid(formula: Formula, budget: Budget) -> Question {
+  given = formula.arguments
+  match formula.function {
+    :fact => :ways(counting.factorial(count(given[0]), budget))
+    :factdouble => :ways(counting.double_factorial(count(given[0]), budget))
+    :combin => :ways(counting.combinations(count(given[0]), part(given[1], given[0]), budget))
+    :combina => :ways(with_repeats(count(given[0]), count(given[1]), budget))
+    :permut => :ways(counting.permutations(count(given[0]), part(given[1], given[0]), budget))
+    :permutationa => :ways(counting.power(count(given[0]), count(given[1]), budget))
+    :multinomial => :ways(counting.multinomial(given.map(size => count(size)), budget))
+
+    :binom_dist | :binomdist | :binom_dist_rt => {
+      event = event_at(part(given[0], given[1]), formula, flag_at: 3)
+      :chance(trials(given[1..], budget), event)
+    }
+    :binom_dist_range => {
+      low = part(given[2], given[0])
+      high = if given.size == 4 { part(given[3], given[0]) } else { low }
+      if low.compare(high) > 0 { fail OutOfDomain {} }
+      :chance(trials(given, budget), :between(low, high))
+    }
+    :binom_inv | :critbinom => {
+      target = chance(given[2])
+      :inverse(trials(given, budget), target)
+    }
+
+    :negbinom_dist | :negbinomdist | :negbinom_dist_rt => {
+      event = event_at(count(given[0]), formula, flag_at: 3)
+      :chance(waiting(given[1..], budget), event)
+    }
+    :negbinom_inv => {
+      target = chance(given[2])
+      :inverse(waiting(given, budget), target)
+    }
+
+    :hypgeom_dist | :hypgeomdist | :hypgeom_dist_rt => {
+      event = event_at(part(given[0], given[1]), formula, flag_at: 4)
+      :chance(draws(given[1..], budget), event)
+    }
+    :hypgeom_inv => {
+      target = chance(given[3])
+      :inverse(draws(given, budget), target)
+    }
+  }
+}
+
+// As in a spreadsheet, a count's fraction is dropped.
+fn count(argument: Fraction) -> Integer {
+  if argument.sign() < 0 { fail OutOfDomain {} }
+  argument.to_whole(:down)
+}
+
+// A count that can't be above another.
+fn part(argument: Fraction, whole: Fraction) -> Integer {
+  counted = count(argument)
+  if counted.compare(count(whole)) > 0 { fail OutOfDomain {} }
+  counted
+}
+
+fn chance(argument: Fraction) -> Fraction {
+  if not distribution.is_chance(argument) { fail OutOfDomain {} }
+  argument
+}
+
+// `flag_at` is the position of the argument that asks for a cumulative chance, if there is one.
+fn event_at(at: Integer, formula: Formula, flag_at: Size) -> Event {
+  if formula.function is :binom_dist_rt | :negbinom_dist_rt | :hypgeom_dist_rt {
+    return :more_than(at)
+  }
+
+  if formula.arguments.get(flag_at) is some(flag) and flag.sign() != 0 {
+    :at_most(at)
+  } else {
+    :exactly(at)
+  }
+}
+
+fn with_repeats(kinds: Integer, chosen: Integer, budget: Budget) -> Integer {
+  if chosen.is_zero() { return Integer.from_int(1) }
+  if kinds.is_zero() { fail OutOfDomain {} }
+  counting.combinations(kinds.add(chosen).sub_int(1), chosen, budget)
+}
+
+fn trials(given: [Fraction], budget: Budget) -> Distribution {
+  distribution.binomial(count(given[0]), chance(given[1]), budget)
+}
+
+fn waiting(given: [Fraction], budget: Budget) -> Distribution {
+  (successes, success) = (count(given[0]), chance(given[1]))
+  if successes.is_zero() or success.sign() == 0 { fail OutOfDomain {} }
+  distribution.negative_binomial(successes, success, budget)
+}
+
+fn draws(given: [Fraction], budget: Budget) -> Distribution {
+  distribution.hypergeometric(
+    part(given[0], given[2]),
+    part(given[1], given[2]),
+    count(given[2]),
+    budget,
+  )
+}
