@@ -5,7 +5,7 @@ import big { Integer }
 // A million million digits is already more than memory holds.
 pub type Millions = Int where 1 <= it <= 1_000_000, "has to be from 1 to 1000000"
 
-pub const default_millions: Millions = 20
+pub const default_millions: Millions = 50
 
 // Roughly how long a number in a calculation may get.
 pub data Budget { million_digits: Millions = default_millions }

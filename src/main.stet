@@ -1,12 +1,61 @@
-// The command line.
+// The command line. This is the only module that reads or writes anything.
 import cli
+import io
+import system
+import ./budget { Budget, Millions }
+import ./commands { Outcome, Style }
 
 // Exact reference answers for a spreadsheet's counting and discrete probability functions.
-data Options {}
+data Options {
+  // give up on a case that needs numbers of about this many million digits
+  max_work: Millions = budget.default_millions,
+  command: Command,
+}
 
-Options is cli.Cli
+type Command =
+  | answer(formulas: Formulas, Printing)  // print the answer to each formula
+  | key(file: cli.FileOrDash, Printing)  // add an answer column to a CSV file with a formula column
+
+type Formulas = List<Text> where it.size > 0
+type Digits = Int where it >= 1
+
+data Printing {
+  digits: Digits = 17,  // round a chance to N significant digits
+  fraction: Bool,       // print a chance as a fraction in lowest terms
+}
+
+Options is cli.Cli { command as "COMMAND" }
+Printing is cli.Cli
+
+fn Printing.style(self) -> Style {
+  if @fraction { :fraction } else { :rounded(@digits) }
+}
+
+fn read_all(file: cli.FileOrDash) -> List<u8> { io.reader_or_stdin(file.path()).read_all() }
+
+fn run(options: Options) -> Outcome {
+  allowed = Budget { million_digits: options.max_work }
+  match options.command {
+    :answer(formulas, printing) => commands.answer(formulas, printing.style(), allowed)
+    :key(file, printing) => commands.key(read_all(file), printing.style(), allowed)
+  }
+}
+
+fn complain(message: Str) { Log.line("answerkey: {system.unquoted_line(message)}") }
 
 fn main() -> u8 {
-  _ = cli.read<Options>("answerkey") catch e { return cli.report(e) }
-  0
+  options = cli.read<Options>("answerkey") catch e { return cli.report(e) }
+  outcome = run(options) catch e {
+    complain("{e}")
+    return 2
+  }
+
+  io.write_stdout(outcome.output) catch e {
+    if e.reason is :closed { return 141 }
+    complain("the output is incomplete: {e}")
+    return 3
+  }
+
+  for problem in outcome.problems { complain(problem) }
+  outcome.exit_code()
 }
