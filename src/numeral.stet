@@ -8,7 +8,15 @@ import ./fraction { Fraction, leads_at, ten_to }
 // so 1.50 and 1.5 are different numerals.
 pub data Numeral { significand: Integer, exponent: Int }
 
-pub fn Numeral.value(self) -> Fraction { Fraction.whole(@significand).shifted(@exponent) }
+pub fn Numeral.value(self) -> Fraction {
+  claim result.top() == @top() and result.bottom() == @bottom()
+
+  Fraction.whole(@significand).shifted(@exponent)
+}
+
+pub spec fn Numeral.top(self) -> Int { @significand.value() * ten_to(@exponent) }
+
+pub spec fn Numeral.bottom(self) -> Int { ten_to(-@exponent) }
 
 // Reads a number such as 12, -.5 or 1.25E-30, or returns none if the text isn't one.
 pub fn parse(text: Str, budget: Budget) -> Numeral? {

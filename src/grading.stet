@@ -1,0 +1,154 @@
+// How close a product's output is to the exact answer, and whether that's close enough.
+import big { Integer }
+import ./budget { Budget }
+import ./fraction { Fraction, ten_to }
+import ./numeral { Numeral }
+import ./question { Answer }
+
+// The correct digits that an output needs.
+pub type Tolerance = Int where it >= 1
+
+pub const default_tolerance: Tolerance = 12
+
+// Above this, a double can't hold every whole number.
+pub const exact_double_limit = 1 << 53
+
+pub type Output = number(Numeral) | error
+
+// Returns none for text that's neither a number nor an error. That includes the ##### of a column
+// that's too narrow, which mustn't pass for an expected error.
+pub fn parse_output(cell: Str, budget: Budget) -> Output? {
+  text = cell.trim().lower_ascii()
+  is_error = (text.starts_with("#") and text.get(1) is some(next) and next.is_letter())
+    or text.starts_with("err:")
+    or ["nan", "inf", "infinity"].has(text.trim_prefix("-").trim_prefix("+"))
+  if is_error { :error } else { :number(try numeral.parse(text, budget)) }
+}
+
+// An output has d correct digits if its error is at most 10^-d of the answer.
+pub type Accuracy = exact | digits(Int)
+
+pub fn Accuracy.is_at_least(self, wanted: Int) -> Bool {
+  match self {
+    :exact => true
+    :digits(digits) => digits >= wanted
+  }
+}
+
+pub Accuracy is Shown {
+  fn text(self) -> Text {
+    if self is :digits(digits) { "{digits}" } else { "exact" }
+  }
+}
+
+// The error of `shown`, times the denominators of both numbers.
+pub spec fn miss(top: Int, bottom: Int, shown: Numeral) -> Int {
+  (shown.top() * bottom - top * shown.bottom()).abs()
+}
+
+// Whether `shown` is off from top / bottom by at most 10^-digits of it.
+pub spec fn is_within(top: Int, bottom: Int, shown: Numeral, digits: Int) -> Bool {
+  miss(top, bottom, shown) * ten_to(digits) <= top.abs() * shown.bottom()
+}
+
+pub fn measure(exact: Fraction, shown: Numeral) -> Accuracy {
+  claim (result is :exact) == (miss(exact.top(), exact.bottom(), shown) == 0)
+  claim if result is :digits(digits) {
+    digits >= 0
+      and (digits == 0 or is_within(exact.top(), exact.bottom(), shown, digits))
+      and not is_within(exact.top(), exact.bottom(), shown, digits + 1)
+  }
+
+  value = shown.value()
+  error = value.numerator.mul(exact.denominator).sub(exact.numerator.mul(value.denominator)).abs()
+  size = exact.numerator.abs().mul(value.denominator)
+  if error.is_zero() { return :exact }
+  if error.compare(size) > 0 { return :digits(0) }
+  digits = Fraction(size, error).leading_place()
+  prove digits >= 0 by {
+    prove if digits < 0 { ten_to(-digits) >= 10 }
+  }
+
+  :digits(digits)
+}
+
+pub data Grade { passes: Bool, accuracy: Accuracy }
+
+pub fn grade(answer: Answer, output: Output, tolerance: Tolerance) -> Grade {
+  claim if answer is :invalid or output is :error {
+    result.passes == (answer is :invalid and output is :error)
+  }
+
+  claim if answer is :chance(chance) and output is :number(shown) {
+    result.passes == is_within(chance.top(), chance.bottom(), shown, tolerance)
+  }
+
+  claim if answer is :whole(whole) and output is :number(shown) {
+    result.passes
+      == if whole.value() > exact_double_limit and shown.exponent > 0 {
+        is_within(whole.value(), 1, shown, tolerance)
+          and miss(whole.value(), 1, shown) != shown.bottom()
+      } else {
+        miss(whole.value(), 1, shown) == 0
+      }
+  }
+
+  // However it's written, an output that's one above or below a whole answer fails.
+  claim if answer is :whole(whole) and output is :number(shown) and result.passes {
+    shown.top() != (whole.value() + 1) * shown.bottom()
+      and shown.top() != (whole.value() - 1) * shown.bottom()
+  }
+
+  // However small a chance is, 0 doesn't pass for it.
+  claim if answer is :chance(chance) and output is :number(shown) and result.passes {
+    chance.top() == 0 or shown.top() != 0
+  }
+
+  prove ten_to(tolerance) >= 10
+  match (answer, output) {
+    (:chance(chance), :number(shown)) => grade_loosely(chance, shown, tolerance)
+    (:whole(whole), :number(shown)) => grade_whole(whole, shown, tolerance)
+    (:invalid, :error) => Grade { passes: true, accuracy: :exact }
+    else => Grade { passes: false, accuracy: :digits(0) }
+  }
+}
+
+fn grade_loosely(exact: Fraction, shown: Numeral, tolerance: Tolerance) -> Grade {
+  claim result.passes == is_within(exact.top(), exact.bottom(), shown, tolerance)
+
+  accuracy = measure(exact, shown)
+  if accuracy is :digits(digits) {
+    proof within_fewer_digits(exact.top(), exact.bottom(), shown, tolerance, digits)
+    proof within_fewer_digits(exact.top(), exact.bottom(), shown, digits + 1, tolerance)
+  }
+
+  Grade { passes: accuracy.is_at_least(tolerance), accuracy }
+}
+
+pub fn is_beyond_exact_doubles(whole: Integer) -> Bool {
+  whole.compare(Integer.from_int(exact_double_limit)) > 0
+}
+
+// The tolerance only applies to a count that no double holds, in an output such as 1.5E+30, which
+// doesn't say what the last digits are.
+fn grade_whole(whole: Integer, shown: Numeral, tolerance: Tolerance) -> Grade {
+  exact = Fraction.whole(whole)
+  loose = grade_loosely(exact, shown, tolerance)
+  if not is_beyond_exact_doubles(whole) or shown.exponent <= 0 {
+    return Grade { ..loose, passes: loose.accuracy is :exact }
+  }
+
+  is_off_by_one = shown.value().sub(exact).abs().compare(Fraction.from_int(1)) == 0
+  Grade { ..loose, passes: loose.passes and not is_off_by_one }
+}
+
+proof fn within_fewer_digits(top: Int, bottom: Int, shown: Numeral, fewer: Int, more: Int) {
+  claim if 0 <= fewer <= more and is_within(top, bottom, shown, more) {
+    is_within(top, bottom, shown, fewer)
+  }
+
+  if 0 <= fewer <= more {
+    big.exponents_add(10, fewer, more - fewer)
+    mul_monotonic(ten_to(fewer), ten_to(more), miss(top, bottom, shown))
+  }
+}
