@@ -2,15 +2,18 @@
 import big { Integer }
 import parallel
 import ./budget { Budget }
+import ./checking { Finding }
 import ./formula
+import ./grading { Tolerance }
 import ./question
-import ./sheet
+import ./report { Case }
+import ./sheet { Sheet }
 
 // `problems` has a message for each case that couldn't be read or computed.
-pub data Outcome { output: Text, problems: List<Text> = [] }
+pub data Outcome { output: Text, problems: List<Text> = [], has_failures: Bool = false }
 
 pub fn Outcome.exit_code(self) -> u8 {
-  if @problems.is_empty() { 0 } else { 2 }
+  if not @problems.is_empty() { 2 } else if @has_failures { 1 } else { 0 }
 }
 
 pub type Style = rounded(digits: Int) | fraction
@@ -56,4 +59,48 @@ pub fn key(file: [u8], style: Style, budget: Budget) -> Outcome {
 
   cases.set_column("answer", answers.map(answered => answered.cell))
   Outcome { output: cases.to_csv(), problems }
+}
+
+pub type Layout = report | csv
+
+pub fn check(file: [u8], tolerance: Tolerance, layout: Layout, budget: Budget) -> Outcome {
+  given = sheet.parse(file)
+  (formulas, outputs) = (given.column("formula"), given.column("output"))
+  cases = parallel.map(given.rows, row => {
+    (call, output) = (row.cells[formulas], row.cells[outputs])
+    Case { line: row.line, call, output, finding: checking.check(call, output, tolerance, budget) }
+  })
+
+  output = match layout {
+    :report => report.write(cases, tolerance)
+    :csv => with_findings(given, cases.map(case => case.finding))
+  }
+
+  conclude(cases, output)
+}
+
+fn conclude(cases: [Case], take output: Text) -> Outcome {
+  // A run succeeds only if there were cases, and every one of them was checked and passed.
+  claim (result.exit_code() == 0) == (cases.size > 0 and cases.all(case => case.finding.is_pass()))
+
+  var problems = cases.filter_map(case => problem_in(case))
+  if cases.is_empty() { problems.push("the file has no cases") }
+  Outcome { output, problems, has_failures: cases.any(case => case.finding.is_failure()) }
+}
+
+fn problem_in(case: Case) -> Text? {
+  if case.finding is :not_checked(reason) { "line {case.line}: {reason}" } else { none }
+}
+
+fn with_findings(take cases: Sheet, findings: [Finding]) -> Text {
+  cells = findings.map(finding => match finding {
+    :checked(found) =>
+      (found.answer, "{found.grade.accuracy}", if found.grade.passes { "pass" } else { "fail" })
+    :not_checked(_) => ("", "", "not checked")
+  })
+
+  cases.set_column("answer", cells.map(row => row.0))
+  cases.set_column("correct_digits", cells.map(row => row.1))
+  cases.set_column("verdict", cells.map(row => row.2))
+  cases.to_csv()
 }

@@ -3,7 +3,9 @@ import cli
 import io
 import system
 import ./budget { Budget, Millions }
+import ./checking
 import ./commands { Outcome, Style }
+import ./grading { Tolerance }
 
 // Exact reference answers for a spreadsheet's counting and discrete probability functions.
 data Options {
@@ -15,17 +17,24 @@ data Options {
 type Command =
   | answer(formulas: Formulas, Printing)  // print the answer to each formula
   | key(file: cli.FileOrDash, Printing)  // add an answer column to a CSV file with a formula column
+  | check(file: cli.FileOrDash, Checking)  // grade a CSV file with formula and output columns
 
 type Formulas = List<Text> where it.size > 0
 type Digits = Int where it >= 1
 
 data Printing {
-  digits: Digits = 17,  // round a chance to N significant digits
-  fraction: Bool,       // print a chance as a fraction in lowest terms
+  digits: Digits = checking.usual_digits,  // round a chance to N significant digits
+  fraction: Bool,                          // print a chance as a fraction in lowest terms
+}
+
+data Checking {
+  tolerance: Tolerance = grading.default_tolerance,  // pass an output that has N correct digits
+  csv: Bool,  // print every case as CSV, in place of the report
 }
 
 Options is cli.Cli { command as "COMMAND" }
 Printing is cli.Cli
+Checking is cli.Cli
 
 fn Printing.style(self) -> Style {
   if @fraction { :fraction } else { :rounded(@digits) }
@@ -38,6 +47,12 @@ fn run(options: Options) -> Outcome {
   match options.command {
     :answer(formulas, printing) => commands.answer(formulas, printing.style(), allowed)
     :key(file, printing) => commands.key(read_all(file), printing.style(), allowed)
+    :check(file, wanted) => commands.check(
+      read_all(file),
+      wanted.tolerance,
+      if wanted.csv { :csv } else { :report },
+      allowed,
+    )
   }
 }
 

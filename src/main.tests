@@ -40,6 +40,65 @@ test "key adds a column of answers, and keeps the other columns" with scenarios 
   })
 }
 
+const outputs = """
+  formula,output
+  "BINOM.DIST(1,3,1/3,FALSE)",0.444444444444444
+  "BINOM.DIST(2,3,1/3,FALSE)",0.2222222
+  "COMBIN(50,25)",126410606437753
+  FACT(171),#NUM!
+  """
+
+test "check sums up each function and lists the failures" with scenarios {
+  expected = """
+    4 cases: 1 passed, 3 failed. The tolerance is 12 correct digits.
+
+    function    checked  failed  fewest digits
+    FACT              1       1              0
+    COMBIN            1       1             14
+    BINOM.DIST        2       1              7
+
+    line  formula                    output           answer                   digits
+       3  BINOM.DIST(2,3,1/3,FALSE)  0.2222222        0.22222222222222222           7
+       4  COMBIN(50,25)              126410606437753  126410606437752              14
+       5  FACT(171)                  #NUM!            1.2410180702176678E+309       0
+
+    """
+  with_tool(() => {
+    expect run_command("check -", input: outputs)
+      == CommandResult { exit_code: 1, stdout: expected }
+    expect run_command("check - --tolerance 1", input: outputs).stdout
+      .starts_with("4 cases: 2 passed, 2 failed.")
+    expect run_command("check -", input: "formula,output\nFACT(3),6\n").exit_code == 0
+  })
+}
+
+test "a case that can't be checked isn't a pass" with scenarios {
+  with_tool(() => {
+    input = "formula,output\nFACT(3),6\nFACT(3),7\nFACT(3),\nFACT(3),six\n"
+    expect run_command("check - --csv", input: input) == CommandResult {
+      exit_code: 2,
+      stdout: """
+        formula,output,answer,correct_digits,verdict
+        FACT(3),6,6,exact,pass
+        FACT(3),7,6,0,fail
+        FACT(3),,,,not checked
+        FACT(3),six,,,not checked
+
+        """,
+      stderr: """
+        answerkey: line 4: there's no output
+        answerkey: line 5: the output 'six' isn't a number or an error
+
+        """,
+    }
+
+    expect run_command("check -", input: input).stdout
+      .starts_with("4 cases: 1 passed, 1 failed, 2 not checked.")
+    expect run_command("check -", input: "formula,output\n").exit_code == 2
+    expect run_command("check cases.csv") == refused("the first row names no 'output' column")
+  })
+}
+
 test "a file that can't be used is refused" with scenarios {
   with_tool(() => {
     expect run_command("key missing") == refused("\"missing\": no such file or folder")

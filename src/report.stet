@@ -1,0 +1,59 @@
+// The report of a check, for people to read.
+import unicode { format_table }
+import ./checking { Checked, Finding }
+import ./formula { Function }
+import ./grading { Accuracy, Tolerance }
+
+pub data Case { line: Int, call: Text, output: Text, finding: Finding }
+
+pub fn write(cases: [Case], tolerance: Tolerance) -> Text {
+  var sections: List<Text> = [summary(cases, tolerance)]
+  checked = cases.filter_map(case => if case.finding is :checked(found) { found } else { none })
+  if not checked.is_empty() { sections.push(by_function(checked)) }
+  failures = cases.filter(case => case.finding.is_failure())
+  if not failures.is_empty() { sections.push(listing(failures)) }
+  sections.join("\n")
+}
+
+fn summary(cases: [Case], tolerance: Tolerance) -> Text {
+  passed = cases.count(case => case.finding.is_pass())
+  failed = cases.count(case => case.finding.is_failure())
+  left = cases.size - passed - failed
+  unchecked = if left > 0 { ", {left.with_commas()} not checked" } else { "" }
+  counts = "{passed.with_commas()} passed, {failed.with_commas()} failed{unchecked}"
+  "{cases.size.with_noun("case")}: {counts}. The tolerance is {tolerance.with_noun("correct digit")}.\n"
+}
+
+fn by_function(checked: [Checked]) -> Text {
+  var rows: List<List<Text>> = [["function", "checked", "failed", "fewest digits"]]
+  for function in Function.all {
+    grades = checked.filter_map(case => if case.function == function { case.grade } else { none })
+    if grades.is_empty() { continue }
+    digits = grades.filter_map(grade => if grade.accuracy is :digits(count) { count } else { none })
+    worst: Accuracy = if digits.min() is some(fewest) { :digits(fewest) } else { :exact }
+    rows.push([
+      function.title,
+      "{grades.size}",
+      "{grades.count(grade => not grade.passes)}",
+      "{worst}",
+    ])
+  }
+
+  format_table(rows, [:left, :right, :right, :right])
+}
+
+fn listing(failures: [Case]) -> Text {
+  var rows: List<List<Text>> = [["line", "formula", "output", "answer", "digits"]]
+  for case in failures {
+    :checked(checked) = case.finding else panic("a failure has been checked")
+    rows.push([
+      "{case.line}",
+      case.call,
+      case.output,
+      checked.brief_answer,
+      "{checked.grade.accuracy}",
+    ])
+  }
+
+  format_table(rows, [:right, :left, :left, :left, :right])
+}
