@@ -1,5 +1,6 @@
 // Checks one case: a formula, and the output that the product gave for it.
 import ./budget { Budget }
+import ./causes { Cause, Failure }
 import ./formula { Function }
 import ./fraction { Fraction }
 import ./grading { Grade, Tolerance }
@@ -13,7 +14,13 @@ pub const usual_digits = 17
 const longest_brief_answer = 40
 
 // The answer is kept as text, since the exact one may take megabytes.
-pub data Checked { function: Function, answer: Text, brief_answer: Text, grade: Grade }
+pub data Checked {
+  function: Function,
+  answer: Text,
+  brief_answer: Text,
+  grade: Grade,
+  cause: Cause?,
+} where (cause is none) == grade.passes
 
 pub type Finding = checked(Checked) | not_checked(reason: Text)
 
@@ -40,8 +47,22 @@ BadOutput is Shown {
 fn try_to_check(call: Str, cell: Str, tolerance: Tolerance, budget: Budget) -> Checked {
   parsed = formula.parse(call, budget)
   output = grading.parse_output(cell, budget) else fail BadOutput { cell }
-  exact = question.evaluate(parsed, budget)
+  asked = question.ask(parsed, budget)
+  exact = asked.answer(budget)
   grade = grading.grade(exact, output, tolerance)
+  cause = if grade.passes {
+    none
+  } else {
+    Failure {
+      formula: parsed,
+      question: asked,
+      answer: exact,
+      output,
+      accuracy: grade.accuracy,
+      tolerance,
+      budget,
+    }.likely_cause()
+  }
 
   // Show enough of the answer to see where the output leaves it.
   digits = if grade.accuracy is :digits(correct) {
@@ -56,6 +77,7 @@ fn try_to_check(call: Str, cell: Str, tolerance: Tolerance, budget: Budget) -> C
     answer,
     brief_answer: shortened(exact, answer, digits),
     grade,
+    cause,
   }
 }
 

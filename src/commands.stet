@@ -93,14 +93,16 @@ fn problem_in(case: Case) -> Text? {
 }
 
 fn with_findings(take cases: Sheet, findings: [Finding]) -> Text {
-  cells = findings.map(finding => match finding {
-    :checked(found) =>
-      (found.answer, "{found.grade.accuracy}", if found.grade.passes { "pass" } else { "fail" })
-    :not_checked(_) => ("", "", "not checked")
-  })
+  rows = findings.map(finding => finding_cells(finding))
+  for at, name in ["answer", "correct_digits", "verdict", "cause"] {
+    cases.set_column(name, rows.map(cells => cells[at]))
+  }
 
-  cases.set_column("answer", cells.map(row => row.0))
-  cases.set_column("correct_digits", cells.map(row => row.1))
-  cases.set_column("verdict", cells.map(row => row.2))
   cases.to_csv()
+}
+
+fn finding_cells(finding: Finding) -> List<Text> {
+  :checked(found) = finding else return ["", "", "not checked", ""]
+  verdict = if found.grade.passes { "pass" } else { "fail" }
+  [found.answer, "{found.grade.accuracy}", verdict, found.cause?.name else ""]
 }

@@ -109,9 +109,12 @@ pub fn Distribution.chance(self, event: Event, budget: Budget) -> Fraction {
   }
 }
 
+pub fn Distribution.is_possible(self, count: Integer) -> Bool {
+  count.compare(@least) >= 0 and not (@most is some(most) and count.compare(most) > 0)
+}
+
 fn Distribution.mass(self, count: Integer, budget: Budget) -> Fraction {
-  if count.compare(@least) < 0 { return Fraction.from_int(0) }
-  if @most is some(most) and count.compare(most) > 0 { return Fraction.from_int(0) }
+  if not @is_possible(count) { return Fraction.from_int(0) }
   @chances.term(count.sub(@least), budget)
 }
 

@@ -132,14 +132,16 @@ pub fn is_beyond_exact_doubles(whole: Integer) -> Bool {
 // The tolerance only applies to a count that no double holds, in an output such as 1.5E+30, which
 // doesn't say what the last digits are.
 fn grade_whole(whole: Integer, shown: Numeral, tolerance: Tolerance) -> Grade {
-  exact = Fraction.whole(whole)
-  loose = grade_loosely(exact, shown, tolerance)
+  loose = grade_loosely(Fraction.whole(whole), shown, tolerance)
   if not is_beyond_exact_doubles(whole) or shown.exponent <= 0 {
     return Grade { ..loose, passes: loose.accuracy is :exact }
   }
 
-  is_off_by_one = shown.value().sub(exact).abs().compare(Fraction.from_int(1)) == 0
-  Grade { ..loose, passes: loose.passes and not is_off_by_one }
+  Grade { ..loose, passes: loose.passes and not is_off_by_one(whole, shown) }
+}
+
+pub fn is_off_by_one(whole: Integer, shown: Numeral) -> Bool {
+  shown.value().sub(Fraction.whole(whole)).abs().compare(Fraction.from_int(1)) == 0
 }
 
 proof fn within_fewer_digits(top: Int, bottom: Int, shown: Numeral, fewer: Int, more: Int) {

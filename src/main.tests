@@ -48,7 +48,7 @@ const outputs = """
   FACT(171),#NUM!
   """
 
-test "check sums up each function and lists the failures" with scenarios {
+test "check sums up each function and groups the failures" with scenarios {
   expected = """
     4 cases: 1 passed, 3 failed. The tolerance is 12 correct digits.
 
@@ -57,10 +57,20 @@ test "check sums up each function and lists the failures" with scenarios {
     COMBIN            1       1             14
     BINOM.DIST        2       1              7
 
-    line  formula                    output           answer                   digits
-       3  BINOM.DIST(2,3,1/3,FALSE)  0.2222222        0.22222222222222222           7
-       4  COMBIN(50,25)              126410606437753  126410606437752              14
-       5  FACT(171)                  #NUM!            1.2410180702176678E+309       0
+    Off by one: 1 failure
+    A whole number is one too high or too low.
+    line  formula        output           answer           digits
+       4  COMBIN(50,25)  126410606437753  126410606437752      14
+
+    Too few digits shown: 1 failure
+    The output is right as far as it goes. Export it with more digits.
+    line  formula                    output     answer               digits
+       3  BINOM.DIST(2,3,1/3,FALSE)  0.2222222  0.22222222222222222       7
+
+    Beyond a double's range: 1 failure
+    The answer is above 1.8E+308 or below 2.2E-308.
+    line  formula    output  answer                   digits
+       5  FACT(171)  #NUM!   1.2410180702176678E+309       0
 
     """
   with_tool(() => {
@@ -78,11 +88,11 @@ test "a case that can't be checked isn't a pass" with scenarios {
     expect run_command("check - --csv", input: input) == CommandResult {
       exit_code: 2,
       stdout: """
-        formula,output,answer,correct_digits,verdict
-        FACT(3),6,6,exact,pass
-        FACT(3),7,6,0,fail
-        FACT(3),,,,not checked
-        FACT(3),six,,,not checked
+        formula,output,answer,correct_digits,verdict,cause
+        FACT(3),6,6,exact,pass,
+        FACT(3),7,6,0,fail,off_by_one
+        FACT(3),,,,not checked,
+        FACT(3),six,,,not checked,
 
         """,
       stderr: """

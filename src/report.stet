@@ -1,5 +1,6 @@
 // The report of a check, for people to read.
 import unicode { format_table }
+import ./causes { Cause }
 import ./checking { Checked, Finding }
 import ./formula { Function }
 import ./grading { Accuracy, Tolerance }
@@ -10,8 +11,14 @@ pub fn write(cases: [Case], tolerance: Tolerance) -> Text {
   var sections: List<Text> = [summary(cases, tolerance)]
   checked = cases.filter_map(case => if case.finding is :checked(found) { found } else { none })
   if not checked.is_empty() { sections.push(by_function(checked)) }
-  failures = cases.filter(case => case.finding.is_failure())
-  if not failures.is_empty() { sections.push(listing(failures)) }
+  for cause in Cause.all {
+    failures = cases.filter(case => case.finding is :checked(found) and found.cause == cause)
+    if failures.is_empty() { continue }
+    sections.push(
+      "{cause.title}: {failures.size.with_noun("failure")}\n{cause.explanation}\n{listing(failures)}"
+    )
+  }
+
   sections.join("\n")
 }
 

@@ -1,0 +1,194 @@
+// Guesses why an output is wrong, mostly by finding the question that it's the right answer to.
+// A guess only chooses the group that a failure is listed in, and never changes a verdict.
+import big { Integer }
+import ./budget { Budget, TooLarge }
+import ./distribution { Distribution, Event }
+import ./doubles
+import ./formula { Formula }
+import ./fraction { Fraction }
+import ./grading { Accuracy, Output, Tolerance }
+import ./numeral { Numeral }
+import ./question { Answer, Question }
+
+// The report lists them in this order, from mistakes in logic to the limits of any spreadsheet.
+pub table Cause    | title: Str                   | explanation: Str {
+  wrong_tail       | "Wrong tail"                 | "The output is 1 minus the answer."
+  cumulative_flag  | "Cumulative flag"            | "The output is cumulative where one count's chance was wanted, or the reverse."
+  boundary         | "Boundary count"             | "The output is right for a count that's one higher or lower."
+  off_by_one       | "Off by one"                 | "A whole number is one too high or too low."
+  missed_tie       | "Missed tie"                 | "The cumulative chance equals the target, and the inverse went past it. Look for > in place of >=."
+  accepted_invalid | "Invalid arguments accepted" | "The answer is an error, but the output is a number."
+  unexplained      | "Unexplained"                | "The output is far off, in no way that's recognized."
+  needless_error   | "Needless error"             | "The answer fits in a double. A step on the way overflowed, or valid arguments were refused."
+  early_underflow  | "Early underflow"            | "The output is 0 though the answer fits in a double, so a step on the way probably underflowed."
+  cancellation     | "Cancellation"               | "A small chance seems to come from subtracting two that are near 1."
+  near_jump        | "Rounding near a jump"       | "The output is right for a target that's within a billionth of this one."
+  lost_precision   | "Lost precision"             | "The first digits are right, so rounding errors probably built up."
+  short_output     | "Too few digits shown"       | "The output is right as far as it goes. Export it with more digits."
+  input_rounding   | "Inputs rounded to doubles"  | "The output is right for the doubles that are nearest to the arguments."
+  rounded_count    | "Count rounded"              | "The last digits of a count of 16 or more digits are wrong. Above 2^53, export it with an exponent."
+  beyond_doubles   | "Beyond a double's range"    | "The answer is above 1.8E+308 or below 2.2E-308."
+}
+
+// This many correct digits are unlikely to be a coincidence.
+const convincing_digits = 6
+
+// The digits that a sound calculation in doubles keeps, once it's printed.
+const double_digits = 14
+
+// A case that has failed.
+pub data Failure {
+  formula: read Formula,
+  question: read Question,
+  answer: read Answer,
+  output: read Output,
+  accuracy: Accuracy,
+  tolerance: Tolerance,
+  budget: Budget,
+}
+
+pub fn Failure.likely_cause(self) -> Cause {
+  if @is_beyond_doubles() { return :beyond_doubles }
+  if @is_from_rounded_inputs() { return :input_rounding }
+  :number(shown) = @output else return :needless_error
+  match (@question, @answer) {
+    (:chance(counts, event), :chance(chance)) => @chance_cause(counts, event, chance, shown)
+    (:inverse(counts, target), :whole(count)) => @inverse_cause(counts, target, count, shown)
+    (_, :whole(ways)) => @count_cause(ways, shown)
+    else => :accepted_invalid
+  }
+}
+
+fn Failure.is_beyond_doubles(self) -> Bool {
+  match (@answer, @output) {
+    (:whole(whole), :error) => doubles.overflows(Fraction.whole(whole))
+    (:chance(chance), :error) => doubles.underflows(chance)
+    (:chance(chance), :number(shown)) => doubles.underflows(chance)
+      and (shown.significand.is_zero() or doubles.underflows(shown.value()))
+    else => false
+  }
+}
+
+// Whether the output is a convincingly better answer to some other question.
+fn Failure.fits(self, other: Answer) -> Bool {
+  grade = grading.grade(other, @output, @tolerance)
+  if other is not :chance(_) { return grade.passes }
+  own_digits = if @accuracy is :digits(digits) { digits } else { panic("an exact output passes") }
+  grade.passes or grade.accuracy.is_at_least(max(own_digits + 2, convincing_digits))
+}
+
+// Here and below, a guess that's too large to try is left out, so the case still gets its verdict.
+fn Failure.is_from_rounded_inputs(self) -> Bool {
+  other = doubles.answer_from_doubles(@formula, @budget) catch TooLarge(_) { return false }
+  other is some(answer) and @fits(answer)
+}
+
+fn Failure.fits_any(self, counts: Distribution, events: [Event]) -> Bool {
+  events.any(event => @fits(:chance(counts.chance(event, @budget) catch TooLarge(_) {
+    return false
+  })))
+}
+
+fn Failure.chance_cause(
+  self,
+  counts: Distribution,
+  event: Event,
+  chance: Fraction,
+  shown: Numeral,
+) -> Cause {
+  // For a tiny chance, rounding is a likelier source of 0 than a different question is.
+  if shown.significand.is_zero() {
+    if chance.leading_place() >= -double_digits {
+      return if @fits_any(counts, neighbors(event)) { :boundary } else { :early_underflow }
+    }
+
+    return if event is :more_than(_) | :between(_, _) { :cancellation } else { :early_underflow }
+  }
+
+  if @fits(:chance(chance.complement())) { return :wrong_tail }
+  if @fits_any(counts, with_other_flag(event)) { return :cumulative_flag }
+  if @fits_any(counts, neighbors(event)) { return :boundary }
+  if looks_subtracted(chance, shown) { return :cancellation }
+  if is_cut_short(chance, shown) { return :short_output }
+  @by_accuracy()
+}
+
+fn with_other_flag(event: Event) -> List<Event> {
+  match event {
+    :exactly(count) => [:at_most(count)]
+    :at_most(count) => [:exactly(count)]
+    :more_than(_) | :between(_, _) => []
+  }
+}
+
+fn neighbors(event: Event) -> List<Event> {
+  match event {
+    :exactly(count) => [:exactly(count.sub_int(1)), :exactly(count.add_int(1))]
+    :at_most(count) => [:at_most(count.sub_int(1)), :at_most(count.add_int(1))]
+    :more_than(count) => [:more_than(count.sub_int(1)), :more_than(count.add_int(1))]
+    :between(low, high) => [
+      :between(low.add_int(1), high),
+      :between(low, high.sub_int(1)),
+      :between(low.sub_int(1), high),
+      :between(low, high.add_int(1)),
+    ]
+  }
+}
+
+// The difference of two doubles near 1 is a multiple of 2^-53, which a small number seldom is by
+// chance. It keeps their errors, which are small beside 1.
+fn looks_subtracted(chance: Fraction, shown: Numeral) -> Bool {
+  value = shown.value()
+  if value.leading_place() >= -4 or value.sub(chance).leading_place() >= -11 { return false }
+  scale = Integer.from_int(grading.exact_double_limit)
+  multiple = Fraction(value.mul(Fraction.whole(scale)).to_whole(:half_even), scale)
+  grading.measure(multiple, shown).is_at_least(double_digits)
+}
+
+fn is_cut_short(exact: Fraction, shown: Numeral) -> Bool {
+  not shown.significand.is_zero()
+    and exact.shifted(-shown.exponent).to_whole(:half_up) == shown.significand
+}
+
+fn Failure.by_accuracy(self) -> Cause {
+  if @accuracy.is_at_least(convincing_digits) { :lost_precision } else { :unexplained }
+}
+
+fn Failure.inverse_cause(
+  self,
+  counts: Distribution,
+  target: Fraction,
+  count: Integer,
+  shown: Numeral,
+) -> Cause {
+  given = shown.value().to_whole(:down)
+  if Fraction.whole(given).compare(shown.value()) != 0 or given.negative { return :unexplained }
+
+  // This is the farthest of the jumps that lie between the output and the answer.
+  is_high = given.compare(count) > 0
+  jump = counts.cumulative(
+    if is_high { given.sub_int(1) } else { given },
+    @budget,
+  ) catch TooLarge(_) {
+    return :unexplained
+  }
+
+  gap = jump.sub(target).abs()
+  is_next = grading.is_off_by_one(count, shown)
+  if gap.sign() == 0 and is_next { return :missed_tie }
+  if gap.shifted(9).compare(target) <= 0 and counts.is_possible(given) { return :near_jump }
+  if is_next { :off_by_one } else { :unexplained }
+}
+
+fn Failure.count_cause(self, ways: Integer, shown: Numeral) -> Cause {
+  if shown.exponent > 0 and is_cut_short(Fraction.whole(ways), shown) { return :short_output }
+
+  // Below 2^53 a double holds the count, but a spreadsheet may still show only 15 of its digits.
+  is_rounded = grading.is_beyond_exact_doubles(ways)
+    or numeral.round(Fraction.whole(ways), 15, :half_up).value().compare(shown.value()) == 0
+  if is_rounded and shown.exponent <= 0 and @accuracy.is_at_least(double_digits) {
+    return :rounded_count
+  }
+
+  if grading.is_off_by_one(ways, shown) { :off_by_one } else { @by_accuracy() }
+}

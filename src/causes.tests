@@ -1,0 +1,61 @@
+import ./checking
+
+fn cause_of(call: Str, cell: Str) -> Text {
+  :checked(found) = checking.check(call, cell, 12, Budget {}) else return "not checked"
+  found.cause?.name else "pass"
+}
+
+test cause_of {
+  "BINOM.DIST(3,10,0.5,TRUE)", "0.828125"               => "wrong_tail"
+  "BINOM.DIST(0,2000,0.5,TRUE)", "1"                    => "wrong_tail"
+  "BINOM.DIST(3,10,0.5,TRUE)", "0.1171875"              => "cumulative_flag"
+  "BINOM.DIST(3,10,0.5,TRUE)", "0.0546875"              => "boundary"
+  "BINOM.DIST(0,10,0.5,TRUE)", "0"                      => "boundary"
+  "BINOM.DIST.RANGE(10,0.5,2,4)", "0.322265625"         => "boundary"
+  "BINOM.DIST(3,10,0.5,TRUE)", "0.3"                    => "unexplained"
+  "BINOM.DIST(3,10,0.5,TRUE)", "0.17187500003"          => "lost_precision"
+  "BINOM.DIST(3,10,0.5,TRUE)", "0.172"                  => "short_output"
+  "BINOM.DIST(1,10,0,FALSE)", "1E-20"                   => "unexplained"
+  "BINOM.DIST(11,10,0.5,TRUE)", "1"                     => "accepted_invalid"
+  "BINOM.DIST(600,1200,0.5,FALSE)", "#NUM!"             => "needless_error"
+  "BINOM.DIST(100,1200,0.5,FALSE)", "0"                 => "early_underflow"
+  "BINOM.DIST(0,2000,0.5,TRUE)", "0"                    => "beyond_doubles"
+  "BINOM.DIST.RT(90,100,0.3)", "0"                      => "cancellation"
+  "BINOM.DIST.RT(9,10,0.1)", "1.000000082740371E-10"    => "cancellation"
+  "BINOM.DIST(0,1,0.999999999999999,FALSE)", "9.99200722162641E-16" => "input_rounding"
+  "NEGBINOM.INV(1,0.5,0.99999999999999999999)", "#NUM!" => "input_rounding"
+
+  "BINOM.INV(10,0.5,0.171875)", "4"                     => "missed_tie"
+  "BINOM.INV(10,0.5,0.171875000000001)", "3"            => "near_jump"
+  "BINOM.INV(10,0.5,0.171874999999999)", "4"            => "near_jump"
+  "BINOM.INV(100,0.5,1)", "88"                          => "near_jump"
+  "BINOM.INV(10,0.5,0.17187500000000000001)", "3"       => "input_rounding"
+  "BINOM.INV(10,0.5,0.1)", "2"                          => "off_by_one"
+  "BINOM.INV(10,0.5,0.1)", "7"                          => "unexplained"
+  "BINOM.INV(10,0.5,0.1)", "3.5"                        => "unexplained"
+  "NEGBINOM.INV(1,0.5,0.1)", "1E15"                     => "unexplained"
+
+  "FACT(171)", "Infinity"                               => "beyond_doubles"
+  "COMBIN(200,3)", "#NUM!"                              => "needless_error"
+  "COMBIN(5,2)", "9"                                    => "off_by_one"
+  "COMBIN(5,2)", "9.999999999999998"                    => "lost_precision"
+  "COMBIN(50,25)", "1.26411E+14"                        => "short_output"
+  "FACT(18)", "6402373705728001"                        => "off_by_one"
+  "COMBIN(55,27)", "3824345300380220"                   => "pass"
+  "PERMUTATIONA(3,33)", "5559060566555520"              => "rounded_count"
+  "COMBIN(60,30)", "118264581564861420"                 => "rounded_count"
+}
+
+data Guess { significand: Int, exponent: i8 }
+
+test "any wrong number gets a cause" (guess: Guess) {
+  call = each(
+    "BINOM.DIST(1,4,0,FALSE)",
+    "BINOM.DIST.RANGE(4,0.1,0,0)",
+    "HYPGEOM.DIST.RT(2,3,4,5)",
+    "BINOM.INV(4,0.1,0)",
+    "COMBIN(0,0)",
+    "FACT(-1)",
+  )
+  expect cause_of(call, "{guess.significand}E{guess.exponent}") != "not checked"
+}
