@@ -6,7 +6,8 @@ import ./fraction { Fraction }
 import ./series { Factor, Series }
 
 // The counts from `least` to `most` are possible, and `chances` has a term for each, in order.
-pub type Distribution { least: Integer, most: Integer?, chances: Series } where least.sign() >= 0
+pub type Distribution { least: Integer, pub readonly most: Integer?, chances: Series }
+  where least.sign() >= 0
 
 pub type Event =
   | exactly(Integer)

@@ -3,6 +3,7 @@ import big { Integer }
 import random { Rng }
 import ./budget { Budget }
 import ./distribution { Distribution }
+import ./formula { Formula, Malformed }
 import ./fraction { Fraction }
 import ./numeral { Numeral }
 
@@ -17,7 +18,21 @@ pub data Sample { parameters: Text, counts: Distribution }
 // `kind` says what makes the case hard.
 pub data HardCase { call: Text, kind: Kind }
 
-pub type Kind = below_jump | on_jump | above_jump
+pub type Kind =
+  | below_jump
+  | on_jump
+  | above_jump
+  | lower_tail
+  | upper_tail
+  | near_certain  // A trial's chance is so near 1 that a double blurs its chance of failing.
+  | within_2_53   // The last of a run of counts that a double is sure to hold exactly.
+  | past_2_53
+  | near_overflow
+
+// Cases are judged by reading their text back, so that what's checked is what's printed.
+pub fn parse_own(call: Str, budget: Budget) -> Formula {
+  formula.parse(call, budget) catch Malformed(_) { panic("a generated formula is well formed") }
+}
 
 pub fn large(family: Family, scale: Scale, edit rng: Rng, budget: Budget) -> Sample {
   size = rng.between(scale / 2, scale)
