@@ -5,7 +5,10 @@ import system
 import ./budget { Budget, Millions }
 import ./checking
 import ./commands { Outcome, Style }
+import ./formula { Function, Malformed }
+import ./generating { Plan }
 import ./grading { Tolerance }
+import ./sampling { Scale }
 
 // Exact reference answers for a spreadsheet's counting and discrete probability functions.
 data Options {
@@ -18,13 +21,15 @@ type Command =
   | answer(formulas: Formulas, Printing)  // print the answer to each formula
   | key(file: cli.FileOrDash, Printing)  // add an answer column to a CSV file with a formula column
   | check(file: cli.FileOrDash, Checking)  // grade a CSV file with formula and output columns
+  // print hard cases as CSV, for these functions or the standard ones
+  | generate(functions: List<Text>, Generating)
 
 type Formulas = List<Text> where it.size > 0
-type Digits = Int where it >= 1
+type Positive = Int where it >= 1
 
 data Printing {
-  digits: Digits = checking.usual_digits,  // round a chance to N significant digits
-  fraction: Bool,                          // print a chance as a fraction in lowest terms
+  digits: Positive = checking.usual_digits,  // round a chance to N significant digits
+  fraction: Bool,                            // print a chance as a fraction in lowest terms
 }
 
 data Checking {
@@ -32,15 +37,30 @@ data Checking {
   csv: Bool,  // print every case as CSV, in place of the report
 }
 
+data Generating {
+  rounds: Positive = 5,  // make N sets of cases for each function
+  size: Scale = 1000,    // use up to N trials, or a population of up to N
+  seed: Int = 1,         // another seed gives other cases
+}
+
 Options is cli.Cli { command as "COMMAND" }
 Printing is cli.Cli
 Checking is cli.Cli
+Generating is cli.Cli
 
 fn Printing.style(self) -> Style {
   if @fraction { :fraction } else { :rounded(@digits) }
 }
 
 fn read_all(file: cli.FileOrDash) -> List<u8> { io.reader_or_stdin(file.path()).read_all() }
+
+fn named(titles: [Text]) -> List<Function> {
+  if titles.is_empty() {
+    return Function.all.filter(function => function.origin is :standard)
+  }
+
+  titles.map(title => Function.from_title(title) else fail Malformed.unknown_function(title))
+}
 
 fn run(options: Options) -> Outcome {
   allowed = Budget { million_digits: options.max_work }
@@ -53,6 +73,16 @@ fn run(options: Options) -> Outcome {
       if wanted.csv { :csv } else { :report },
       allowed,
     )
+    :generate(titles, wanted) => {
+      plan = Plan {
+        functions: named(titles),
+        rounds: wanted.rounds,
+        scale: wanted.size,
+        seed: wanted.seed,
+      }
+
+      Outcome { output: generating.to_csv(plan, allowed) }
+    }
   }
 }
 

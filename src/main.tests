@@ -109,6 +109,28 @@ test "a case that can't be checked isn't a pass" with scenarios {
   })
 }
 
+test "generate gives each case once, with its answer and room for an output" with scenarios {
+  with_tool(() => {
+    expect run_command("generate fact").stdout.starts_with("""
+      formula,kind,answer,answer_from_doubles,output
+      FACT(18),within_2_53,6402373705728000,,
+      FACT(19),past_2_53,121645100408832000,,
+      FACT(170),near_overflow,7257415615307998967
+      """)
+    expect run_command("generate fact").stdout.lines().size == 4
+    expect run_command("generate SUM") == refused("there's no function named 'SUM'")
+    expect run_command("generate --size 99").exit_code == 2
+  })
+}
+
+test "a seed repeats its cases, and more rounds only add to them" with scenarios {
+  with_tool(() => {
+    first = run_command("generate COMBIN --rounds 1").stdout
+    expect run_command("generate COMBIN --rounds 2").stdout.starts_with(first)
+    expect run_command("generate COMBIN --rounds 1 --seed 2").stdout != first
+  })
+}
+
 test "a file that can't be used is refused" with scenarios {
   with_tool(() => {
     expect run_command("key missing") == refused("\"missing\": no such file or folder")
