@@ -1,5 +1,22 @@
 #!/bin/sh
-# Tests the built program, $PROGRAM. It runs in an empty folder.
+# Runs large inputs through the built program, $PROGRAM. It runs in an empty folder.
 set -e
 
-"$PROGRAM" --help | grep -q usage
+expect_answer() {
+  got=$("$PROGRAM" answer "$1")
+  [ "$got" = "$2" ] || { echo "$1: expected $2, but got $got"; exit 1; }
+}
+
+# These answers follow from symmetry, and each is a sum of up to half a million terms.
+expect_answer 'BINOM.DIST(500000,1000001,0.5,TRUE)' 0.5
+expect_answer 'BINOM.INV(1000001,0.5,0.5)' 500000
+expect_answer 'BINOM.INV(1000001,0.5,0.5000000000000000000000000000001)' 500001
+expect_answer 'NEGBINOM.DIST(199999,200000,0.5,TRUE)' 0.5
+expect_answer 'HYPGEOM.DIST(50000,100001,500000000,1000000000,TRUE)' 0.5
+
+# 100,000! has 456,574 digits, and then there's a newline.
+[ "$("$PROGRAM" answer 'FACT(100000)' | wc -c)" -eq 456575 ]
+
+{ echo formula,output; yes '"BINOM.DIST(50,101,0.5,TRUE)",0.5' | head -n 100000; } > many.csv
+"$PROGRAM" check many.csv > report
+grep -q '^100,000 cases: 100,000 passed' report

@@ -1,0 +1,114 @@
+#!/usr/bin/env python3
+"""Compares the built program with the textbook formulas, in Python's own exact arithmetic."""
+import csv
+import decimal
+import io
+import itertools
+import math
+import os
+import subprocess
+import sys
+from fractions import Fraction
+from math import comb
+
+sys.set_int_max_str_digits(0)
+
+
+def run(*arguments, input=None, exit_code=0):
+    done = subprocess.run(
+        [os.environ["PROGRAM"], *arguments], input=input, capture_output=True, text=True
+    )
+    assert done.returncode == exit_code, (arguments, done.returncode, done.stderr)
+    return list(csv.DictReader(io.StringIO(done.stdout)))
+
+
+def to_csv(rows):
+    text = io.StringIO()
+    csv.writer(text).writerows([("formula", "output"), *rows])
+    return text.getvalue()
+
+
+COUNTS = {
+    "FACT": math.factorial,
+    "FACTDOUBLE": lambda n: math.prod(range(n, 0, -2)),
+    "COMBIN": comb,
+    "COMBINA": lambda n, k: comb(n + k - 1, k),
+    "PERMUT": math.perm,
+    "PERMUTATIONA": pow,
+    "MULTINOMIAL": lambda *ks: math.factorial(sum(ks)) // math.prod(map(math.factorial, ks)),
+}
+MASSES = {
+    "BINOM": lambda k, n, p: comb(n, k) * p**k * (1 - p) ** (n - k),
+    "NEGBINOM": lambda k, r, p: comb(k + r - 1, k) * p**r * (1 - p) ** k,
+    "HYPGEOM": lambda k, n, m, size: Fraction(comb(m, k) * comb(size - m, n - k), comb(size, n)),
+}
+OLD_NAMES = {
+    "BINOMDIST": "BINOM.DIST",
+    "CRITBINOM": "BINOM.INV",
+    "NEGBINOMDIST": "NEGBINOM.DIST",
+    "HYPGEOMDIST": "HYPGEOM.DIST",
+}
+FUNCTIONS = [
+    *COUNTS,
+    *OLD_NAMES,
+    *(f"{family}.{form}" for family in MASSES for form in ("DIST", "DIST.RT", "INV")),
+    "BINOM.DIST.RANGE",
+]
+
+
+def answer(formula, read=Fraction):
+    name, inside = formula.rstrip(")").split("(")
+    words = [word for word in inside.split(",") if word not in ("TRUE", "FALSE")]
+    given = [int(word) if word.isdigit() else read(word) for word in words]
+    if name in COUNTS:
+        return COUNTS[name](*given)
+    family, form = OLD_NAMES.get(name, name).split(".", 1)
+    mass = MASSES[family]
+    if form == "INV":
+        totals = itertools.accumulate(mass(k, *given[:-1]) for k in itertools.count())
+        return next(k for k, total in enumerate(totals) if total >= given[-1])
+    if form == "DIST.RANGE":
+        return sum(mass(k, *given[:2]) for k in range(given[2], given[3] + 1))
+    if form == "DIST" and "TRUE" not in inside:
+        return mass(*given)
+    below = sum(mass(k, *given[1:]) for k in range(given[0] + 1))
+    return 1 - below if form == "DIST.RT" else below
+
+
+def printed(value):
+    if isinstance(value, int):
+        return value
+    return Fraction(decimal.Context(prec=17).divide(value.numerator, value.denominator))
+
+
+cases = run("generate", "--size", "120", "--rounds", "2", *FUNCTIONS)
+exact = {case["formula"]: answer(case["formula"]) for case in cases}
+assert len(exact) == len(cases) > 200
+for case in cases:
+    assert Fraction(case["answer"]) == printed(exact[case["formula"]]), case
+
+for row in run("key", "-", "--fraction", input=to_csv((formula, "") for formula in exact)):
+    assert row["answer"] == str(exact[row["formula"]]), row
+
+# A product that rounds each exact answer to a double passes.
+best = [(f, v if isinstance(v, int) and v <= 2**53 else f"{float(v):.14E}") for f, v in exact.items()]
+for row in run("check", "-", "--csv", input=to_csv(best)):
+    value = exact[row["formula"]]
+    error = abs(Fraction(row["output"]) - value)
+    digits = "exact" if error == 0 else str(len(str(value // error)) - 1)
+    assert row["correct_digits"] == digits, row
+
+# A product whose whole numbers are all one too high fails every time.
+high = [(formula, value + 1) for formula, value in exact.items() if isinstance(value, int)]
+for row in run("check", "-", "--csv", "--tolerance", "1", input=to_csv(high), exit_code=1):
+    assert row["verdict"] == "fail", row
+
+# The hunt finds cases that doubles get wrong, and a product that does so is told why.
+fragile = [case for case in cases if case["answer_from_doubles"]]
+assert {"near_certain", "below_jump", "above_jump"} <= {case["kind"] for case in fragile}
+for case in fragile:
+    from_doubles = answer(case["formula"], read=lambda word: Fraction(float(word)))
+    assert Fraction(case["answer_from_doubles"]) == printed(from_doubles), case
+outputs = to_csv((case["formula"], case["answer_from_doubles"]) for case in fragile)
+for row in run("check", "-", "--csv", input=outputs, exit_code=1):
+    assert row["cause"] == "input_rounding", row
