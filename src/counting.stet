@@ -61,7 +61,6 @@ pub fn combinations(n: Integer, k: Integer, budget: Budget) -> Integer {
   fewer = if k.compare(rest) <= 0 { k } else { rest }
   proof pascal_is_symmetric(n.value(), k.value())
   proof pascal_by_products(n.value(), fewer.value())
-  proof factorial_is_positive(fewer.value(), fewer.value())
   Fraction(permutations(n, fewer, budget), factorial(fewer, budget)).to_whole(:down)
 }
 
@@ -95,11 +94,6 @@ proof fn descending_splits(top: Int, step: Int, first: Int, second: Int) {
   if second > 0 { descending_splits(top, step, first, second - 1) }
 }
 
-proof fn factorial_is_positive(n: Int, count: Int) {
-  require count <= n
-  claim descending(n, 1, count) > 0
-}
-
 proof fn pascal_ends(n: Int, k: Int) {
   require 0 <= n <= k
   decreases n
@@ -131,13 +125,9 @@ proof fn pascal_by_products(n: Int, k: Int) {
   if k > 0 {
     descending_splits(n, 1, 1, k - 1)
     descending_splits(k, 1, 1, k - 1)
-    prove descending(n, 1, k) == n * descending(n - 1, 1, k - 1)
-    prove descending(k, 1, k) == k * descending(k - 1, 1, k - 1)
     if n > 0 {
       pascal_by_products(n - 1, k - 1)
       pascal_by_products(n - 1, k)
-      prove pascal(n - 1, k - 1) * descending(k, 1, k) == k * descending(n - 1, 1, k - 1)
-      prove pascal(n - 1, k) * descending(k, 1, k) == (n - k) * descending(n - 1, 1, k - 1)
     }
   }
 }

@@ -118,7 +118,10 @@ fn grade_loosely(exact: Fraction, shown: Numeral, tolerance: Tolerance) -> Grade
 
   accuracy = measure(exact, shown)
   if accuracy is :digits(digits) {
+    // Enough digits are within the tolerance.
     proof within_fewer_digits(exact.top(), exact.bottom(), shown, tolerance, digits)
+
+    // Too few are outside it.
     proof within_fewer_digits(exact.top(), exact.bottom(), shown, digits + 1, tolerance)
   }
 
@@ -149,8 +152,5 @@ proof fn within_fewer_digits(top: Int, bottom: Int, shown: Numeral, fewer: Int, 
     is_within(top, bottom, shown, fewer)
   }
 
-  if 0 <= fewer <= more {
-    big.exponents_add(10, fewer, more - fewer)
-    mul_monotonic(ten_to(fewer), ten_to(more), miss(top, bottom, shown))
-  }
+  if 0 <= fewer <= more { big.exponents_add(10, fewer, more - fewer) }
 }

@@ -174,7 +174,6 @@ proof fn fewer_terms_fall_short(series: Series, count: Int, target: Fraction) {
 
   if count > 0 {
     spec term = target.bottom() * series.first.top() * series.gain_over(0, count - 1)
-    prove term >= 0
     prove series.shortfall(count, target)
       == (series.shortfall(count - 1, target) - term) * series.loss_at(count - 1)
     fewer_terms_fall_short(series, count - 1, target)
