@@ -51,13 +51,19 @@ pub spec fn is_within(top: Int, bottom: Int, shown: Numeral, digits: Int) -> Boo
   miss(top, bottom, shown) * ten_to(digits) <= top.abs() * shown.bottom()
 }
 
-pub fn measure(exact: Fraction, shown: Numeral) -> Accuracy {
-  claim (result is :exact) == (miss(exact.top(), exact.bottom(), shown) == 0)
-  claim if result is :digits(digits) {
-    digits >= 0
-      and (digits == 0 or is_within(exact.top(), exact.bottom(), shown, digits))
-      and not is_within(exact.top(), exact.bottom(), shown, digits + 1)
+// Whether `shown` has just that many correct digits, no more and no fewer.
+pub spec fn is_accuracy(accuracy: Accuracy, top: Int, bottom: Int, shown: Numeral) -> Bool {
+  match accuracy {
+    :exact => miss(top, bottom, shown) == 0
+    :digits(digits) => digits >= 0
+      and miss(top, bottom, shown) != 0
+      and (digits == 0 or is_within(top, bottom, shown, digits))
+      and not is_within(top, bottom, shown, digits + 1)
   }
+}
+
+pub fn measure(exact: Fraction, shown: Numeral) -> Accuracy {
+  claim is_accuracy(result, exact.top(), exact.bottom(), shown)
 
   value = shown.value()
   error = value.numerator.mul(exact.denominator).sub(exact.numerator.mul(value.denominator)).abs()
@@ -81,6 +87,7 @@ pub fn grade(answer: Answer, output: Output, tolerance: Tolerance) -> Grade {
 
   claim if answer is :chance(chance) and output is :number(shown) {
     result.passes == is_within(chance.top(), chance.bottom(), shown, tolerance)
+      and is_accuracy(result.accuracy, chance.top(), chance.bottom(), shown)
   }
 
   claim if answer is :whole(whole) and output is :number(shown) {
@@ -91,6 +98,10 @@ pub fn grade(answer: Answer, output: Output, tolerance: Tolerance) -> Grade {
       } else {
         miss(whole.value(), 1, shown) == 0
       }
+  }
+
+  claim if answer is :whole(whole) and output is :number(shown) {
+    is_accuracy(result.accuracy, whole.value(), 1, shown)
   }
 
   // However it's written, an output that's one above or below a whole answer fails.
@@ -115,6 +126,7 @@ pub fn grade(answer: Answer, output: Output, tolerance: Tolerance) -> Grade {
 
 fn grade_loosely(exact: Fraction, shown: Numeral, tolerance: Tolerance) -> Grade {
   claim result.passes == is_within(exact.top(), exact.bottom(), shown, tolerance)
+  claim is_accuracy(result.accuracy, exact.top(), exact.bottom(), shown)
 
   accuracy = measure(exact, shown)
   if accuracy is :digits(digits) {
