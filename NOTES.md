@@ -13,3 +13,15 @@
 5. An output never gets credit for more correct digits than it has, and one that's within the tolerance isn't failed, unless it has to be exact.
 6. A case that couldn't be checked never counts as a pass.
 7. The cases that are generated around a jump really are on either side of it.
+
+## Other rules that a user would notice
+- Function names and column names ignore case, and a formula may begin with `=`. Arguments may be separated by semicolons, but a decimal comma is refused.
+- A negative count is invalid even if dropping its fraction would give 0. Any `cumulative` but 0 means TRUE.
+- A count of 0 is the smallest, so an inverse at a target of 0 is 0 even where that count can't happen.
+- An output is an error if it's `#` and a letter, begins with `Err:`, or is NaN or an infinity. A blank or unreadable output, such as `#####`, isn't checked, and the run exits with 2. So does a file with no cases.
+- An answer outside a double's range is still the answer, so an output of 0 or an error fails, in a group of its own.
+- If the answer is 0, only an output of 0 passes.
+- `key` and `check --csv` keep a file's other columns, replace any that have the names of their own, and drop blank rows.
+- `answer` prints an empty line for a formula that it can't answer.
+- A cause that would take more than `--max-work` to try isn't tried, so such a failure may get a vaguer one.
+- `generate` repeats its cases for the same seed and size, gives no formula twice, and prints nothing if one of them is over `--max-work`.

@@ -1,3 +1,102 @@
 # answerkey
 
-Exact reference answers for a spreadsheet's counting and discrete probability functions.
+Exact reference answers for a spreadsheet's counting and discrete probability functions. It reads decimals exactly, works in fractions and rounds once, to print. It also grades a product's outputs in correct digits, groups the failures by likely cause, and generates cases where rounding could change the result.
+
+Build it with `stet release -o out/answerkey`, and put out/ on your PATH.
+
+## Get an answer
+
+    $ answerkey answer 'BINOM.DIST(0,2000,0.5,TRUE)' 'BINOM.INV(3,0.8,0.488)'
+    8.7098098162172167E-603
+    2
+    $ answerkey answer --fraction 'HYPGEOM.DIST(1,4,8,20,FALSE)'
+    352/969
+
+A chance has 17 significant digits, or `--digits N`, and a tie rounds to even. A whole number is printed in full. `answerkey key FILE` prints a CSV file that has a `formula` column with an `answer` column added. `-` is standard input.
+
+## Check a product
+
+Give it a CSV file with `formula` and `output` columns. Export the outputs with all their digits.
+
+    $ cat cases.csv
+    formula,output
+    "COMBIN(100,50)",1.00891344545564E+29
+    "BINOM.INV(10,0.5,0.171875)",4
+    "BINOM.DIST.RANGE(100,0.3,90,100)",0
+    $ answerkey check cases.csv
+    3 cases: 1 passed, 2 failed. The tolerance is 12 correct digits.
+
+    function          checked  failed  fewest digits
+    COMBIN                  1       0             14
+    BINOM.DIST.RANGE        1       1              0
+    BINOM.INV               1       1              0
+
+    Missed tie: 1 failure
+    The cumulative chance equals the target, and the inverse went past it. Look for > in place of >=.
+    line  formula                     output  answer  digits
+       3  BINOM.INV(10,0.5,0.171875)  4       3            0
+
+    Cancellation: 1 failure
+    A small chance seems to come from subtracting two that are near 1.
+    line  formula                           output  answer                  digits
+       4  BINOM.DIST.RANGE(100,0.3,90,100)  0       4.4774821149017187E-36       0
+
+- An output has *d* correct digits if its error is at most 10^-*d* of the answer. So a perfect output that's shown to 15 digits may have 14. A chance passes with 12, or `--tolerance N`.
+- A count or an inverse has to be exact. The one exception is a count above 2^53 whose output stops short of its units digit, as COMBIN's does above. That's held to the tolerance, and still fails if it's off by one.
+- Where the arguments are invalid, the answer is `#NUM!`, and any error passes.
+- `--csv` prints every case, with its `answer`, `correct_digits`, `verdict` and `cause`.
+- A cause is a guess, and never changes a verdict. [src/causes.stet](src/causes.stet) lists them.
+
+The exit code is 0 if all is well, 1 if an output failed, 2 if any input couldn't be read or computed, and 3 if output was lost.
+
+## Generate hard cases
+
+    answerkey generate > hard.csv
+    answerkey generate BINOM.INV HYPGEOM.INV --size 5000 --rounds 20 --seed 7 > inverses.csv
+
+Fill in the empty `output` column from your product, and check the file. The `kind` column says why each case is hard:
+
+| Kind | The case |
+|-|-|
+| `below_jump`, `on_jump`, `above_jump` | An inverse, with 15-digit targets around a point where its answer jumps |
+| `lower_tail`, `upper_tail` | A chance between 1E-300 and 1E-6 |
+| `near_certain` | Trials whose chance is so near 1 that a double blurs it |
+| `within_2_53`, `past_2_53`, `near_overflow` | A count at the end of a double's exact whole numbers, or of its range |
+
+`answer_from_doubles` is filled in where merely storing the arguments as doubles changes the answer enough to fail. A product that works in doubles can be expected to fail those cases.
+
+## Functions
+
+| Counting | Repeated trials | Draws without replacement |
+|-|-|-|
+| FACT(n) | BINOM.DIST(k, trials, p, cumulative) | HYPGEOM.DIST(k, draws, marked, population, cumulative) |
+| FACTDOUBLE(n) | BINOM.DIST.RANGE(trials, p, low, [high]) | HYPGEOM.DIST.RT(k, draws, marked, population) † |
+| COMBIN(n, k) | BINOM.DIST.RT(k, trials, p) † | HYPGEOM.INV(draws, marked, population, target) † |
+| COMBINA(n, k) | BINOM.INV(trials, p, target) | |
+| PERMUT(n, k) | NEGBINOM.DIST(failures, successes, p, cumulative) | |
+| PERMUTATIONA(n, k) | NEGBINOM.DIST.RT(failures, successes, p) † | |
+| MULTINOMIAL(a, b, …) | NEGBINOM.INV(successes, p, target) † | |
+
+The older BINOMDIST, CRITBINOM, NEGBINOMDIST and HYPGEOMDIST work too. The usual spreadsheets lack those marked †, and `generate` only makes cases for them, or for an older name, if you name them. `.RT` is the chance of *more than* the count. An inverse is the smallest count whose cumulative chance reaches the target.
+
+An argument is a decimal, a ratio such as 1/6, TRUE or FALSE. A count's fraction is dropped. These are invalid:
+- a negative count, or a p or a target outside 0 to 1;
+- choosing more than there are, counting more successes than trials or draws, more draws or marked items than the population, or low above high;
+- COMBINA(0, k) unless k is 0;
+- a negative binomial with 0 successes or a p of 0, and its inverse at 1 unless p is 1.
+
+Any other count that can't happen has a chance of 0.
+
+A million trials take about a second, and ten million about ten. `--fraction` is far slower at such sizes. A case that needs numbers of more than roughly 50 million digits is reported and left out, unless you raise `--max-work`.
+
+## What's proved, and what's only tested
+
+Proved, for every call that returns:
+- The digits of a chance come from one rounding of the exact fraction. Writing them out as text is only tested.
+- Factorials and permutations equal their plain products, and combinations equal Pascal's triangle.
+- The fast sum of a distribution's chances equals adding them one at a time, and an inverse is the smallest count at which that sum reaches the target. That a formula is given the right chances, and the right ones to add, is only tested.
+- Given an answer and an output, the count of correct digits is exact, and a chance passes exactly when it's within the tolerance. 0 never passes for a chance above 0. A whole number passes just as described above, and never if it's off by one.
+- `check` chooses exit code 0 only if there are cases and each was found to pass.
+- The targets around a jump are strictly below it, exactly on it and strictly above it. That their answers are one apart is checked for each jump as it's generated.
+
+Only tested: reading numbers, formulas and CSV; which arguments are invalid; the other counting functions; right tails and ranges; lowest terms; the causes; and the other generated cases. Small distributions are compared with a list of every outcome, and generated cases for every function with a separate implementation in Python (test/reference.py).
