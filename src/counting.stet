@@ -42,6 +42,9 @@ pub fn factorial(n: Integer, budget: Budget) -> Integer {
 // n * (n - 2) * (n - 4) * …, down to 1 or 2.
 pub fn double_factorial(n: Integer, budget: Budget) -> Integer {
   require n.sign() >= 0
+  claim if succeeds {
+    result.value() == descending(n.value(), 2, (n.value() + 1) / 2)
+  }
 
   product(n, 2, budget.allow(n.add_int(1).shr(1), largest: n))
 }
@@ -64,12 +67,31 @@ pub fn combinations(n: Integer, k: Integer, budget: Budget) -> Integer {
   Fraction(permutations(n, fewer, budget), factorial(fewer, budget)).to_whole(:down)
 }
 
+// The product of the sizes' factorials.
+pub spec fn orders_within(sizes: [Int]) -> Int {
+  last = sizes.last() else return 1
+  orders_within(sizes[..sizes.size - 1]) * descending(last, 1, last)
+}
+
+// Whether `ways` is (a + b + …)! / (a! * b! * …).
+pub spec fn is_multinomial(ways: Int, sizes: [Int]) -> Bool {
+  ways * orders_within(sizes) == descending(sizes.sum(), 1, sizes.sum())
+}
+
 // The number of ways to deal items into groups of these sizes.
 pub fn multinomial(sizes: [Integer], budget: Budget) -> Integer {
   require sizes.all(size => size.sign() >= 0)
+  claim if succeeds {
+    is_multinomial(result.value(), sizes.map(size => size.value()))
+  }
 
+  spec values = sizes.map(size => size.value())
   var total = Integer.from_int(0), ways = Integer.from_int(1)
-  for size in sizes {
+  for at, size in sizes {
+    invariant total.value() == values[..at].sum() and total.value() >= 0
+    invariant is_multinomial(ways.value(), values[..at])
+
+    proof one_more_group(ways.value(), values, at)
     total = total.add(size)
     ways = ways.mul(combinations(total, size, budget))
   }
@@ -79,6 +101,9 @@ pub fn multinomial(sizes: [Integer], budget: Budget) -> Integer {
 
 pub fn power(base: Integer, exponent: Integer, budget: Budget) -> Integer {
   require base.sign() >= 0, exponent.sign() >= 0
+  claim if succeeds { result.value() == big.power(base.value(), exponent.value()) }
+
+  proof powers_of_0_and_1(exponent.value())
 
   // 0 and 1 stay as they are, however large the exponent.
   if base.magnitude.bit_length() <= 1 and not exponent.is_zero() { return base }
@@ -130,4 +155,26 @@ proof fn pascal_by_products(n: Int, k: Int) {
       pascal_by_products(n - 1, k)
     }
   }
+}
+
+proof fn one_more_group(ways: Int, sizes: [Int], at: Int) {
+  require 0 <= at < sizes.size, sizes[at] >= 0, sizes[..at].sum() >= 0
+  require is_multinomial(ways, sizes[..at])
+  claim sizes[..at + 1].sum() == sizes[..at].sum() + sizes[at]
+  claim is_multinomial(ways * pascal(sizes[..at].sum() + sizes[at], sizes[at]), sizes[..at + 1])
+
+  (before, size) = (sizes[..at].sum(), sizes[at])
+  pascal_by_products(before + size, size)
+  descending_splits(before + size, 1, size, before)
+  prove sizes[..at + 1][..at] == sizes[..at]
+  prove sizes[..at + 1].sum() == before + size
+  prove orders_within(sizes[..at + 1]) == orders_within(sizes[..at]) * descending(size, 1, size)
+}
+
+pub proof fn powers_of_0_and_1(exponent: Int) {
+  decreases exponent
+  claim big.power(1, exponent) == 1
+  claim exponent <= 0 or big.power(0, exponent) == 0
+
+  if exponent > 0 { powers_of_0_and_1(exponent - 1) }
 }
