@@ -68,11 +68,20 @@ pub fn Fraction.to_whole(self, rounding: Round) -> Integer {
 }
 
 pub fn Fraction.in_lowest_terms(self) -> Fraction {
+  // The value stays the same. That no common factor is left is only tested.
+  claim result.top() * @bottom() == @top() * result.bottom()
+
   common = @numerator.magnitude.gcd(@denominator.magnitude).to_integer()
-  Fraction(
-    Fraction(@numerator, common).to_whole(:down),
-    Fraction(@denominator, common).to_whole(:down),
-  )
+  Fraction(divide_exactly(@numerator, common), divide_exactly(@denominator, common))
+}
+
+// The library's gcd isn't proved, so this checks that it left no remainder.
+fn divide_exactly(number: Integer, factor: Integer) -> Integer {
+  claim result.value() * factor.value() == number.value()
+
+  division = number.div_rem_truncated(factor) else panic("a common factor isn't 0")
+  if not division.remainder.is_zero() { panic("a common factor divides both numbers") }
+  division.quotient
 }
 
 // 10 to the power `n`, or 1 if `n` is negative.

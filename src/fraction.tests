@@ -15,3 +15,11 @@ test "the leading place changes exactly at each power of ten" (place: i8) {
   expect power.leading_place() == place
   expect power.mul(Fraction.from_int(1).shifted(-40).complement()).leading_place() == Int(place) - 1
 }
+
+test "lowest terms match those of plain Ints" (top: i32, bottom: u32, shared_factor: u16) {
+  (above, below) = (Int(top), Int(bottom) + 1)
+  padding = Integer.from_int(Int(shared_factor) + 1).pow(9)
+  lowest = Fraction(padding.mul_int(above), padding.mul_int(below)).in_lowest_terms()
+  expect lowest.numerator.to_int() == above / above.gcd(below)
+  expect lowest.denominator.to_int() == below / above.gcd(below)
+}
