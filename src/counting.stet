@@ -110,7 +110,7 @@ pub fn power(base: Integer, exponent: Integer, budget: Budget) -> Integer {
   base.pow(budget.allow(exponent, largest: base))
 }
 
-proof fn descending_splits(top: Int, step: Int, first: Int, second: Int) {
+pub proof fn descending_splits(top: Int, step: Int, first: Int, second: Int) {
   require first >= 0, second >= 0
   decreases second
   claim descending(top, step, first + second)
@@ -119,7 +119,7 @@ proof fn descending_splits(top: Int, step: Int, first: Int, second: Int) {
   if second > 0 { descending_splits(top, step, first, second - 1) }
 }
 
-proof fn pascal_ends(n: Int, k: Int) {
+pub proof fn pascal_ends(n: Int, k: Int) {
   require 0 <= n <= k
   decreases n
   claim pascal(n, k) == if k == n { 1 } else { 0 }
@@ -130,7 +130,7 @@ proof fn pascal_ends(n: Int, k: Int) {
   }
 }
 
-proof fn pascal_is_symmetric(n: Int, k: Int) {
+pub proof fn pascal_is_symmetric(n: Int, k: Int) {
   require 0 <= k <= n
   decreases n
   claim pascal(n, k) == pascal(n, n - k)
@@ -142,7 +142,7 @@ proof fn pascal_is_symmetric(n: Int, k: Int) {
   }
 }
 
-proof fn pascal_by_products(n: Int, k: Int) {
+pub proof fn pascal_by_products(n: Int, k: Int) {
   require n >= 0, k >= 0
   decreases n
   claim pascal(n, k) * descending(k, 1, k) == descending(n, 1, k)

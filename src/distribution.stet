@@ -1,13 +1,40 @@
 // The binomial, negative binomial and hypergeometric distributions.
-import big { Integer }
+part proofs/terms
+
+import big { Integer, power }
 import ./budget { Budget }
-import ./counting
+import ./counting { descending, pascal }
 import ./fraction { Fraction }
 import ./series { Factor, Series }
+import ./textbook { Count, Law }
 
 // The counts from `least` to `most` are possible, and `chances` has a term for each, in order.
-pub type Distribution { least: Integer, pub readonly most: Integer?, chances: Series }
-  where least.sign() >= 0
+pub type Distribution {
+  least: Integer,
+  pub readonly most: Integer?,
+  chances: Series,
+  pub readonly law: ProofOnly<Law>,
+} where least.sign() >= 0
+  // Every count, however large, has the chance that the textbook gives it.
+  claim @law.is_valid()
+  claim every k: Count { agrees_at(k.value, @law, @least.value(), @most, @chances) }
+
+spec fn agrees_at(k: Int, law: Law, least: Int, most: Integer?, chances: Series) -> Bool {
+  is_right = if k < least { law.ways(k) == 0 } else { is_term(k - least, law, least, chances) }
+  ends_at_most = if most is some(last) {
+    k < last.value() or law.ways_up_to(k) == law.outcomes(k)
+  } else {
+    law.ways_up_to(k) < law.outcomes(k)
+  }
+
+  is_right and ends_at_most
+}
+
+// Whether term `index` is the textbook's chance of the count least + index.
+spec fn is_term(index: Int, law: Law, least: Int, chances: Series) -> Bool {
+  chances.term_top(index) * law.outcomes(least + index)
+    == law.ways(least + index) * chances.term_bottom(index)
+}
 
 pub type Event =
   | exactly(Integer)
@@ -20,34 +47,47 @@ pub fn is_chance(value: Fraction) -> Bool { value.sign() >= 0 and value.compleme
 // The number of successes in `trials`.
 pub fn binomial(trials: Integer, chance: Fraction, budget: Budget) -> Distribution {
   require trials.sign() >= 0, is_chance(chance)
+  spec law = Law.binomial(trials.value(), chance.top(), chance.bottom())
+  claim if succeeds { result.law == law }
 
   success = chance.in_lowest_terms()
   failure = success.complement()
-  if success.sign() == 0 { return certain(Integer.from_int(0)) }
-  if failure.sign() == 0 { return certain(trials) }
+  if success.sign() == 0 { return certain(Integer.from_int(0), proof_only(law)) }
+  if failure.sign() == 0 { return certain(trials, proof_only(law)) }
+  spec lowest = success
   chances = Series {
     first: in_a_row(failure, trials, budget),
     gains: (Factor { start: trials, step: -1 }, Factor { start: success.numerator }),
     loss: Factor { start: failure.numerator },
   }
 
-  Distribution { least: Integer.from_int(0), most: trials, chances }
+  prove every k: Count { agrees_at(k.value, law, 0, trials, chances) } by {
+    trials_agree(k.value, trials, chance, lowest, chances)
+  }
+
+  Distribution { least: Integer.from_int(0), most: trials, chances, law: proof_only(law) }
 }
 
 // The number of failures before there have been this many successes.
 pub fn negative_binomial(successes: Integer, chance: Fraction, budget: Budget) -> Distribution {
   require successes.sign() > 0, is_chance(chance), chance.sign() > 0
+  spec law = Law.negative_binomial(successes.value(), chance.top(), chance.bottom())
+  claim if succeeds { result.law == law }
 
   success = chance.in_lowest_terms()
   failure = success.complement()
-  if failure.sign() == 0 { return certain(Integer.from_int(0)) }
+  if failure.sign() == 0 { return certain(Integer.from_int(0), proof_only(law)) }
   chances = Series {
     first: in_a_row(success, successes, budget),
     gains: (Factor { start: successes, step: 1 }, Factor { start: failure.numerator }),
     loss: Factor { start: failure.denominator },
   }
 
-  Distribution { least: Integer.from_int(0), most: none, chances }
+  prove every k: Count { agrees_at(k.value, law, 0, none, chances) } by {
+    waiting_agrees(k.value, successes.value(), chance, success, chances)
+  }
+
+  Distribution { least: Integer.from_int(0), most: none, chances, law: proof_only(law) }
 }
 
 // The number of marked items among `draws` that are drawn without replacement.
@@ -59,6 +99,8 @@ pub fn hypergeometric(
 ) -> Distribution {
   require draws.sign() >= 0, draws.compare(population) <= 0
   require marked.sign() >= 0, marked.compare(population) <= 0
+  spec law = Law.hypergeometric(draws.value(), marked.value(), population.value())
+  claim if succeeds { result.law == law }
 
   // If some marked items have to be drawn, then each further one that's drawn leaves one more
   // unmarked item behind. So count those, which start from 0.
@@ -81,10 +123,18 @@ pub fn hypergeometric(
     loss: Factor { start: others.sub(fewer).add_int(1), step: 1 },
   }
 
-  Distribution { least, most: least.add(fewer), chances }
+  most = least.add(fewer)
+  prove every k: Count { agrees_at(k.value, law, least.value(), most, chances) } by {
+    draws_agree(k.value, draws.value(), marked.value(), population.value(), most, chances)
+  }
+
+  Distribution { least, most, chances, law: proof_only(law) }
 }
 
-fn certain(count: Integer) -> Distribution {
+fn certain(count: Integer, law: ProofOnly<Law>) -> Distribution {
+  proved require is_certain(count.value(), law)
+  claim result.law == law
+
   nothing = Factor { start: Integer.from_int(0) }
   chances = Series {
     first: Fraction.from_int(1),
@@ -92,10 +142,17 @@ fn certain(count: Integer) -> Distribution {
     loss: Factor { start: Integer.from_int(1) },
   }
 
-  Distribution { least: count, most: count, chances }
+  prove every k: Count { agrees_at(k.value, law, count.value(), count, chances) } by {
+    certainty_agrees(k.value, count, law, chances)
+  }
+
+  Distribution { least: count, most: count, chances, law }
 }
 
 fn in_a_row(chance: Fraction, times: Integer, budget: Budget) -> Fraction {
+  claim if succeeds { result.top() == power(chance.top(), times.value()) }
+  claim if succeeds { result.bottom() == power(chance.bottom(), times.value()) }
+
   // The denominator goes first, so that the budget refuses it before any work is done.
   denominator = counting.power(chance.denominator, times, budget)
   Fraction(counting.power(chance.numerator, times, budget), denominator)

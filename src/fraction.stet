@@ -18,6 +18,11 @@ pub spec fn Fraction.top(self) -> Int { @numerator.value() }
 
 pub spec fn Fraction.bottom(self) -> Int { @denominator.value() }
 
+// Whether this is the same number as top / bottom.
+pub spec fn Fraction.is_ratio(self, top: Int, bottom: Int) -> Bool {
+  bottom != 0 and @top() * bottom == top * @bottom()
+}
+
 pub fn Fraction.whole(take number: Integer) -> Fraction { Fraction(number, Integer.from_int(1)) }
 
 pub fn Fraction.from_int(number: Int) -> Fraction { Fraction.whole(Integer.from_int(number)) }
@@ -69,7 +74,7 @@ pub fn Fraction.to_whole(self, rounding: Round) -> Integer {
 
 pub fn Fraction.in_lowest_terms(self) -> Fraction {
   // The value stays the same. That no common factor is left is only tested.
-  claim result.top() * @bottom() == @top() * result.bottom()
+  claim result.is_ratio(@top(), @bottom())
 
   common = @numerator.magnitude.gcd(@denominator.magnitude).to_integer()
   Fraction(divide_exactly(@numerator, common), divide_exactly(@denominator, common))

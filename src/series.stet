@@ -9,6 +9,10 @@ pub data Factor { start: Integer, step: Int = 0 }
 
 pub spec fn Factor.value(self, index: Int) -> Int { max(@start.value() + @step * index, 0) }
 
+pub spec fn Factor.is_line(self, start: Int, step: Int) -> Bool {
+  @start.value() == start and @step == step
+}
+
 fn Factor.at(self, index: Size) -> Integer {
   claim result.value() == @value(index)
 
@@ -58,6 +62,11 @@ pub spec fn Series.sum_over(self, from: Int, to: Int) -> Int {
   }
 }
 
+// Term `index` is term_top / term_bottom.
+pub spec fn Series.term_top(self, index: Int) -> Int { @first.top() * @gain_over(0, index) }
+
+pub spec fn Series.term_bottom(self, index: Int) -> Int { @first.bottom() * @loss_over(0, index) }
+
 // The first `count` terms come to total_top / total_bottom.
 pub spec fn Series.total_top(self, count: Int) -> Int { @first.top() * @sum_over(0, count) }
 
@@ -102,10 +111,8 @@ fn Series.allow(self, count: Integer, budget: Budget) -> Size {
 
 pub fn Series.term(self, index: Integer, budget: Budget) -> Fraction {
   require index.sign() >= 0
-  claim if succeeds { result.top() == @first.top() * @gain_over(0, index.value()) }
-  claim if succeeds {
-    result.bottom() == @first.bottom() * @loss_over(0, index.value())
-  }
+  claim if succeeds { result.top() == @term_top(index.value()) }
+  claim if succeeds { result.bottom() == @term_bottom(index.value()) }
 
   run = @run(0, @allow(index, budget))
   @first.mul(Fraction(run.gain, run.loss))

@@ -5,6 +5,9 @@ part proofs/textbook
 import big { power }
 import ./counting { pascal }
 
+// `every k: Int` would stop at 64 bits, and `every k: Count` doesn't.
+pub spec data Count { value: Int }
+
 // A trial succeeds with a chance of top / bottom.
 pub spec type Law =
   | binomial(trials: Int, top: Int, bottom: Int)
