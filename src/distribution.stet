@@ -1,5 +1,5 @@
 // The binomial, negative binomial and hypergeometric distributions.
-part proofs/terms
+part proofs/terms, proofs/totals
 
 import big { Integer, power }
 import ./budget { Budget }
@@ -158,12 +158,34 @@ fn in_a_row(chance: Fraction, times: Integer, budget: Budget) -> Fraction {
   Fraction(counting.power(chance.numerator, times, budget), denominator)
 }
 
+// Whether `chance` is the textbook's chance of the event.
+pub spec fn is_chance_of(chance: Fraction, event: Event, law: Law) -> Bool {
+  match event {
+    :exactly(count) => law.is_mass(chance, count.value())
+    :at_most(count) => law.is_cumulative(chance, count.value())
+    :more_than(count) => law.is_right_tail(chance, count.value())
+    :between(low, high) => law.is_range(chance, low.value(), high.value())
+  }
+}
+
 pub fn Distribution.chance(self, event: Event, budget: Budget) -> Fraction {
+  // Only a guess at a failure's cause asks for a range that's backward or starts below 0.
+  spec is_odd_range = event is :between(low, high) and not (0 <= low.value() <= high.value())
+  claim if succeeds and not is_odd_range { is_chance_of(result, event, @law) }
+
   match event {
     :exactly(count) => @mass(count, budget)
     :at_most(count) => @cumulative(count, budget)
     :more_than(count) => @cumulative(count, budget).complement()
-    :between(low, high) => @cumulative(high, budget).sub(@cumulative(low.sub_int(1), budget))
+    :between(low, high) => {
+      (through, before) = (@cumulative(high, budget), @cumulative(low.sub_int(1), budget))
+      range = through.sub(before)
+      proof if not is_odd_range {
+        range_is_difference(@law, low.value(), high.value(), range, through, before)
+      }
+
+      range
+    }
   }
 }
 
@@ -172,19 +194,20 @@ pub fn Distribution.is_possible(self, count: Integer) -> Bool {
 }
 
 fn Distribution.mass(self, count: Integer, budget: Budget) -> Fraction {
+  claim if succeeds { @law.is_mass(result, count.value()) }
+
+  proof facts_at(self, count.value())
   if not @is_possible(count) { return Fraction.from_int(0) }
   @chances.term(count.sub(@least), budget)
 }
 
 pub fn Distribution.cumulative(self, count: Integer, budget: Budget) -> Fraction {
+  claim if succeeds { @law.is_cumulative(result, count.value()) }
+
+  proof facts_at(self, count.value())
   if count.compare(@least) < 0 { return Fraction.from_int(0) }
   if @most is some(most) and count.compare(most) >= 0 { return Fraction.from_int(1) }
   @chances.total(count.sub(@least).add_int(1), budget)
-}
-
-// Whether the chances of the counts up to and including `count` add up to `target` or more.
-pub spec fn Distribution.reaches(self, count: Int, target: Fraction) -> Bool {
-  @chances.shortfall(max(count - @least.value() + 1, 0), target) <= 0
 }
 
 // Returns the smallest count whose cumulative chance reaches `target`. There's none if the target
@@ -195,15 +218,46 @@ pub fn Distribution.inverse(self, target: Fraction, budget: Budget) -> Integer? 
     (result is none) == (@most is none and target.top() == target.bottom())
   }
 
-  claim if succeeds and result is some(count) {
-    count.value() >= 0 and @reaches(count.value(), target)
+  claim if succeeds and result is some(count) { @law.is_inverse(count.value(), target) }
+  claim if succeeds and result is none { @law.is_out_of_reach(target) }
+
+  if target.sign() == 0 {
+    proof textbook.cumulative_never_falls(@law, -1, 0, target)
+    return Integer.from_int(0)
   }
 
-  claim if succeeds and result is some(count) {
-    every smaller in 0..count.value() { not @reaches(smaller, target) }
+  if @most is none and target.complement().sign() == 0 {
+    prove every k: Count { not @law.reaches(k.value, target) } by { facts_at(self, k.value) }
+    return none
   }
 
-  if target.sign() == 0 { return Integer.from_int(0) }
-  if @most is none and target.complement().sign() == 0 { return none }
-  @least.add_int(@chances.terms_to_reach(target, budget) - 1)
+  terms = @chances.terms_to_reach(target, budget)
+  proof fewest_terms_give_inverse(self, terms, target)
+  @least.add_int(terms - 1)
+}
+
+// The two functions agree: a count's cumulative chance reaches a target just if that count is the
+// target's inverse, or above it.
+pub proof fn inverse_matches_cumulative(
+  counts: Distribution,
+  count: Integer,
+  target: Fraction,
+  budget: Budget,
+) {
+  require count.value() >= 0, is_chance(target)
+  claim if counts.inverse(target, budget) returns inverse
+      and counts.chance(:at_most(count), budget) returns cumulative {
+    (cumulative.compare(target) >= 0) == (inverse is some(least) and count.value() >= least.value())
+  }
+
+  if counts.inverse(target, budget) returns inverse
+      and counts.chance(:at_most(count), budget) returns cumulative {
+    k = Count { value: count.value() }
+    textbook.chances_are_not_negative(counts.law, k.value)
+    same_side(cumulative.top(), cumulative.bottom(), counts.law, k.value, target)
+    prove (cumulative.compare(target) >= 0) == counts.law.reaches(k.value, target)
+    if inverse is some(least) and k.value >= least.value() {
+      textbook.cumulative_never_falls(counts.law, least.value(), k.value, target)
+    }
+  }
 }

@@ -4,6 +4,7 @@ part proofs/textbook
 
 import big { power }
 import ./counting { pascal }
+import ./fraction { Fraction }
 
 // `every k: Int` would stop at 64 bits, and `every k: Count` doesn't.
 pub spec data Count { value: Int }
@@ -58,6 +59,36 @@ pub spec fn Law.ways_between(self, low: Int, high: Int) -> Int {
 // The cumulative chance of k is this over outcomes(k).
 pub spec fn Law.ways_up_to(self, k: Int) -> Int { @ways_between(0, k) }
 
+pub spec fn Law.is_mass(self, chance: Fraction, k: Int) -> Bool {
+  chance.is_ratio(@ways(k), @outcomes(k))
+}
+
+pub spec fn Law.is_cumulative(self, chance: Fraction, k: Int) -> Bool {
+  chance.is_ratio(@ways_up_to(k), @outcomes(k))
+}
+
+pub spec fn Law.is_right_tail(self, chance: Fraction, k: Int) -> Bool {
+  chance.is_ratio(@outcomes(k) - @ways_up_to(k), @outcomes(k))
+}
+
+pub spec fn Law.is_range(self, chance: Fraction, low: Int, high: Int) -> Bool {
+  chance.is_ratio(@ways_between(low, high), @outcomes(high))
+}
+
+// Whether the cumulative chance of k is `target` or more.
+pub spec fn Law.reaches(self, k: Int, target: Fraction) -> Bool {
+  @ways_up_to(k) * target.bottom() >= target.top() * @outcomes(k)
+}
+
+// Whether k is the smallest count whose cumulative chance reaches `target`.
+pub spec fn Law.is_inverse(self, k: Int, target: Fraction) -> Bool {
+  k >= 0 and @reaches(k, target) and every smaller in 0..k { not @reaches(smaller, target) }
+}
+
+pub spec fn Law.is_out_of_reach(self, target: Fraction) -> Bool {
+  every k: Count { not @reaches(k.value, target) }
+}
+
 // The lemmas below say that these definitions behave as chances have to.
 
 pub proof fn chances_are_not_negative(law: Law, k: Int) {
@@ -80,6 +111,19 @@ pub proof fn chances_are_not_negative(law: Law, k: Int) {
     pascal_sign(marked, k)
     pascal_sign(population - marked, draws - k)
     pascal_sign(population, draws)
+  }
+}
+
+pub proof fn cumulative_never_falls(law: Law, k: Int, later: Int, target: Fraction) {
+  require law.is_valid(), -1 <= k <= later
+  decreases later - k
+  claim if law.reaches(k, target) { law.reaches(later, target) }
+
+  if k < later {
+    cumulative_never_falls(law, k, later - 1, target)
+    chances_are_not_negative(law, later)
+    prove law.growth() > 0
+    prove law.ways_up_to(later) >= law.ways_up_to(later - 1) * law.growth()
   }
 }
 
