@@ -3,6 +3,7 @@ import big { Integer }
 import system
 import ./budget { Budget }
 import ./fraction { Fraction, leads_at, ten_to }
+import ./notation { Reading }
 
 // The number significand * 10^exponent. The exponent is the place of the last digit that's written,
 // so 1.50 and 1.5 are different numerals.
@@ -18,18 +19,34 @@ pub spec fn Numeral.top(self) -> Int { @significand.value() * ten_to(@exponent) 
 
 pub spec fn Numeral.bottom(self) -> Int { ten_to(-@exponent) }
 
+pub spec fn Numeral.reading(self) -> Reading {
+  Reading { significand: @significand.value(), exponent: @exponent }
+}
+
 // Reads a number such as 12, -.5 or 1.25E-30, or returns none if the text isn't one.
 pub fn parse(text: Str, budget: Budget) -> Numeral? {
+  // Every decimal is read as the number that it spells, and nothing else is read at all.
+  claim if succeeds and result is some(numeral) { notation.reading(text) == numeral.reading() }
+  claim if succeeds and result is none { notation.reading(text) is none }
+
   lowered = text.lower_ascii()
   (mantissa, power) = lowered.cut('e')
   (whole, after_point) = mantissa.cut('.')
   decimals = after_point else ""
+  proof notation.point_drops_out(mantissa)
   if not decimals.bytes.all(byte => byte.is_digit()) { return none }
 
-  significand = try Integer.parse_decimal("{whole}{decimals}", system.no_limit)
-  exponent = (try Integer.parse_decimal(power else "0", system.no_limit)).sub_int(decimals.size)
+  significand = try parse_integer("{whole}{decimals}")
+  exponent = (try parse_integer(power else "0")).sub_int(decimals.size)
   places = budget.allow(exponent.abs(), largest: Integer.from_int(10))
   Numeral { significand, exponent: exponent.sign() * places }
+}
+
+fn parse_integer(text: Str) -> Integer? {
+  claim if result is some(integer) { parsed_int(text) == integer.value() }
+  claim if result is none { parsed_int(text) is none }
+
+  Integer.parse_decimal(text, system.no_limit)
 }
 
 // Rounds to this many significant digits.
