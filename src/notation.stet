@@ -11,6 +11,16 @@ pub spec fn Reading.top(self) -> Int { @significand * ten_to(@exponent) }
 
 pub spec fn Reading.bottom(self) -> Int { ten_to(-@exponent) }
 
+// 1.50 and 1.5 are the same number, though they're different readings.
+pub spec fn Reading.is_same_number(self, other: Reading) -> Bool {
+  @significand * ten_to(@exponent - other.exponent)
+    == other.significand * ten_to(other.exponent - @exponent)
+}
+
+pub spec fn spells(text: [u8], number: Reading) -> Bool {
+  reading(text) is some(found) and found.is_same_number(number)
+}
+
 pub spec fn are_digits(text: [u8]) -> Bool {
   every byte in text { '0' <= byte <= '9' }
 }

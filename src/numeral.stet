@@ -72,24 +72,55 @@ pub fn round(value: Fraction, digits: Size, rounding: Round = :half_even) -> Num
 // exponent.
 pub Numeral is Shown {
   fn text(self) -> Text {
+    // Writing a number out doesn't round it again, or change it in any other way.
+    claim notation.spells(result, @reading())
+
     if @significand.is_zero() { return "0" }
     sign = if @significand.negative { "-" } else { "" }
     digits = @significand.magnitude.decimal()
     place = @exponent + digits.size - 1
+    spec (size, is_negative) = (@significand.magnitude.value(), @significand.negative)
+    proof decimal_back(size)
     if place < -5 or @exponent > 0 {
-      return "{sign}{with_point(digits, 1)}E{if place > 0 { "+" } else { "" }}{place}"
+      mantissa = with_point(digits, 1)
+      proof {
+        number = Reading { significand: size, exponent: 1 - digits.size }
+        notation.with_sign(mantissa, number, is_negative)
+        notation.with_exponent(
+          sign + mantissa,
+          Reading { ..number, significand: @significand.value() },
+          place,
+        )
+      }
+
+      return "{sign}{mantissa}E{if place > 0 { "+" } else { "" }}{place}"
     }
 
-    if place >= 0 { return sign + with_point(digits, place + 1) }
-    sign + with_point("0".repeat(-place) + digits, 1)
+    zeros = "0".repeat(-place)
+    proof {
+      notation.zeros_are_0(zeros)
+      notation.digits_join(zeros, digits)
+    }
+
+    plain = with_point(zeros + digits, max(place + 1, 1))
+    proof notation.with_sign(plain, Reading { significand: size, exponent: @exponent }, is_negative)
+    sign + plain
   }
 }
 
 fn with_point(digits: Str, whole_digits: Size) -> Text {
+  proved require notation.are_digits(digits), 1 <= whole_digits <= digits.size
+  claim notation.spells_plainly(result, Reading {
+    significand: value_of_digits(digits, 10),
+    exponent: whole_digits - digits.size,
+  })
+
   last = digits.bytes.find_last_where(digit => digit != '0')
   if last is some(at) and at >= whole_digits {
+    proof notation.pointed_digits(digits, whole_digits, at + 1)
     "{digits[..whole_digits]}.{digits[whole_digits..at + 1]}"
   } else {
+    proof notation.pointed_digits(digits, whole_digits, whole_digits)
     digits[..whole_digits]
   }
 }
