@@ -83,7 +83,7 @@ fn try_to_check(call: Str, cell: Str, tolerance: Tolerance, budget: Budget) -> C
 
 fn shortened(exact: Answer, in_full: Str, digits: Size) -> Text {
   if exact is :whole(whole) and in_full.size > max(longest_brief_answer, digits) {
-    return "{numeral.round(Fraction.whole(whole), digits)}"
+    return numeral.rounded_text(Fraction.whole(whole), digits)
   }
 
   in_full

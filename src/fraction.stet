@@ -136,8 +136,20 @@ fn rough_log10(number: big.Nat) -> F64 {
   F64(head).log10() + F64(dropped) * F64(2).log10()
 }
 
+// Whether `text` is a whole number, or two with a slash between them, that equals this.
+pub spec fn Fraction.is_exact_text(self, text: [u8]) -> Bool {
+  any same: Fraction {
+    same.is_ratio(@top(), @bottom())
+      and text
+        == signed_decimal(same.top())
+          + if same.bottom() == 1 { [] } else { "/" + signed_decimal(same.bottom()) }
+  }
+}
+
 pub Fraction is Shown {
   fn text(self) -> Text {
+    claim @is_exact_text(result)
+
     lowest = @in_lowest_terms()
     if lowest.denominator.to_int() == 1 { return "{lowest.numerator}" }
     "{lowest.numerator}/{lowest.denominator}"

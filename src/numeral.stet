@@ -68,6 +68,32 @@ pub fn round(value: Fraction, digits: Size, rounding: Round = :half_even) -> Num
   Numeral { significand: value.shifted(-exponent).to_whole(rounding), exponent }
 }
 
+// Whether `text` spells `value` rounded once to this many significant digits, with a tie to even.
+pub spec fn is_rounded_text(text: [u8], value: Fraction, digits: Int) -> Bool {
+  any rounded: Reading {
+    is_rounding(rounded, value, digits) and notation.spells(text, rounded)
+  }
+}
+
+spec fn is_rounding(rounded: Reading, value: Fraction, digits: Int) -> Bool {
+  (top, bottom, place) = (value.top(), value.bottom(), rounded.exponent)
+  big.is_rounded_quotient(
+    rounded.significand,
+    top * ten_to(-place),
+    bottom * ten_to(place),
+    :half_even,
+  ) and (top == 0 or leads_at(top, bottom, place + digits - 1))
+}
+
+pub fn rounded_text(value: Fraction, digits: Size) -> Text {
+  require digits >= 1
+  claim is_rounded_text(result, value, digits)
+
+  rounded = round(value, digits)
+  prove is_rounding(rounded.reading(), value, digits)
+  rounded.text()
+}
+
 // Like a spreadsheet, this drops zeros at the end, and gives a very small or large number an
 // exponent.
 pub Numeral is Shown {

@@ -28,12 +28,32 @@ pub fn Question.answer(self, budget: Budget) -> Answer {
   }
 }
 
+pub spec fn Answer.is_exact_text(self, text: [u8]) -> Bool {
+  match self {
+    :whole(number) => text == signed_decimal(number.value())
+    :chance(chance) => chance.is_exact_text(text)
+    :invalid => text == "#NUM!"
+  }
+}
+
 // A whole number is printed in full, whatever `digits` is.
+pub spec fn Answer.is_rounded_text(self, text: [u8], digits: Int) -> Bool {
+  if self is :chance(chance) {
+    numeral.is_rounded_text(text, chance, digits)
+  } else {
+    @is_exact_text(text)
+  }
+}
+
 pub fn Answer.rounded(self, digits: Size) -> Text {
-  if self is :chance(chance) { "{numeral.round(chance, digits)}" } else { @exact() }
+  claim @is_rounded_text(result, digits)
+
+  if self is :chance(chance) { numeral.rounded_text(chance, digits) } else { @exact() }
 }
 
 pub fn Answer.exact(self) -> Text {
+  claim @is_exact_text(result)
+
   match self {
     :whole(number) => "{number}"
     :chance(chance) => "{chance}"
