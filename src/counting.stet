@@ -69,7 +69,10 @@ pub fn combinations(n: Integer, k: Integer, budget: Budget) -> Integer {
 
 // The product of the sizes' factorials.
 pub spec fn orders_within(sizes: [Int]) -> Int {
+  claim result > 0
+
   last = sizes.last() else return 1
+  products_are_positive(last, last)
   orders_within(sizes[..sizes.size - 1]) * descending(last, 1, last)
 }
 
@@ -177,4 +180,11 @@ pub proof fn powers_of_0_and_1(exponent: Int) {
   claim exponent <= 0 or big.power(0, exponent) == 0
 
   if exponent > 0 { powers_of_0_and_1(exponent - 1) }
+}
+
+pub proof fn products_are_positive(top: Int, count: Int) {
+  require count <= top
+  claim descending(top, 1, count) > 0
+
+  if count > 0 { products_are_positive(top, count - 1) }
 }

@@ -42,6 +42,11 @@ pub type Event =
   | more_than(Integer)
   | between(low: Integer, high: Integer)  // This includes both.
 
+// Only a guess at a failure's cause asks for a range that's backward or starts below 0.
+pub spec fn Event.is_odd_range(self) -> Bool {
+  self is :between(low, high) and not (0 <= low.value() <= high.value())
+}
+
 pub fn is_chance(value: Fraction) -> Bool { value.sign() >= 0 and value.complement().sign() >= 0 }
 
 // The number of successes in `trials`.
@@ -169,9 +174,7 @@ pub spec fn is_chance_of(chance: Fraction, event: Event, law: Law) -> Bool {
 }
 
 pub fn Distribution.chance(self, event: Event, budget: Budget) -> Fraction {
-  // Only a guess at a failure's cause asks for a range that's backward or starts below 0.
-  spec is_odd_range = event is :between(low, high) and not (0 <= low.value() <= high.value())
-  claim if succeeds and not is_odd_range { is_chance_of(result, event, @law) }
+  claim if succeeds and not event.is_odd_range() { is_chance_of(result, event, @law) }
 
   match event {
     :exactly(count) => @mass(count, budget)
@@ -180,7 +183,7 @@ pub fn Distribution.chance(self, event: Event, budget: Budget) -> Fraction {
     :between(low, high) => {
       (through, before) = (@cumulative(high, budget), @cumulative(low.sub_int(1), budget))
       range = through.sub(before)
-      proof if not is_odd_range {
+      proof if not event.is_odd_range() {
         range_is_difference(@law, low.value(), high.value(), range, through, before)
       }
 

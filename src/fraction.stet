@@ -27,7 +27,12 @@ pub fn Fraction.whole(take number: Integer) -> Fraction { Fraction(number, Integ
 
 pub fn Fraction.from_int(number: Int) -> Fraction { Fraction.whole(Integer.from_int(number)) }
 
-pub fn Fraction.sign(self) -> Int { @numerator.sign() }
+pub fn Fraction.sign(self) -> Int {
+  claim result == @top().sign()
+
+  prove @numerator.is_zero() == (@top() == 0)
+  @numerator.sign()
+}
 
 pub fn Fraction.abs(self) -> Fraction { Fraction(@numerator.abs(), @denominator) }
 

@@ -5,6 +5,7 @@ import ./counting
 import ./distribution { Distribution, Event }
 import ./formula { Formula }
 import ./fraction { Fraction }
+import ./meaning { Meaning }
 import ./numeral
 
 // A chance or an inverse keeps its distribution, so that related questions can be asked of it.
@@ -17,9 +18,32 @@ pub type Question =
 // A spreadsheet has to give an error where the answer is `invalid`.
 pub type Answer = whole(Integer) | chance(Fraction) | invalid
 
-pub fn evaluate(formula: Formula, budget: Budget) -> Answer { ask(formula, budget).answer(budget) }
+pub fn evaluate(formula: Formula, budget: Budget) -> Answer {
+  // The answer is the function's exact value, and is an error just if the arguments are invalid.
+  claim if succeeds { meaning.is_answer(result, formula) }
+
+  ask(formula, budget).answer(budget)
+}
+
+pub spec fn Question.meaning(self) -> Meaning {
+  match self {
+    :ways(ways) => :ways(ways.value())
+    :chance(counts, :exactly(at)) => :exactly(counts.law, at.value())
+    :chance(counts, :at_most(at)) => :at_most(counts.law, at.value())
+    :chance(counts, :more_than(at)) => :more_than(counts.law, at.value())
+    :chance(counts, :between(low, high)) => :between(counts.law, low.value(), high.value())
+    :inverse(counts, target) => :inverse(counts.law, target)
+    :invalid => :invalid
+  }
+}
+
+pub spec fn Question.is_odd_range(self) -> Bool {
+  self is :chance(_, event) and event.is_odd_range()
+}
 
 pub fn Question.answer(self, budget: Budget) -> Answer {
+  claim if succeeds and not @is_odd_range() { @meaning().has_answer(result) }
+
   match self {
     :ways(ways) => :whole(ways)
     :chance(counts, event) => :chance(counts.chance(event, budget))
@@ -64,10 +88,20 @@ pub fn Answer.exact(self) -> Text {
 type OutOfDomain {}
 
 pub fn ask(formula: Formula, budget: Budget) -> Question {
+  claim if succeeds {
+    result.meaning() == meaning.of(formula) and not result.is_odd_range()
+  }
+
   ask_if_valid(formula, budget) catch OutOfDomain(_) { :invalid }
 }
 
 fn ask_if_valid(formula: Formula, budget: Budget) -> Question {
+  claim if succeeds {
+    result.meaning() == meaning.of(formula) and not result.is_odd_range()
+  }
+
+  claim if fails OutOfDomain(_) { meaning.of(formula) is :invalid }
+
   given = formula.arguments
   match formula.function {
     :fact => :ways(counting.factorial(count(given[0]), budget))
@@ -76,7 +110,7 @@ fn ask_if_valid(formula: Formula, budget: Budget) -> Question {
     :combina => :ways(with_repeats(count(given[0]), count(given[1]), budget))
     :permut => :ways(counting.permutations(count(given[0]), part(given[1], given[0]), budget))
     :permutationa => :ways(counting.power(count(given[0]), count(given[1]), budget))
-    :multinomial => :ways(counting.multinomial(given.map(size => count(size)), budget))
+    :multinomial => :ways(in_groups(given, budget))
 
     :binom_dist | :binomdist | :binom_dist_rt => {
       event = event_at(part(given[0], given[1]), formula, flag_at: 3)
@@ -115,12 +149,21 @@ fn ask_if_valid(formula: Formula, budget: Budget) -> Question {
 
 // As in a spreadsheet, a count's fraction is dropped.
 fn count(argument: Fraction) -> Integer {
+  claim if succeeds {
+    result.value() == meaning.count(argument) and result.value() >= 0
+  }
+
+  claim if fails { meaning.count(argument) < 0 }
+
   if argument.sign() < 0 { fail OutOfDomain {} }
   argument.to_whole(:down)
 }
 
 // A count that can't be above another.
 fn part(argument: Fraction, whole: Fraction) -> Integer {
+  claim succeeds == (0 <= meaning.count(argument) <= meaning.count(whole))
+  claim if succeeds { result.value() == meaning.count(argument) }
+
   counted = count(argument)
   if counted.compare(count(whole)) > 0 { fail OutOfDomain {} }
   counted
@@ -145,22 +188,51 @@ fn event_at(at: Integer, formula: Formula, flag_at: Size) -> Event {
 }
 
 fn with_repeats(kinds: Integer, chosen: Integer, budget: Budget) -> Integer {
+  proved require kinds.value() >= 0, chosen.value() >= 0
+  claim if succeeds {
+    meaning.combina(kinds.value(), chosen.value()) == :ways(result.value())
+  }
+
+  claim if fails OutOfDomain(_) { meaning.combina(kinds.value(), chosen.value()) is :invalid }
+
   if chosen.is_zero() { return Integer.from_int(1) }
   if kinds.is_zero() { fail OutOfDomain {} }
   counting.combinations(kinds.add(chosen).sub_int(1), chosen, budget)
 }
 
+fn in_groups(given: [Fraction], budget: Budget) -> Integer {
+  spec values = given.map(size => meaning.count(size))
+  claim if succeeds { meaning.multinomial(values) == :ways(result.value()) }
+  claim if fails OutOfDomain(_) { meaning.multinomial(values) is :invalid }
+
+  sizes = given.map(size => count(size))
+  prove sizes.map(size => size.value()) == values
+  counting.multinomial(sizes, budget)
+}
+
 fn trials(given: [Fraction], budget: Budget) -> Distribution {
+  require given.size >= 2
+  claim if succeeds { result.law == meaning.trials(given[0], given[1]) }
+  claim if fails OutOfDomain(_) { not meaning.trials(given[0], given[1]).is_valid() }
+
   distribution.binomial(count(given[0]), chance(given[1]), budget)
 }
 
 fn waiting(given: [Fraction], budget: Budget) -> Distribution {
+  require given.size >= 2
+  claim if succeeds { result.law == meaning.waiting(given[0], given[1]) }
+  claim if fails OutOfDomain(_) { not meaning.waiting(given[0], given[1]).is_valid() }
+
   (successes, success) = (count(given[0]), chance(given[1]))
   if successes.is_zero() or success.sign() == 0 { fail OutOfDomain {} }
   distribution.negative_binomial(successes, success, budget)
 }
 
 fn draws(given: [Fraction], budget: Budget) -> Distribution {
+  require given.size >= 3
+  claim if succeeds { result.law == meaning.draws(given[0], given[1], given[2]) }
+  claim if fails OutOfDomain(_) { not meaning.draws(given[0], given[1], given[2]).is_valid() }
+
   distribution.hypergeometric(
     part(given[0], given[2]),
     part(given[1], given[2]),

@@ -215,7 +215,7 @@ proof fn none_marked(draws: Int, marked: Int, population: Int) {
   counting.pascal_by_products(population - marked, draws)
   counting.descending_splits(population, 1, draws, marked)
   counting.descending_splits(population, 1, marked, draws)
-  products_are_positive(draws, draws)
+  counting.products_are_positive(draws, draws)
   cancel(
     descending(draws, 1, draws),
     ways * descending(population, 1, marked),
@@ -298,17 +298,10 @@ proof fn choose_one_more(n: Int, k: Int) {
   counting.pascal_by_products(n, k)
   counting.pascal_by_products(n, k + 1)
   counting.descending_splits(k + 1, 1, 1, k)
-  products_are_positive(k, k)
+  counting.products_are_positive(k, k)
   prove descending(k + 1, 1, k + 1) == (k + 1) * descending(k, 1, k)
   prove descending(n, 1, k + 1) == descending(n, 1, k) * (n - k)
   cancel(descending(k, 1, k), pascal(n, k + 1) * (k + 1), pascal(n, k) * (n - k))
-}
-
-proof fn products_are_positive(top: Int, count: Int) {
-  require count <= top
-  claim descending(top, 1, count) > 0
-
-  if count > 0 { products_are_positive(top, count - 1) }
 }
 
 // If a / b is c / d, so are their powers.
