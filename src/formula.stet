@@ -1,6 +1,7 @@
 // The spreadsheet's functions, and calls of them such as BINOM.DIST(3, 10, 0.5, TRUE).
 import ./budget { Budget }
 import ./fraction { Fraction }
+import ./notation { reading }
 import ./numeral
 
 // An extension is a tail or an inverse that the usual spreadsheets don't have.
@@ -63,7 +64,33 @@ fn Function.arity(self) -> Text {
   if most == @fewest { most.with_noun("argument") } else { "{@fewest} or {most} arguments" }
 }
 
+// Whether `text` calls this function, with just these arguments in this order.
+pub spec fn Formula.is_written_as(self, text: [u8]) -> Bool {
+  (head, after_name) = (text.trim().strip_prefix("=") else text.trim()).cut('(')
+  rest = after_name else return false
+  inside = rest.strip_suffix(")") else return false
+  words = inside.parts(if inside.has(';') { ';' } else { ',' })
+  @function.title.equals_no_case_ascii(head.trim())
+    and words.size == @arguments.size
+    and every at in 0..words.size { is_value_of(@arguments[at], words[at].trim()) }
+}
+
+// Whether `argument` is exactly the number that `word` spells.
+spec fn is_value_of(argument: Fraction, word: [u8]) -> Bool {
+  opaque
+
+  if word.equals_no_case_ascii("TRUE") { return argument.is_ratio(1, 1) }
+  if word.equals_no_case_ascii("FALSE") { return argument.is_ratio(0, 1) }
+  (above, below) = word.cut('/')
+  dividend = reading(above.trim()) else return false
+  after_slash = below else return argument.is_ratio(dividend.top(), dividend.bottom())
+  divisor = reading(after_slash.trim()) else return false
+  argument.is_ratio(dividend.top() * divisor.bottom(), dividend.bottom() * divisor.top())
+}
+
 pub fn parse(text: Str, budget: Budget) -> Formula {
+  claim if succeeds { result.is_written_as(text) }
+
   (head, some(rest)) = text.trim().trim_prefix("=").cut('(') else fail Malformed.not_a_call
   inside = rest.strip_suffix(")") else fail Malformed.not_a_call
   function = Function.from_title(head.trim()) else fail Malformed.unknown_function(head.trim())
@@ -72,7 +99,10 @@ pub fn parse(text: Str, budget: Budget) -> Formula {
   words = if inside.has(';') { inside.split(';').list() } else { inside.split(',').list() }
   if inside.is_blank() or not function.takes(words.size) { fail Malformed.argument_count(function) }
   var arguments = List<Fraction>()
-  for word in words {
+  for done, word in words {
+    invariant arguments.size == done
+    invariant every at in 0..done { is_value_of(arguments[at], words[at].trim()) }
+
     arguments.push(
       parse_argument(word.trim(), budget) else fail Malformed.bad_argument(word.trim())
     )
@@ -82,6 +112,8 @@ pub fn parse(text: Str, budget: Budget) -> Formula {
 }
 
 fn parse_argument(word: Str, budget: Budget) -> Fraction? {
+  claim if succeeds and result is some(argument) { is_value_of(argument, word) }
+
   if word.equals_no_case_ascii("TRUE") { return Fraction.from_int(1) }
   if word.equals_no_case_ascii("FALSE") { return Fraction.from_int(0) }
   (above, below) = word.cut('/')

@@ -61,6 +61,11 @@ pub fn Fraction.mul(self, other: Fraction) -> Fraction {
 
 // Returns none if `divisor` is 0.
 pub fn Fraction.div(self, divisor: Fraction) -> Fraction? {
+  claim (result is none) == (divisor.top() == 0)
+  claim if result is some(quotient) {
+    quotient.is_ratio(@top() * divisor.bottom(), @bottom() * divisor.top())
+  }
+
   if divisor.sign() == 0 { return none }
   numerator = @numerator.mul(divisor.denominator).mul_int(divisor.sign())
   Fraction(numerator, @denominator.mul(divisor.numerator.abs()))
