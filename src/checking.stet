@@ -1,9 +1,10 @@
 // Checks one case: a formula, and the output that the product gave for it.
 import ./budget { Budget }
 import ./causes { Cause, Failure }
-import ./formula { Function }
+import ./formula { Formula, Function }
 import ./fraction { Fraction }
-import ./grading { Grade, Tolerance }
+import ./grading { Grade, Output, Tolerance }
+import ./meaning
 import ./numeral
 import ./question { Answer }
 
@@ -22,6 +23,26 @@ pub data Checked {
   cause: Cause?,
 } where (cause is none) == grade.passes
 
+// What a case says, and what it should have said.
+spec data Facts { formula: Formula, output: Output, answer: Answer, digits: Int }
+
+// Whether this has the exact answer to `call`, and the grade that `cell` earns against that answer.
+pub spec fn Checked.is_for(self, call: [u8], cell: [u8], tolerance: Int) -> Bool {
+  opaque
+
+  any facts: Facts { @follows_from(facts, call, cell, tolerance) }
+}
+
+spec fn Checked.follows_from(self, facts: Facts, call: [u8], cell: [u8], tolerance: Int) -> Bool {
+  facts.formula.is_written_as(call)
+    and facts.output.is_written_as(cell)
+    and meaning.is_answer(facts.answer, facts.formula)
+    and @grade.is_for(facts.answer, facts.output, tolerance)
+    and @function == facts.formula.function
+    and facts.digits >= 17
+    and facts.answer.is_rounded_text(@answer, facts.digits)
+}
+
 pub type Finding = checked(Checked) | not_checked(reason: Text)
 
 pub fn Finding.is_pass(self) -> Bool { self is :checked(checked) and checked.grade.passes }
@@ -29,6 +50,8 @@ pub fn Finding.is_pass(self) -> Bool { self is :checked(checked) and checked.gra
 pub fn Finding.is_failure(self) -> Bool { self is :checked(checked) and not checked.grade.passes }
 
 pub fn check(call: Str, cell: Str, tolerance: Tolerance, budget: Budget) -> Finding {
+  claim if result is :checked(checked) { checked.is_for(call, cell, tolerance) }
+
   :checked(try_to_check(call, cell, tolerance, budget) catch e { return :not_checked("{e}") })
 }
 
@@ -45,6 +68,8 @@ BadOutput is Shown {
 }
 
 fn try_to_check(call: Str, cell: Str, tolerance: Tolerance, budget: Budget) -> Checked {
+  claim if succeeds { result.is_for(call, cell, tolerance) }
+
   parsed = formula.parse(call, budget)
   output = grading.parse_output(cell, budget) else fail BadOutput { cell }
   asked = question.ask(parsed, budget)
@@ -72,13 +97,17 @@ fn try_to_check(call: Str, cell: Str, tolerance: Tolerance, budget: Budget) -> C
   }
 
   answer = exact.rounded(digits)
-  Checked {
+  checked = Checked {
     function: parsed.function,
     answer,
     brief_answer: shortened(exact, answer, digits),
     grade,
     cause,
   }
+
+  spec facts = Facts { formula: parsed, output, answer: exact, digits }
+  prove checked.follows_from(facts, call, cell, tolerance)
+  checked
 }
 
 fn shortened(exact: Answer, in_full: Str, digits: Size) -> Text {

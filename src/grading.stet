@@ -2,6 +2,7 @@
 import big { Integer }
 import ./budget { Budget }
 import ./fraction { Fraction, ten_to }
+import ./notation
 import ./numeral { Numeral }
 import ./question { Answer }
 
@@ -15,14 +16,36 @@ pub const exact_double_limit = 1 << 53
 
 pub type Output = number(Numeral) | error
 
+// Whether `cell` spells just this number, or names an error.
+pub spec fn Output.is_written_as(self, cell: [u8]) -> Bool {
+  match self {
+    :number(shown) => notation.reading(cell.trim()) == shown.reading()
+    :error => names_error(cell.trim().lower_ascii())
+  }
+}
+
+spec fn names_error(text: [u8]) -> Bool {
+  (text.size >= 2 and text[0] == '#' and 'a' <= text[1] <= 'z')
+    or text.starts_with("err:")
+    or is_not_finite(text)
+}
+
+spec fn is_not_finite(text: [u8]) -> Bool {
+  after_minus = text.strip_prefix("-") else text
+  word = after_minus.strip_prefix("+") else after_minus
+  word == "nan" or word == "inf" or word == "infinity"
+}
+
 // Returns none for text that's neither a number nor an error. That includes the ##### of a column
 // that's too narrow, which mustn't pass for an expected error.
 pub fn parse_output(cell: Str, budget: Budget) -> Output? {
+  claim if succeeds and result is some(output) { output.is_written_as(cell) }
+
   text = cell.trim().lower_ascii()
   is_error = (text.starts_with("#") and text.get(1) is some(next) and next.is_letter())
     or text.starts_with("err:")
     or ["nan", "inf", "infinity"].has(text.trim_prefix("-").trim_prefix("+"))
-  if is_error { :error } else { :number(try numeral.parse(text, budget)) }
+  if is_error { :error } else { :number(try numeral.parse(cell.trim(), budget)) }
 }
 
 // An output has d correct digits if its error is at most 10^-d of the answer.
@@ -80,29 +103,30 @@ pub fn measure(exact: Fraction, shown: Numeral) -> Accuracy {
 
 pub data Grade { passes: Bool, accuracy: Accuracy }
 
+// Whether this is the grade that the rules give the output.
+pub spec fn Grade.is_for(self, answer: Answer, output: Output, tolerance: Int) -> Bool {
+  match (answer, output) {
+    (:chance(chance), :number(shown)) => @passes
+        == is_within(chance.top(), chance.bottom(), shown, tolerance)
+      and is_accuracy(@accuracy, chance.top(), chance.bottom(), shown)
+    (:whole(whole), :number(shown)) => @passes == passes_for_whole(whole.value(), shown, tolerance)
+      and is_accuracy(@accuracy, whole.value(), 1, shown)
+    (:invalid, :error) => @passes and @accuracy is :exact
+    else => not @passes and @accuracy is :digits(0)
+  }
+}
+
+// The limit is 2^53. It's written out, so that a slip in the code's constant can't move it.
+spec fn passes_for_whole(whole: Int, shown: Numeral, tolerance: Int) -> Bool {
+  if whole > 9_007_199_254_740_992 and shown.exponent > 0 {
+    is_within(whole, 1, shown, tolerance) and miss(whole, 1, shown) != shown.bottom()
+  } else {
+    miss(whole, 1, shown) == 0
+  }
+}
+
 pub fn grade(answer: Answer, output: Output, tolerance: Tolerance) -> Grade {
-  claim if answer is :invalid or output is :error {
-    result.passes == (answer is :invalid and output is :error)
-  }
-
-  claim if answer is :chance(chance) and output is :number(shown) {
-    result.passes == is_within(chance.top(), chance.bottom(), shown, tolerance)
-      and is_accuracy(result.accuracy, chance.top(), chance.bottom(), shown)
-  }
-
-  claim if answer is :whole(whole) and output is :number(shown) {
-    result.passes
-      == if whole.value() > exact_double_limit and shown.exponent > 0 {
-        is_within(whole.value(), 1, shown, tolerance)
-          and miss(whole.value(), 1, shown) != shown.bottom()
-      } else {
-        miss(whole.value(), 1, shown) == 0
-      }
-  }
-
-  claim if answer is :whole(whole) and output is :number(shown) {
-    is_accuracy(result.accuracy, whole.value(), 1, shown)
-  }
+  claim result.is_for(answer, output, tolerance)
 
   // However it's written, an output that's one above or below a whole answer fails.
   claim if answer is :whole(whole) and output is :number(shown) and result.passes {
