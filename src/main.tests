@@ -109,6 +109,17 @@ test "a case that can't be checked isn't a pass" with scenarios {
   })
 }
 
+test "no verdict from an earlier run is left beside a new one" with scenarios {
+  with_tool(() => {
+    input = "formula,output,verdict,Verdict \nFACT(3),7,pass,pass\n"
+    expect run_command("check - --csv", input: input).stdout == """
+      formula,output,verdict,Verdict ,answer,correct_digits,cause
+      FACT(3),7,fail,fail,6,0,off_by_one
+
+      """
+  })
+}
+
 test "generate gives each case once, with its answer and room for an output" with scenarios {
   with_tool(() => {
     expect run_command("generate fact").stdout.starts_with("""

@@ -4,6 +4,7 @@ import csv
 pub data Row { line: Int, cells: List<Text> }
 
 pub type Sheet { names: List<Text>, pub readonly rows: List<Row> }
+  claim every row in @rows { row.cells.size == @names.size }
 
 pub type Unusable = not_utf8 | not_csv(csv.ParseError) | no_column(Text) | two_columns(Text)
 
@@ -28,6 +29,10 @@ pub fn parse(bytes: [u8]) -> Sheet {
 fn read_rows(text: Str) -> Sheet {
   var reader = csv.named_reader(text, ','), rows = List<Row>()
   while reader.next() {
+    invariant every row in rows { row.cells.size == reader.names.size }
+
+    if reader.row.size != reader.names.size { panic("the reader refuses a row of another length") }
+
     // A spreadsheet saves a blank row as ",,".
     if reader.row.all(cell => cell.is_blank()) { continue }
     rows.push(Row { line: reader.line, cells: reader.row })
@@ -38,20 +43,52 @@ fn read_rows(text: Str) -> Sheet {
 
 fn is_named(heading: Str, name: Str) -> Bool { heading.trim().equals_no_case_ascii(name) }
 
+// Whether some column has this name, and every one that does has `cell` in the row `at`.
+pub spec fn Sheet.holds(self, at: Int, name: [u8], cell: [u8]) -> Bool {
+  0 <= at < @rows.size
+    and (any heading in @names { heading.trim().equals_no_case_ascii(name) })
+    and every column, heading in @names {
+      if heading.trim().equals_no_case_ascii(name) { @rows[at].cells[column] == cell }
+    }
+}
+
+// Whether this has the rows of `before`, in order, with all their cells but those under these
+// names.
+pub spec fn Sheet.keeps(self, before: Sheet, replaced: [[u8]]) -> Bool {
+  before.names.is_prefix_of(@names)
+    and @rows.size == before.rows.size
+    and every column, heading in before.names {
+      replaced.any(name => heading.trim().equals_no_case_ascii(name))
+        or every at, row in before.rows { @rows[at].cells[column] == row.cells[column] }
+    }
+}
+
 pub fn Sheet.column(self, name: Str) -> Int {
+  claim if succeeds {
+    every at, row in @rows {
+      row.cells.get(result) is some(cell) and @holds(at, name, cell)
+    }
+  }
+
   if @names.count(heading => is_named(heading, name)) > 1 { fail Unusable.two_columns(name) }
   @names.find_where(heading => is_named(heading, name)) else fail Unusable.no_column(name)
 }
 
 // Adds a column, in place of any that an earlier run left under that name.
 pub fn Sheet.set_column(edit self, name: Str, cells: [Text]) {
-  require cells.size == @rows.size
+  require cells.size == @rows.size, name == name.trim()
+  claim every at, cell in cells { @holds(at, name, cell) }
+  claim @keeps(old self, [name])
+  claim @names == old @names or @names == old @names + [name]
 
-  if @names.find_where(heading => is_named(heading, name)) is some(column) {
-    for at, cell in cells { @rows[at].cells[column] = cell }
-  } else {
+  if not @names.any(heading => is_named(heading, name)) {
     @names.push(name)
-    for at, cell in cells { @rows[at].cells.push(cell) }
+    for edit row in @rows { row.cells.push("") }
+  }
+
+  for column, heading in @names {
+    if not is_named(heading, name) { continue }
+    for at, cell in cells { @rows[at].cells[column] = cell }
   }
 }
 
