@@ -3,9 +3,10 @@ import big { Integer }
 import parallel
 import ./budget { Budget }
 import ./checking { Finding }
-import ./formula
+import ./formula { Formula }
 import ./grading { Tolerance }
-import ./question
+import ./meaning
+import ./question { Answer }
 import ./report { Case }
 import ./sheet { Sheet }
 
@@ -18,47 +19,127 @@ pub fn Outcome.exit_code(self) -> u8 {
 
 pub type Style = rounded(digits: Int) | fraction
 
+spec data Solved { formula: Formula, answer: Answer }
+
+// Whether `text` is the exact answer to `call`, printed in this style.
+spec fn is_answer_text(text: [u8], call: [u8], style: Style) -> Bool {
+  opaque
+
+  any solved: Solved { solved.explains(text, call, style) }
+}
+
+spec fn Solved.explains(self, text: [u8], call: [u8], style: Style) -> Bool {
+  @formula.is_written_as(call) and meaning.is_answer(@answer, @formula) and match style {
+    :rounded(digits) => @answer.is_rounded_text(text, digits)
+    :fraction => @answer.is_exact_text(text)
+  }
+}
+
 // The cell is empty if there's a problem.
 data Answered { cell: Text = "", problem: Text? = none }
 
+spec fn Answered.is_for(self, call: [u8], style: Style) -> Bool {
+  if @problem is none { is_answer_text(@cell, call, style) } else { @cell == "" }
+}
+
+// A run succeeds only if every formula was answered.
+spec fn exit_code_for_answers(answers: [Answered]) -> Int {
+  if answers.all(answered => answered.problem is none) { 0 } else { 2 }
+}
+
 fn answer_one(text: Str, style: Style, budget: Budget) -> Answered {
+  claim result.is_for(text, style)
+
   Answered {
     cell: printed_answer(text, style, budget) catch e { return Answered { problem: "{e}" } },
   }
 }
 
 fn printed_answer(text: Str, style: Style, budget: Budget) -> Text {
-  exact = question.evaluate(formula.parse(text, budget), budget)
-  match style {
+  claim if succeeds { is_answer_text(result, text, style) }
+
+  parsed = formula.parse(text, budget)
+  exact = question.evaluate(parsed, budget)
+  printed = match style {
     :rounded(digits) =>
       exact.rounded(budget.allow(Integer.from_int(digits), largest: Integer.from_int(10)))
     :fraction => exact.exact()
   }
+
+  prove Solved { formula: parsed, answer: exact }.explains(printed, text, style)
+  printed
 }
 
 // Gives a line for each formula, which is empty if it has no answer, so that the lines stay in
 // step.
 pub fn answer(formulas: [Text], style: Style, budget: Budget) -> Outcome {
-  var outcome = Outcome { output: "" }
-  for text in formulas {
-    answered = answer_one(text, style, budget)
-    outcome.output.add("{answered.cell}\n")
-    if answered.problem is some(problem) { outcome.problems.push("{text}: {problem}") }
+  claim any answers: List<Answered> { result.lists(answers, formulas, style) }
+
+  answers = formulas.map(call => answer_one(call, style, budget))
+  var output = "", problems = List<Text>()
+  for at, answered in answers {
+    invariant output == answers[..at].flat_map(done => done.cell.bytes + "\n")
+    invariant problems.is_empty() == answers[..at].all(done => done.problem is none)
+
+    output.add("{answered.cell}\n")
+    if answered.problem is some(problem) { problems.push("{formulas[at]}: {problem}") }
   }
 
+  outcome = Outcome { output, problems }
+  prove outcome.lists(answers, formulas, style)
   outcome
 }
 
+spec fn Outcome.lists(self, answers: [Answered], formulas: [Text], style: Style) -> Bool {
+  answers.size == formulas.size
+    and (every at, call in formulas { answers[at].is_for(call, style) })
+    and @output == answers.flat_map(answered => answered.cell.bytes + "\n")
+    and @exit_code() == exit_code_for_answers(answers)
+}
+
+// The file with its answers, and what went wrong with each.
+data Key { filled: Sheet, answers: List<Answered> }
+
+// Whether each row keeps its cells, and gains the answer to its own formula.
+spec fn Key.is_for(self, given: Sheet, style: Style) -> Bool {
+  @filled.keeps(given, ["answer"])
+    and @answers.size == given.rows.size
+    and every at, answered in @answers {
+      @filled.holds(at, "answer", answered.cell) and any call in given.rows[at].cells {
+        given.holds(at, "formula", call) and answered.is_for(call, style)
+      }
+    }
+}
+
 pub fn key(file: [u8], style: Style, budget: Budget) -> Outcome {
-  var cases = sheet.parse(file), problems = List<Text>()
-  formulas = cases.column("formula")
-  answers = parallel.map(cases.rows, row => answer_one(row.cells[formulas], style, budget))
-  for at, answered in answers {
-    if answered.problem is some(problem) { problems.push("line {cases.rows[at].line}: {problem}") }
+  claim if succeeds {
+    sheet.parse(file) returns given
+      and answer_rows(given, style, budget) returns made
+      and made.is_for(given, style)
+      and result.output == made.filled.to_csv()
+      and result.exit_code() == exit_code_for_answers(made.answers)
   }
 
-  cases.set_column("answer", answers.map(answered => answered.cell))
-  Outcome { output: cases.to_csv(), problems }
+  given = sheet.parse(file)
+  made = answer_rows(given, style, budget)
+  var problems = List<Text>()
+  for at, answered in made.answers {
+    invariant problems.is_empty() == made.answers[..at].all(done => done.problem is none)
+
+    if answered.problem is some(problem) { problems.push("line {given.rows[at].line}: {problem}") }
+  }
+
+  Outcome { output: made.filled.to_csv(), problems }
+}
+
+fn answer_rows(given: Sheet, style: Style, budget: Budget) -> Key {
+  claim if succeeds { result.is_for(given, style) }
+
+  formulas = given.column("formula")
+  answers = parallel.map(given.rows, row => answer_one(row.cells[formulas], style, budget))
+  var filled = copy given
+  filled.set_column("answer", answers.map(answered => answered.cell))
+  Key { filled, answers }
 }
 
 pub type Layout = report | csv
@@ -69,7 +150,7 @@ spec fn are_graded(cases: [Case], given: Sheet, tolerance: Int) -> Bool {
     case.line == given.rows[at].line
       and given.holds(at, "formula", case.call)
       and given.holds(at, "output", case.output)
-      and (case.finding is not :checked(_)
+      and (case.finding is :not_checked(_)
         or (case.finding is :checked(checked)
           and checked.is_for(case.call, case.output, tolerance)))
   }
