@@ -62,7 +62,34 @@ fn named(titles: [Text]) -> List<Function> {
   titles.map(title => Function.from_title(title) else fail Malformed.unknown_function(title))
 }
 
+// Whether the command was run with just what its options say, and came to this outcome.
+spec fn is_outcome_of(outcome: Outcome, options: Options) -> Bool {
+  allowed = Budget { million_digits: options.max_work }
+  match options.command {
+    :answer(formulas, printing) =>
+      commands.answer(formulas, style_for(printing), allowed) returned outcome
+    :key(file, printing) => any read_all(named_file) returned contents {
+      named_file == file and commands.key(contents, style_for(printing), allowed) returned outcome
+    }
+    :check(file, wanted) => any read_all(named_file) returned contents {
+      named_file == file
+        and commands.check(contents, wanted.tolerance, layout_for(wanted), allowed) returned outcome
+    }
+    :generate(_, _) => true
+  }
+}
+
+spec fn style_for(printing: Printing) -> Style {
+  if printing.fraction { :fraction } else { :rounded(printing.digits) }
+}
+
+spec fn layout_for(wanted: Checking) -> commands.Layout {
+  if wanted.csv { :csv } else { :report }
+}
+
 fn run(options: Options) -> Outcome {
+  claim if succeeds { is_outcome_of(result, options) }
+
   allowed = Budget { million_digits: options.max_work }
   match options.command {
     :answer(formulas, printing) => commands.answer(formulas, printing.style(), allowed)
@@ -89,6 +116,15 @@ fn run(options: Options) -> Outcome {
 fn complain(message: Str) { Log.line("answerkey: {system.unquoted_line(message)}") }
 
 fn main() -> u8 {
+  // Help aside, an exit code of 0 or 1 is the command's own, and all its output has been printed.
+  claim if result <= 1 and not cli.report called {
+    any cli.read<Options>(_, _, _, _, _) returned options {
+      any run(given) returned outcome {
+        given == options and result == outcome.exit_code() and io.printed() == outcome.output.bytes
+      }
+    }
+  }
+
   options = cli.read<Options>("answerkey") catch e { return cli.report(e) }
   outcome = run(options) catch e {
     complain("{e}")
