@@ -41,6 +41,11 @@ spec fn Checked.follows_from(self, facts: Facts, call: [u8], cell: [u8], toleran
     and @function == facts.formula.function
     and facts.digits >= 17
     and facts.answer.is_rounded_text(@answer, facts.digits)
+    and (@brief_answer == @answer or is_shortened(@brief_answer, facts.answer, facts.digits))
+}
+
+spec fn is_shortened(text: [u8], answer: Answer, digits: Int) -> Bool {
+  answer is :whole(whole) and numeral.is_rounded_text(text, Fraction.whole(whole), digits)
 }
 
 pub type Finding = checked(Checked) | not_checked(reason: Text)

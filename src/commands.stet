@@ -19,16 +19,16 @@ pub fn Outcome.exit_code(self) -> u8 {
 
 pub type Style = rounded(digits: Int) | fraction
 
-spec data Solved { formula: Formula, answer: Answer }
+pub spec data Solved { formula: Formula, answer: Answer }
 
 // Whether `text` is the exact answer to `call`, printed in this style.
-spec fn is_answer_text(text: [u8], call: [u8], style: Style) -> Bool {
+pub spec fn is_answer_text(text: [u8], call: [u8], style: Style) -> Bool {
   opaque
 
   any solved: Solved { solved.explains(text, call, style) }
 }
 
-spec fn Solved.explains(self, text: [u8], call: [u8], style: Style) -> Bool {
+pub spec fn Solved.explains(self, text: [u8], call: [u8], style: Style) -> Bool {
   @formula.is_written_as(call) and meaning.is_answer(@answer, @formula) and match style {
     :rounded(digits) => @answer.is_rounded_text(text, digits)
     :fraction => @answer.is_exact_text(text)

@@ -4,6 +4,7 @@ import parallel
 import random
 import ./budget { Budget }
 import ./checking { usual_digits }
+import ./commands
 import ./doubles
 import ./formula { Formula, Function }
 import ./grading
@@ -72,10 +73,16 @@ fn hard_cases(function: Function, round: Int, plan: Plan, budget: Budget) -> Lis
 
 // The last cell is for the product's output.
 fn cells(case: HardCase, budget: Budget) -> List<Text> {
+  claim if succeeds {
+    result.size == 5 and commands.is_answer_text(result[2], result[0], :rounded(17))
+  }
+
   parsed = sampling.parse_own(case.call, budget)
   exact = question.evaluate(parsed, budget)
   from_doubles = changed_by_doubles(parsed, exact, budget)?.rounded(usual_digits) else ""
-  [case.call, case.kind.name, exact.rounded(usual_digits), from_doubles, ""]
+  answer = exact.rounded(usual_digits)
+  prove commands.Solved { formula: parsed, answer: exact }.explains(answer, case.call, :rounded(17))
+  [case.call, case.kind.name, answer, from_doubles, ""]
 }
 
 // Returns the answer for the nearest doubles, if that would fail at the default tolerance.

@@ -20,9 +20,14 @@ spec fn excess(target: Numeral, jump: Fraction) -> Int {
   target.top() * jump.bottom() - jump.top() * target.bottom()
 }
 
+spec fn Targets.surround(self, jump: Fraction) -> Bool {
+  excess(@below, jump) < 0
+    and excess(@above, jump) > 0
+    and if @on is some(on) { excess(on, jump) == 0 } else { true }
+}
+
 fn targets_around(jump: Fraction) -> Targets {
-  claim excess(result.below, jump) < 0 and excess(result.above, jump) > 0
-  claim if result.on is some(on) { excess(on, jump) == 0 }
+  claim result.surround(jump)
 
   floor = numeral.round(jump, typed_digits, :floor)
   above = Numeral { ..floor, significand: floor.significand.add_int(1) }
@@ -35,7 +40,16 @@ fn targets_around(jump: Fraction) -> Targets {
 }
 
 // The inverse goes from `count` to the next count just after `chance`.
-data Jump { sample: Sample, count: Integer, chance: Fraction, targets: Targets }
+type Jump { sample: Sample, count: Integer, chance: Fraction, targets: Targets }
+  claim @sample.counts.law.is_cumulative(@chance, @count.value())
+  claim @targets.surround(@chance)
+
+// Whether the inverse is `count` at the lower target, and the next count at the upper one.
+spec fn Jump.is_one_step(self) -> Bool {
+  law = @sample.counts.law
+  law.is_inverse(@count.value(), @targets.below.value())
+    and law.is_inverse(@count.value() + 1, @targets.above.value())
+}
 
 fn jump_near(take sample: Sample, target: Fraction, budget: Budget) -> Jump {
   count = sample.quantile(target, budget)
@@ -45,6 +59,8 @@ fn jump_near(take sample: Sample, target: Fraction, budget: Budget) -> Jump {
 
 // Near 1, the targets may have several jumps between them, or be 1 or more.
 fn Jump.is_alone(self, budget: Budget) -> Bool {
+  claim if succeeds and result { @is_one_step() }
+
   above = @targets.above.value()
   above.complement().sign() > 0
     and @sample.quantile(@targets.below.value(), budget) == @count
@@ -77,6 +93,8 @@ fn propose(place: Place, family: Family, scale: Scale, edit rng: Rng, budget: Bu
 }
 
 fn hunt(place: Place, family: Family, scale: Scale, edit rng: Rng, budget: Budget) -> Jump {
+  claim if succeeds { result.is_one_step() }
+
   loop {
     var best = propose(place, family, scale, edit rng, budget)
     if place is :middle {
