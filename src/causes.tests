@@ -46,6 +46,15 @@ test cause_of {
   "COMBIN(60,30)", "118264581564861420"                 => "rounded_count"
 }
 
+test "a cause that's too large to try doesn't cost a failure its verdict" {
+  // As a double, 0.1 has a denominator of 56 bits in place of 4.
+  :checked(found) = checking.check("BINOM.DIST(0,70000,0.1,TRUE)", "0.5", 12, Budget {
+    million_digits: 1,
+  }) else panic("the answer itself is within the budget")
+
+  expect found.cause == :unexplained
+}
+
 data Guess { significand: Int, exponent: i8 }
 
 test "any wrong number gets a cause" (guess: Guess) {

@@ -29,6 +29,19 @@ test "a formula with no answer doesn't stop the others" with scenarios {
   })
 }
 
+test "--max-work decides which cases are too large" with scenarios {
+  with_tool(() => {
+    call = "PERMUTATIONA(2,2000000)"
+    expect run_command("--max-work 1 answer '{call}'") == CommandResult {
+      ..refused("{call}: too large to compute exactly without raising --max-work"),
+      stdout: "\n",
+    }
+
+    expect run_command("--max-work 1 generate BINOM.INV --size 10000000")
+      == refused("too large to compute exactly without raising --max-work")
+  })
+}
+
 test "key adds a column of answers, and keeps the other columns" with scenarios {
   with_tool(() => {
     expect run_command("key cases.csv") == CommandResult { stdout: "formula,answer\nFACT(4),24\n" }

@@ -20,3 +20,20 @@ expect_answer 'HYPGEOM.DIST(50000,100001,500000000,1000000000,TRUE)' 0.5
 { echo formula,output; yes '"BINOM.DIST(50,101,0.5,TRUE)",0.5' | head -n 100000; } > many.csv
 "$PROGRAM" check many.csv > report
 grep -q '^100,000 cases: 100,000 passed' report
+
+# With a higher --max-work, a case that was refused is answered. 2^2,000,000 has 602,060 digits.
+[ "$("$PROGRAM" --max-work 2 answer 'PERMUTATIONA(2,2000000)' | wc -c)" -eq 602061 ]
+
+# Output that's lost mustn't look like a pass.
+if [ -w /dev/full ]; then
+  code=0
+  printf 'formula,output\nFACT(3),6\n' | "$PROGRAM" check - > /dev/full 2> complaint || code=$?
+  [ "$code" -eq 3 ]
+  grep -q 'the output is incomplete' complaint
+fi
+
+# With no names, generate covers the standard functions and no others.
+"$PROGRAM" generate --size 100 --rounds 1 > hard.csv
+names=$(tail -n +2 hard.csv | tr -d '"' | cut -d '(' -f 1 | uniq | tr '\n' ' ')
+[ "$names" = "FACT FACTDOUBLE COMBIN COMBINA PERMUT PERMUTATIONA MULTINOMIAL BINOM.DIST \
+BINOM.DIST.RANGE BINOM.INV NEGBINOM.DIST HYPGEOM.DIST " ]

@@ -1,0 +1,45 @@
+// Reading and writing CSV isn't proved, so these compare it with a file that's built by hand.
+table Piece | text: Str {
+  letter    | "a"
+  accent    | "é"
+  space     | " "
+  comma     | ","
+  quote     | "\""
+  equals    | "="
+  minus     | "-"
+  line_feed | "\n"
+  line_end  | "\r\n"
+}
+
+type Cell = List<Piece>
+
+fn quoted(cell: Str) -> Text { "\"{cell.replace("\"", "\"\"")}\"" }
+
+test "each row keeps its cells and its line" (rows: List<(Cell, Cell)>, ends_in_cr_lf: Bool) {
+  ending = if ends_in_cr_lf { "\r\n" } else { "\n" }
+  var file = "formula,output{ending}", expected = List<Row>()
+  for (first, second) in rows {
+    cells: List<Text> = [first, second].map(cell => cell.map(piece => piece.text).join(""))
+    if not cells.all(cell => cell.is_blank()) {
+      expected.push(Row { line: file.count("\n") + 1, cells })
+    }
+
+    file.add("{quoted(cells[0])},{quoted(cells[1])}{ending}")
+  }
+
+  given = parse(file)
+  expect given.rows == expected
+  written = parse(given.to_csv())
+  expect written.names == given.names
+  expect written.rows.map(row => row.cells) == expected.map(row => row.cells)
+}
+
+fn refusal(file: Str) -> Text {
+  _ = parse(file) catch e { return "{e}" }
+  "accepted"
+}
+
+test "a damaged row stops the whole file, so that no case goes missing" {
+  row = each("FACT(3)", "FACT(3),6,6", "\"FACT(3),6", "FACT(3),6\"", "FACT(3),6\rFACT(4),24")
+  expect refusal("formula,output\nFACT(2),2\n{row}\nFACT(1),1\n").contains("on line 3")
+}
