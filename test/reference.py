@@ -6,6 +6,8 @@ import io
 import itertools
 import math
 import os
+import random
+import re
 import subprocess
 import sys
 from fractions import Fraction
@@ -14,12 +16,16 @@ from math import comb
 sys.set_int_max_str_digits(0)
 
 
-def run(*arguments, input=None, exit_code=0):
+def printed_by(*arguments, input=None, exit_code=0):
     done = subprocess.run(
         [os.environ["PROGRAM"], *arguments], input=input, capture_output=True, text=True
     )
     assert done.returncode == exit_code, (arguments, done.returncode, done.stderr)
-    return list(csv.DictReader(io.StringIO(done.stdout)))
+    return done.stdout
+
+
+def run(*arguments, **options):
+    return list(csv.DictReader(io.StringIO(printed_by(*arguments, **options))))
 
 
 def to_csv(rows):
@@ -112,3 +118,76 @@ for case in fragile:
 outputs = to_csv((case["formula"], case["answer_from_doubles"]) for case in fragile)
 for row in run("check", "-", "--csv", input=outputs, exit_code=1):
     assert row["cause"] == "input_rounding", row
+
+
+# The proofs say nothing of a case that's refused, so every small valid one has to be answered here.
+def small_formulas():
+    chances = ["0", "0.25", "0.3", "2/3", "1"]
+    for n, k in itertools.product(range(6), repeat=2):
+        yield from (f"PERMUTATIONA({n},{k})", f"MULTINOMIAL({n},{k},2)", f"COMBINA({n + 1},{k})")
+        for p in chances[1:]:
+            yield from (f"NEGBINOM.DIST({k},{n + 1},{p},{flag})" for flag in ("TRUE", "FALSE"))
+            yield from (f"NEGBINOM.DIST.RT({k},{n + 1},{p})", f"NEGBINOM.INV({n + 1},{p},{k}/6)")
+        if k > n:
+            continue
+        yield from (f"FACT({n})", f"FACTDOUBLE({n})", f"COMBIN({n},{k})", f"PERMUT({n},{k})")
+        for p in chances:
+            yield from (f"BINOM.DIST({k},{n},{p},{flag})" for flag in ("TRUE", "FALSE"))
+            yield from (f"BINOM.DIST.RANGE({n},{p},{low},{k})" for low in range(k + 1))
+            yield f"BINOM.DIST.RT({k},{n},{p})"
+            yield from (f"BINOM.INV({n},{p},{target})" for target in chances)
+        for marked in range(6):
+            yield from (f"HYPGEOM.DIST({k},{n},{marked},5,{flag})" for flag in ("TRUE", "FALSE"))
+            yield f"HYPGEOM.DIST.RT({k},{n},{marked},5)"
+            yield from (f"HYPGEOM.INV({n},{marked},5,{target})" for target in chances)
+
+
+small = {formula: answer(formula) for formula in small_formulas()}
+rows = run("key", "-", "--fraction", input=to_csv((formula, "") for formula in small))
+assert [(row["formula"], row["answer"]) for row in rows] == [(f, str(v)) for f, v in small.items()]
+
+
+def digits_in(output, value):
+    error = abs(Fraction(output) - value)
+    return math.inf if error == 0 else len(str(value // error)) - 1
+
+
+def passes(formula, output, tolerance):
+    is_chance = "DIST" in formula
+    return digits_in(output, small[formula]) >= (tolerance if is_chance else math.inf)
+
+
+# Thousands of different rows are graded on all the cores at once, with outputs of every accuracy.
+# The report isn't proved, so its counts and its failures are compared too.
+rng = random.Random(1)
+mixed = [
+    (formula, f"{float(value) * (1 + rng.choice([0, 1, -1]) * 10 ** -rng.uniform(0, 16)):.17G}")
+    for formula, value in rng.choices(list(small.items()), k=5000)
+]
+for tolerance in (1, 7, 12, 15):
+    options = {"input": to_csv(mixed), "exit_code": 1}
+    verdicts = [passes(formula, output, tolerance) for formula, output in mixed]
+    rows = run("check", "-", "--csv", "--tolerance", str(tolerance), **options)
+    assert [(row["formula"], row["output"], row["verdict"]) for row in rows] == [
+        (*case, "pass" if is_pass else "fail") for case, is_pass in zip(mixed, verdicts)
+    ]
+
+    report = printed_by("check", "-", "--tolerance", str(tolerance), **options)
+    assert report.startswith(
+        f"5,000 cases: {sum(verdicts):,} passed, {verdicts.count(False):,} failed. "
+        f"The tolerance is {tolerance} correct digit"
+    )
+    listed = re.findall(r"^ *(\d+)  (\S+\)) +(\S+) +(\S+) +(\d+)$", report, re.MULTILINE)
+    assert sorted(listed, key=lambda cells: int(cells[0])) == [
+        (str(line), formula, output, row["answer"], str(digits_in(output, small[formula])))
+        for line, ((formula, output), row) in enumerate(zip(mixed, rows), start=2)
+        if row["verdict"] == "fail"
+    ]
+
+    totals = re.findall(r"^([A-Z.]+) +(\d+) +(\d+) +(\w+)$", report, re.MULTILINE)
+    assert sum(int(checked) for _, checked, _, _ in totals) == len(mixed)
+    for name, *cells in totals:
+        own = [(f, output) for f, output in mixed if f.startswith(f"{name}(")]
+        failed = sum(not passes(f, output, tolerance) for f, output in own)
+        fewest = min(digits_in(output, small[f]) for f, output in own)
+        assert cells == [str(len(own)), str(failed), str(fewest).replace("inf", "exact")], name
