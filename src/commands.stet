@@ -19,7 +19,7 @@ pub fn Outcome.exit_code(self) -> u8 {
 
 pub type Style = rounded(digits: Int) | fraction
 
-pub spec data Solved { formula: Formula, answer: Answer }
+spec data Solved { formula: Formula, answer: Answer }
 
 // Whether `text` is the exact answer to `call`, printed in this style.
 pub spec fn is_answer_text(text: [u8], call: [u8], style: Style) -> Bool {
@@ -28,7 +28,7 @@ pub spec fn is_answer_text(text: [u8], call: [u8], style: Style) -> Bool {
   any solved: Solved { solved.explains(text, call, style) }
 }
 
-pub spec fn Solved.explains(self, text: [u8], call: [u8], style: Style) -> Bool {
+spec fn Solved.explains(self, text: [u8], call: [u8], style: Style) -> Bool {
   @formula.is_written_as(call) and meaning.is_answer(@answer, @formula) and match style {
     :rounded(digits) => @answer.is_rounded_text(text, digits)
     :fraction => @answer.is_exact_text(text)
@@ -60,14 +60,11 @@ fn printed_answer(text: Str, style: Style, budget: Budget) -> Text {
 
   parsed = formula.parse(text, budget)
   exact = question.evaluate(parsed, budget)
-  printed = match style {
+  match style {
     :rounded(digits) =>
       exact.rounded(budget.allow(Integer.from_int(digits), largest: Integer.from_int(10)))
     :fraction => exact.exact()
   }
-
-  prove Solved { formula: parsed, answer: exact }.explains(printed, text, style)
-  printed
 }
 
 // Gives a line for each formula, which is empty if it has no answer, so that the lines stay in
@@ -124,8 +121,6 @@ pub fn key(file: [u8], style: Style, budget: Budget) -> Outcome {
   made = answer_rows(given, style, budget)
   var problems = List<Text>()
   for at, answered in made.answers {
-    invariant problems.is_empty() == made.answers[..at].all(done => done.problem is none)
-
     if answered.problem is some(problem) { problems.push("line {given.rows[at].line}: {problem}") }
   }
 

@@ -92,6 +92,8 @@ pub fn multinomial(sizes: [Integer], budget: Budget) -> Integer {
   var total = Integer.from_int(0), ways = Integer.from_int(1)
   for at, size in sizes {
     invariant total.value() == values[..at].sum() and total.value() >= 0
+
+    // So far, `ways` deals the items of the earlier groups.
     invariant is_multinomial(ways.value(), values[..at])
 
     proof one_more_group(ways.value(), values, at)
@@ -169,9 +171,6 @@ proof fn one_more_group(ways: Int, sizes: [Int], at: Int) {
   (before, size) = (sizes[..at].sum(), sizes[at])
   pascal_by_products(before + size, size)
   descending_splits(before + size, 1, size, before)
-  prove sizes[..at + 1][..at] == sizes[..at]
-  prove sizes[..at + 1].sum() == before + size
-  prove orders_within(sizes[..at + 1]) == orders_within(sizes[..at]) * descending(size, 1, size)
 }
 
 pub proof fn powers_of_0_and_1(exponent: Int) {

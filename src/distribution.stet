@@ -229,10 +229,7 @@ pub fn Distribution.inverse(self, target: Fraction, budget: Budget) -> Integer? 
     return Integer.from_int(0)
   }
 
-  if @most is none and target.complement().sign() == 0 {
-    prove every k: Count { not @law.reaches(k.value, target) } by { facts_at(self, k.value) }
-    return none
-  }
+  if @most is none and target.complement().sign() == 0 { return none }
 
   terms = @chances.terms_to_reach(target, budget)
   proof fewest_terms_give_inverse(self, terms, target)
@@ -258,7 +255,6 @@ pub proof fn inverse_matches_cumulative(
     k = Count { value: count.value() }
     textbook.chances_are_not_negative(counts.law, k.value)
     same_side(cumulative.top(), cumulative.bottom(), counts.law, k.value, target)
-    prove (cumulative.compare(target) >= 0) == counts.law.reaches(k.value, target)
     if inverse is some(least) and k.value >= least.value() {
       textbook.cumulative_never_falls(counts.law, least.value(), k.value, target)
     }

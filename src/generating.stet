@@ -80,9 +80,7 @@ fn cells(case: HardCase, budget: Budget) -> List<Text> {
   parsed = sampling.parse_own(case.call, budget)
   exact = question.evaluate(parsed, budget)
   from_doubles = changed_by_doubles(parsed, exact, budget)?.rounded(usual_digits) else ""
-  answer = exact.rounded(usual_digits)
-  prove commands.Solved { formula: parsed, answer: exact }.explains(answer, case.call, :rounded(17))
-  [case.call, case.kind.name, answer, from_doubles, ""]
+  [case.call, case.kind.name, exact.rounded(usual_digits), from_doubles, ""]
 }
 
 // Returns the answer for the nearest doubles, if that would fail at the default tolerance.

@@ -89,9 +89,7 @@ pub fn rounded_text(value: Fraction, digits: Size) -> Text {
   require digits >= 1
   claim is_rounded_text(result, value, digits)
 
-  rounded = round(value, digits)
-  prove is_rounding(rounded.reading(), value, digits)
-  rounded.text()
+  round(value, digits).text()
 }
 
 // Like a spreadsheet, this drops zeros at the end, and gives a very small or large number an
@@ -106,12 +104,10 @@ pub Numeral is Shown {
     digits = @significand.magnitude.decimal()
     place = @exponent + digits.size - 1
     spec (size, is_negative) = (@significand.magnitude.value(), @significand.negative)
-    proof decimal_back(size)
     if place < -5 or @exponent > 0 {
       mantissa = with_point(digits, 1)
       proof {
         number = Reading { significand: size, exponent: 1 - digits.size }
-        notation.with_sign(mantissa, number, is_negative)
         notation.with_exponent(
           sign + mantissa,
           Reading { ..number, significand: @significand.value() },

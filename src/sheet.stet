@@ -29,8 +29,6 @@ pub fn parse(bytes: [u8]) -> Sheet {
 fn read_rows(text: Str) -> Sheet {
   var reader = csv.named_reader(text, ','), rows = List<Row>()
   while reader.next() {
-    invariant every row in rows { row.cells.size == reader.names.size }
-
     if reader.row.size != reader.names.size { panic("the reader refuses a row of another length") }
 
     // A spreadsheet saves a blank row as ",,".

@@ -96,22 +96,7 @@ pub proof fn chances_are_not_negative(law: Law, k: Int) {
   claim law.ways(k) >= 0 and law.outcomes(k) > 0
   claim k < 0 or law.outcomes(k) == law.outcomes(k - 1) * law.growth()
 
-  if law is :binomial(trials, top, bottom) {
-    big.power_is_nonnegative(top, k)
-    big.power_is_nonnegative(bottom - top, trials - k)
-    pascal_sign(trials, k)
-  }
-
-  if law is :negative_binomial(successes, top, bottom) {
-    big.power_is_nonnegative(bottom - top, k)
-    pascal_sign(k + successes - 1, k)
-  }
-
-  if law is :hypergeometric(draws, marked, population) {
-    pascal_sign(marked, k)
-    pascal_sign(population - marked, draws - k)
-    pascal_sign(population, draws)
-  }
+  if law is :binomial(trials, _, _) { pascal_sign(trials, k) }
 }
 
 pub proof fn cumulative_never_falls(law: Law, k: Int, later: Int, target: Fraction) {
@@ -123,7 +108,6 @@ pub proof fn cumulative_never_falls(law: Law, k: Int, later: Int, target: Fracti
     cumulative_never_falls(law, k, later - 1, target)
     chances_are_not_negative(law, later)
     prove law.growth() > 0
-    prove law.ways_up_to(later) >= law.ways_up_to(later - 1) * law.growth()
   }
 }
 

@@ -6,10 +6,7 @@ pub proof fn digits_join(front: [u8], back: [u8]) {
   claim value_of_digits(front + back, 10)
     == value_of_digits(front, 10) * ten_to(back.size) + value_of_digits(back, 10)
 
-  if back.size > 0 {
-    digits_join(front, back[..back.size - 1])
-    prove (front + back)[..front.size + back.size - 1] == front + back[..back.size - 1]
-  }
+  if back.size > 0 { digits_join(front, back[..back.size - 1]) }
 }
 
 // Leaving out the point gives the significand.
@@ -26,15 +23,6 @@ pub proof fn point_drops_out(text: [u8]) {
   skip = Int(text.starts_with("-") or text.starts_with("+"))
   prove text[skip..].cut('.') == (whole[skip..], after_point)
   digits_join(whole[skip..], decimals)
-  if are_digits(decimals) {
-    joined = whole + decimals
-    prove joined.starts_with("-") == text.starts_with("-")
-    prove joined.starts_with("+") == text.starts_with("+")
-    prove joined[skip..] == whole[skip..] + decimals
-    prove are_digits(joined[skip..]) == are_digits(whole[skip..])
-    prove (parsed_int(joined) is not none)
-      == (joined[skip..].size > 0 and are_digits(joined[skip..]))
-  }
 }
 
 pub proof fn zeros_are_0(zeros: [u8]) {
@@ -74,13 +62,6 @@ pub proof fn pointed_digits(digits: [u8], point: Int, end: Int) {
   digits_join(whole + decimals, zeros)
   prove whole + decimals + zeros == digits
   prove text[0] == digits[0]
-  prove not text.starts_with("-") and not text.starts_with("+")
-  if end == point {
-    prove text.find('.') is none
-  } else {
-    prove text.find('.') == some(point)
-    prove text.cut('.') == (whole, some(decimals))
-  }
 
   prove plain_reading(text)
     == Reading { significand: value_of_digits(whole + decimals, 10), exponent: point - end }
@@ -97,10 +78,6 @@ pub proof fn with_sign(text: [u8], number: Reading, is_negative: Bool) {
   claim spells(signed, Reading { significand, exponent: number.exponent })
 
   prove not text.starts_with("-") and not text.starts_with("+")
-  if is_negative { prove signed.starts_with("-") and signed[1..] == text }
-  prove every byte in signed { '0' <= byte <= '9' or byte == '.' or byte == '-' }
-  prove signed.lower_ascii() == signed
-  prove signed.find('e') is none
 }
 
 pub proof fn with_exponent(mantissa: [u8], number: Reading, power: Int) {
@@ -111,17 +88,7 @@ pub proof fn with_exponent(mantissa: [u8], number: Reading, power: Int) {
   claim spells(mantissa + "E" + written, Reading { ..number, exponent: number.exponent + power })
 
   int_reads_back(power, 0)
-  prove every byte in written { '0' <= byte <= '9' or byte == '+' or byte == '-' }
-  if power > 0 {
-    prove written[1..] == signed_decimal(power)
-    prove written.starts_with("+") and not written.starts_with("-")
-    prove not signed_decimal(power).starts_with("+") and not signed_decimal(power).starts_with("-")
-  }
 
-  prove parsed_int(written) == some(power)
-  prove written.lower_ascii() == written
   lowered = mantissa + "e" + written
   prove (mantissa + "E" + written).lower_ascii() == lowered
-  prove lowered.find('e') == some(mantissa.size)
-  prove lowered.cut('e') == (mantissa, some(written))
 }

@@ -44,16 +44,13 @@ proof fn trials_agree(
 
   (top, rest) = (chance.top(), chance.bottom() - chance.top())
   prove 0 < top and 0 < rest
-  textbook.pascal_sign(n, k)
   if k >= n { textbook.trials_add_up_to_1(n, top, chance.bottom(), k) }
   if k >= 0 {
     equal_ratios_have_equal_powers(failure, success.bottom(), rest, chance.bottom(), n)
-    prove is_term(0, law, 0, chances)
     prove every i in 0..k { is_step(i, law, 0, chances) } by {
       next_trial(n, top, chance.bottom(), i)
       prove chances.gain_at(i) == max(n - i, 0) * success.top()
       prove chances.loss_at(i) == (i + 1) * failure
-      prove success.top() * rest == top * failure
       cancel(rest, law.ways(i + 1) * (i + 1) * failure, law.ways(i) * max(n - i, 0) * success.top())
     }
 
@@ -95,29 +92,13 @@ proof fn waiting_agrees(
   claim agrees_at(k, law, 0, none, chances)
 
   (top, bottom) = (chance.top(), chance.bottom())
-  prove 0 < top < bottom
-  textbook.pascal_sign(k + successes - 1, k)
   if k >= 0 {
     textbook.waiting_may_go_on(successes, top, bottom, k)
     equal_ratios_have_equal_powers(success.top(), success.bottom(), top, bottom, successes)
-    prove is_term(0, law, 0, chances)
     prove every i in 0..k { is_step(i, law, 0, chances) } by {
       next_failure(successes, top, bottom, i)
       prove chances.gains.0.value(i) == successes + i and chances.gains.1.value(i) == failure
-      prove chances.gain_at(i) == (successes + i) * failure
       prove chances.loss_at(i) == (i + 1) * success.bottom()
-      (ways, next) = (law.ways(i), law.ways(i + 1))
-      big.multiply_both_sides(
-        success.bottom(),
-        next * (i + 1),
-        ways * (successes + i) * (bottom - top),
-      )
-      big.multiply_both_sides(
-        ways * (successes + i),
-        (bottom - top) * success.bottom(),
-        bottom * failure,
-      )
-      prove law.growth() == bottom
     }
 
     terms_follow(k, law, 0, chances)
@@ -133,7 +114,6 @@ proof fn next_failure(successes: Int, top: Int, bottom: Int, k: Int) {
   n = k + successes - 1
   choose_one_more(n, k)
   prove pascal(n + 1, k + 1) * (k + 1) == pascal(n, k) * (n + 1)
-  prove power(bottom - top, k + 1) == (bottom - top) * power(bottom - top, k)
 }
 
 proof fn draws_agree(
@@ -156,25 +136,16 @@ proof fn draws_agree(
 
   claim agrees_at(k, law, least, most, chances)
 
-  textbook.pascal_sign(marked, k)
-  textbook.pascal_sign(population - marked, draws - k)
   if k >= most.value() { textbook.draws_add_up_to_1(draws, marked, population, k) }
   if k >= least {
     fewest_marked(draws, marked, population)
-    prove is_term(0, law, least, chances)
     prove every i in 0..k - least { is_step(i, law, least, chances) } by {
       next_marked(draws, marked, population, least + i)
-      prove chances.gain_at(i) == max(marked - (least + i), 0) * max(draws - (least + i), 0) by {
-        cases draws <= marked
-      }
 
       prove chances.loss_at(i)
           == (least + i + 1) * (population - marked - draws + least + i + 1) by {
         prove chances.loss.value(i) == population - more - fewer + 1 + i
-        cases least == 0
       }
-
-      prove law.growth() == 1
     }
 
     terms_follow(k - least, law, least, chances)
@@ -196,9 +167,7 @@ proof fn fewest_marked(draws: Int, marked: Int, population: Int) {
   } else {
     none_marked(population - draws, population - marked, population)
     counting.pascal_is_symmetric(population, draws)
-    counting.pascal_is_symmetric(marked, least)
     counting.pascal_ends(population - marked, population - marked)
-    prove law.ways(least) == pascal(marked, population - draws)
   }
 }
 
@@ -212,15 +181,9 @@ proof fn none_marked(draws: Int, marked: Int, population: Int) {
     == hands * descending(population - draws, 1, marked)
 
   counting.pascal_by_products(population, draws)
-  counting.pascal_by_products(population - marked, draws)
   counting.descending_splits(population, 1, draws, marked)
   counting.descending_splits(population, 1, marked, draws)
   counting.products_are_positive(draws, draws)
-  cancel(
-    descending(draws, 1, draws),
-    ways * descending(population, 1, marked),
-    hands * descending(population - draws, 1, marked),
-  )
 }
 
 proof fn next_marked(draws: Int, marked: Int, population: Int, k: Int) {
@@ -232,12 +195,11 @@ proof fn next_marked(draws: Int, marked: Int, population: Int, k: Int) {
     == law.ways(k) * (max(marked - k, 0) * max(draws - k, 0))
 
   textbook.pascal_sign(marked, k + 1)
-  textbook.pascal_sign(population - marked, draws - k - 1)
+
+  // One more marked item is chosen, and one fewer of the others.
   if k < marked and k < draws {
     choose_one_more(marked, k)
     choose_one_more(population - marked, draws - k - 1)
-  } else {
-    prove law.ways(k + 1) == 0
   }
 }
 
@@ -259,24 +221,14 @@ proof fn certainty_agrees(k: Int, count: Integer, law: Law, chances: Series) {
   least = count.value()
   certain_ways(k, least, law)
   certain_totals(k, least, law)
-  if k >= least {
-    certain_ways(least, least, law)
-    prove every i in 0..k - least { is_step(i, law, least, chances) } by {
-      certain_ways(least + i + 1, least, law)
-    }
-
-    terms_follow(k - least, law, least, chances)
-  }
+  if k >= least { terms_follow(k - least, law, least, chances) }
 }
 
 proof fn certain_ways(k: Int, count: Int, law: Law) {
   require is_certain(count, law)
   claim law.ways(k) == if k == count { law.outcomes(k) } else { 0 }
 
-  if law is :binomial(trials, _, _) {
-    textbook.pascal_sign(trials, k)
-    counting.pascal_ends(trials, trials)
-  }
+  if law is :binomial(trials, _, _) { counting.pascal_ends(trials, trials) }
 }
 
 proof fn certain_totals(k: Int, count: Int, law: Law) {
@@ -287,21 +239,12 @@ proof fn certain_totals(k: Int, count: Int, law: Law) {
   if k >= 0 {
     certain_totals(k - 1, count, law)
     certain_ways(k, count, law)
-    textbook.chances_are_not_negative(law, k)
   }
 }
 
 proof fn choose_one_more(n: Int, k: Int) {
   require n >= 0, k >= 0
   claim pascal(n, k + 1) * (k + 1) == pascal(n, k) * (n - k)
-
-  counting.pascal_by_products(n, k)
-  counting.pascal_by_products(n, k + 1)
-  counting.descending_splits(k + 1, 1, 1, k)
-  counting.products_are_positive(k, k)
-  prove descending(k + 1, 1, k + 1) == (k + 1) * descending(k, 1, k)
-  prove descending(n, 1, k + 1) == descending(n, 1, k) * (n - k)
-  cancel(descending(k, 1, k), pascal(n, k + 1) * (k + 1), pascal(n, k) * (n - k))
 }
 
 // If a / b is c / d, so are their powers.

@@ -20,7 +20,6 @@ proof fn only_0_is_possible(law: Law, k: Int) {
 
   if k > 0 {
     pascal_sign(k - 1, k)
-    prove law.ways(k) == 0
     only_0_is_possible(law, k - 1)
   }
 }
@@ -35,12 +34,8 @@ proof fn by_first_trial(trials: Int, top: Int, bottom: Int, k: Int) {
 
   if k >= 0 {
     by_first_trial(trials, top, bottom, k - 1)
-    pascal_sign(trials - 1, k)
     pascal_sign(trials - 1, k - 1)
-    prove pascal(trials, k) == pascal(trials - 1, k) + pascal(trials - 1, k - 1)
-    prove law.ways(k) == (bottom - top) * rest.ways(k) + top * rest.ways(k - 1) by {
-      cases k == 0, k >= trials
-    }
+    prove law.ways(k) == (bottom - top) * rest.ways(k) + top * rest.ways(k - 1)
   }
 }
 
@@ -54,11 +49,7 @@ proof fn by_first_marked(draws: Int, marked: Int, population: Int, k: Int) {
   spec drawn = Law.hypergeometric(draws - 1, marked - 1, population - 1)
   claim law.ways_up_to(k) == left.ways_up_to(k) + drawn.ways_up_to(k - 1)
 
-  if k >= 0 {
-    by_first_marked(draws, marked, population, k - 1)
-    prove pascal(marked, k) == pascal(marked - 1, k) + pascal(marked - 1, k - 1)
-    prove law.ways(k) == left.ways(k) + drawn.ways(k - 1)
-  }
+  if k >= 0 { by_first_marked(draws, marked, population, k - 1) }
 }
 
 // The first trial is either one of the failures or one of the successes.

@@ -9,16 +9,11 @@ proof fn facts_at(counts: Distribution, k: Int) {
   claim if counts.most is some(most) and k > most.value() { law.ways(k) == 0 }
 
   textbook.chances_are_not_negative(law, k)
-  agrees(counts, k)
-  agrees(counts, k - 1)
   if k < least { nothing_below_least(counts, k) } else { totals_follow(counts, k - least) }
 }
 
 proof fn agrees(counts: Distribution, k: Int) {
   claim agrees_at(k, counts.law, counts.least.value(), counts.most, counts.chances)
-
-  count = Count { value: k }
-  prove agrees_at(count.value, counts.law, counts.least.value(), counts.most, counts.chances)
 }
 
 proof fn nothing_below_least(counts: Distribution, k: Int) {
@@ -26,10 +21,7 @@ proof fn nothing_below_least(counts: Distribution, k: Int) {
   decreases k + 1
   claim counts.law.ways_up_to(k) == 0
 
-  if k >= 0 {
-    agrees(counts, k)
-    nothing_below_least(counts, k - 1)
-  }
+  if k >= 0 { nothing_below_least(counts, k - 1) }
 }
 
 // Whether the terms up to and including `index` add up to the cumulative chance of least + index.
@@ -47,15 +39,12 @@ proof fn totals_follow(counts: Distribution, index: Int) {
   (top, bottom) = (chances.total_top(index), chances.total_bottom(index))
   textbook.chances_are_not_negative(law, k)
   if index == 0 { nothing_below_least(counts, k - 1) } else { totals_follow(counts, index - 1) }
-  prove top * law.outcomes(k) == law.ways_up_to(k - 1) * law.growth() * bottom by {
-    cases index == 0
-  }
+  prove top * law.outcomes(k) == law.ways_up_to(k - 1) * law.growth() * bottom
 
   agrees(counts, k)
   prove chances.term_top(index) * law.outcomes(k) == law.ways(k) * bottom
   prove (top + chances.term_top(index)) * law.outcomes(k) == law.ways_up_to(k) * bottom
   prove chances.total_top(index + 1) == (top + chances.term_top(index)) * chances.loss_at(index)
-  prove chances.total_bottom(index + 1) == bottom * chances.loss_at(index)
 }
 
 proof fn range_is_difference(
@@ -90,8 +79,6 @@ proof fn totals_split(law: Law, low: Int, high: Int) {
   if high >= low {
     totals_split(law, low, high - 1)
     textbook.chances_are_not_negative(law, high)
-    prove law.ways_up_to(high) - law.ways_between(low, high)
-      == (law.ways_up_to(high - 1) - law.ways_between(low, high - 1)) * law.growth()
   }
 }
 
@@ -102,6 +89,8 @@ proof fn fewest_terms_give_inverse(counts: Distribution, terms: Int, target: Fra
 
   last = counts.least.value() + terms - 1
   reaching_is_no_shortfall(counts, last, target)
+
+  // A smaller count is either below the least, or has too few terms.
   prove every k in 0..last { not counts.law.reaches(k, target) } by {
     reaching_is_no_shortfall(counts, k, target)
   }
@@ -116,22 +105,10 @@ proof fn reaching_is_no_shortfall(counts: Distribution, k: Int, target: Fraction
     == (terms > 0 and counts.chances.shortfall(terms, target) <= 0)
 
   facts_at(counts, k)
-  if terms > 0 {
-    same_side(
-      counts.chances.total_top(terms),
-      counts.chances.total_bottom(terms),
-      counts.law,
-      k,
-      target,
-    )
-  }
 }
 
 // Any fraction that equals the cumulative chance of k is on the same side of a target as that is.
 proof fn same_side(top: Int, bottom: Int, law: Law, k: Int, target: Fraction) {
   require bottom > 0, law.outcomes(k) > 0, top * law.outcomes(k) == law.ways_up_to(k) * bottom
   claim law.reaches(k, target) == (top * target.bottom() >= target.top() * bottom)
-
-  prove (top * target.bottom() - target.top() * bottom) * law.outcomes(k)
-    == (law.ways_up_to(k) * target.bottom() - target.top() * law.outcomes(k)) * bottom
 }
