@@ -121,18 +121,20 @@ pub fn key(file: [u8], style: Style, budget: Budget) -> Outcome {
   made = answer_rows(given, style, budget)
   var problems = List<Text>()
   for at, answered in made.answers {
-    if answered.problem is some(problem) { problems.push("line {given.rows[at].line}: {problem}") }
+    if answered.problem is some(problem) {
+      problems.push("line {made.filled.rows[at].line}: {problem}")
+    }
   }
 
   Outcome { output: made.filled.to_csv(), problems }
 }
 
-fn answer_rows(given: Sheet, style: Style, budget: Budget) -> Key {
+fn answer_rows(take given: Sheet, style: Style, budget: Budget) -> Key {
   claim if succeeds { result.is_for(given, style) }
 
   formulas = given.column("formula")
   answers = parallel.map(given.rows, row => answer_one(row.cells[formulas], style, budget))
-  var filled = copy given
+  var filled = given
   filled.set_column("answer", answers.map(answered => answered.cell))
   Key { filled, answers }
 }
@@ -209,13 +211,13 @@ fn problem_in(case: Case) -> Text? {
   if case.finding is :not_checked(reason) { "line {case.line}: {reason}" } else { none }
 }
 
-fn with_findings(given: Sheet, cases: [Case]) -> Sheet {
+fn with_findings(take given: Sheet, cases: [Case]) -> Sheet {
   require cases.size == given.rows.size
   claim result.keeps(given, ["answer", "correct_digits", "verdict", "cause"])
   claim every at, case in cases { shows_finding(result, at, case.finding) }
 
   found = cases.map(case => finding_cells(case.finding))
-  var filled = copy given
+  var filled = given
   filled.set_column("answer", found.map(cells => cells.answer))
   filled.set_column("correct_digits", found.map(cells => cells.correct_digits))
   filled.set_column("verdict", found.map(cells => cells.verdict))
