@@ -91,12 +91,31 @@ A million trials take about a second, and ten million about ten. `--fraction` is
 
 ## What's proved, and what's only tested
 
-Proved, for every call that returns:
-- The digits of a chance come from one rounding of the exact fraction. Writing them out as text is only tested.
-- Factorials and permutations equal their plain products, and combinations equal Pascal's triangle.
-- The fast sum of a distribution's chances equals adding them one at a time, and an inverse is the smallest count at which that sum reaches the target. That a formula is given the right chances, and the right ones to add, is only tested.
-- Given an answer and an output, the count of correct digits is exact, and a chance passes exactly when it's within the tolerance. 0 never passes for a chance above 0. A whole number passes just as described above, and never if it's off by one.
-- `check` chooses exit code 0 only if there are cases and each was found to pass.
-- The targets around a jump are strictly below it, exactly on it and strictly above it. That their answers are one apart is checked for each jump as it's generated.
+The proofs cover every case that gets an answer or a verdict, at any size. They don't show that a case gets one, rather than being refused as unreadable or too large, or that the program never panics. They take the claims of Stet's own libraries as given.
 
-Only tested: reading numbers, formulas and CSV; which arguments are invalid; the other counting functions; right tails and ranges; lowest terms; the causes; and the other generated cases. Small distributions are compared with a list of every outcome, and generated cases for every function with a separate implementation in Python (test/reference.py).
+Proved:
+- **Reading.** A decimal is read as exactly the number that it spells. A formula's arguments are the decimals, ratios, TRUE and FALSE that were typed, in order, and an output is the number or the error in its cell.
+- **Answers.** Each function gives the exact value of its textbook definition: a count of ways, one count's chance, a cumulative chance, a right tail or a range. The answer is `#NUM!` just for the invalid arguments that are listed above.
+- **Inverses.** An inverse is the smallest count whose cumulative chance reaches the target. That's the same cumulative chance that the program gives for the count.
+- **Printing.** A chance's text spells the exact answer rounded once, with a tie to even, to the digits that were asked for. With `--fraction` it's equal to the answer. `answer` and `key` print a whole number in full.
+- **Verdicts.** The count of correct digits is exact, and a chance passes exactly when it's within the tolerance. 0 never passes for a chance above 0. A whole number passes just as described above, and never if it's off by one.
+- **Rows.** Once a file has been split into cells, `check` grades each row's output against that row's formula, at the tolerance that was asked for. `check --csv` and `key` put the results in that row, and keep its other cells. `answer` gives each formula its own line.
+- **Exit codes.** `check` exits with 0 only if there are cases and each one passed, and with 1 only if all were checked and one failed. `answer` and `key` exit with 0 only if they answered everything. In each case the whole output was printed.
+- **Jumps.** The targets around a jump are strictly below a count's cumulative chance, exactly on it and strictly above it.
+
+The claims compare the code with three definitions, which are the files to read if you doubt them: [src/notation.stet](src/notation.stet) for decimals, [src/textbook.stet](src/textbook.stet) for the distributions and [src/meaning.stet](src/meaning.stet) for the functions.
+
+Checked as the program runs:
+- Putting a fraction in lowest terms, as is done for `--fraction` and for a trial's chance, uses a library's gcd that isn't proved. The program panics if that doesn't divide both numbers, so it can't change a value.
+- `generate` only keeps a jump after finding that the answers on either side of it are one apart.
+
+Only tested:
+- that valid cases are accepted, and where `--max-work` stops;
+- splitting a CSV file into rows and cells, its line numbers, and writing it back;
+- the command line, and the table of each function's name and number of arguments;
+- the report's counts, tables and groups, though the grades that it's given are proved;
+- a number's layout, such as when it has an exponent, and that a fraction has no common factor left;
+- the causes, and `answer_from_doubles`;
+- writing generated cases out, and that each is hard in the way that its kind says. A generated formula's answer is proved like any other.
+
+Small distributions are compared with a list of every outcome. test/reference.py has a separate implementation in Python, for a grid of small formulas, generated cases for every function, and the report on 5,000 mixed rows at four tolerances.
