@@ -21,7 +21,6 @@ pub proof fn point_drops_out(text: [u8]) {
     }
 
   skip = Int(text.starts_with("-") or text.starts_with("+"))
-  prove text[skip..].cut('.') == (whole[skip..], after_point)
   digits_join(whole[skip..], decimals)
 }
 
@@ -61,7 +60,6 @@ pub proof fn pointed_digits(digits: [u8], point: Int, end: Int) {
   digits_join(whole, decimals)
   digits_join(whole + decimals, zeros)
   prove whole + decimals + zeros == digits
-  prove text[0] == digits[0]
 
   prove plain_reading(text)
     == Reading { significand: value_of_digits(whole + decimals, 10), exponent: point - end }

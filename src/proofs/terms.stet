@@ -49,7 +49,6 @@ proof fn trials_agree(
     equal_ratios_have_equal_powers(failure, success.bottom(), rest, chance.bottom(), n)
     prove every i in 0..k { is_step(i, law, 0, chances) } by {
       next_trial(n, top, chance.bottom(), i)
-      prove chances.gain_at(i) == max(n - i, 0) * success.top()
       prove chances.loss_at(i) == (i + 1) * failure
       cancel(rest, law.ways(i + 1) * (i + 1) * failure, law.ways(i) * max(n - i, 0) * success.top())
     }

@@ -12,10 +12,6 @@ proof fn facts_at(counts: Distribution, k: Int) {
   if k < least { nothing_below_least(counts, k) } else { totals_follow(counts, k - least) }
 }
 
-proof fn agrees(counts: Distribution, k: Int) {
-  claim agrees_at(k, counts.law, counts.least.value(), counts.most, counts.chances)
-}
-
 proof fn nothing_below_least(counts: Distribution, k: Int) {
   require k < counts.least.value()
   decreases k + 1
@@ -37,11 +33,9 @@ proof fn totals_follow(counts: Distribution, index: Int) {
 
   (law, k, chances) = (counts.law, counts.least.value() + index, counts.chances)
   (top, bottom) = (chances.total_top(index), chances.total_bottom(index))
-  textbook.chances_are_not_negative(law, k)
   if index == 0 { nothing_below_least(counts, k - 1) } else { totals_follow(counts, index - 1) }
   prove top * law.outcomes(k) == law.ways_up_to(k - 1) * law.growth() * bottom
 
-  agrees(counts, k)
   prove chances.term_top(index) * law.outcomes(k) == law.ways(k) * bottom
   prove (top + chances.term_top(index)) * law.outcomes(k) == law.ways_up_to(k) * bottom
   prove chances.total_top(index + 1) == (top + chances.term_top(index)) * chances.loss_at(index)
@@ -91,9 +85,7 @@ proof fn fewest_terms_give_inverse(counts: Distribution, terms: Int, target: Fra
   reaching_is_no_shortfall(counts, last, target)
 
   // A smaller count is either below the least, or has too few terms.
-  prove every k in 0..last { not counts.law.reaches(k, target) } by {
-    reaching_is_no_shortfall(counts, k, target)
-  }
+  prove every k in 0..last { not counts.law.reaches(k, target) }
 }
 
 proof fn reaching_is_no_shortfall(counts: Distribution, k: Int, target: Fraction) {
