@@ -21,6 +21,9 @@ test graded {
 
   "BINOM.INV(1001,0.5,0.5)", "500.0", 1                => "pass exact"
   "BINOM.INV(1001,0.5,0.5)", "501", 1                  => "fail 2"
+  "BINOM.INV(1E17,1,0.5)", "1E+17", 12                 => "pass exact"
+  "BINOM.INV(1E17,1,0.5)", "1.0000000000001E+17", 12   => "fail 13"
+  "HYPGEOM.INV(99999999999999990,99999999999999990,1E17,0.5)", "1E+17", 12 => "fail 15"
   "COMBIN(50,25)", "126410606437751.99", 1             => "fail 16"
   "COMBIN(50,25)", "1.264106064378E+14", 1             => "fail 12"
   "COMBIN(60,30)", "118264581564861425", 1             => "fail 17"
