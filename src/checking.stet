@@ -38,10 +38,16 @@ spec fn Checked.follows_from(self, facts: Facts, call: [u8], cell: [u8], toleran
     and facts.output.is_written_as(cell)
     and meaning.is_answer(facts.answer, facts.formula)
     and @grade.is_for(facts.answer, facts.output, tolerance)
+    and not passes_wrong_inverse(@grade, facts.formula)
     and @function == facts.formula.function
     and facts.digits >= 17
     and facts.answer.is_rounded_text(@answer, facts.digits)
     and (@brief_answer == @answer or is_shortened(@brief_answer, facts.answer, facts.digits))
+}
+
+// This goes by the formula, so that it doesn't rest on which kind of answer the code says it has.
+spec fn passes_wrong_inverse(grade: Grade, formula: Formula) -> Bool {
+  meaning.of(formula) is :inverse(_, _) and grade.passes and grade.accuracy is not :exact
 }
 
 spec fn is_shortened(text: [u8], answer: Answer, digits: Int) -> Bool {
