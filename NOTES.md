@@ -1,7 +1,7 @@
 # Notes
 
 ## Open questions about the spec
-- **Must a count that's too large for a double be exact?** The spec says that a whole number that's off by one always fails, but no spreadsheet can hold COMBIN(100,50). Today an output that's written out to its units digit has to be exact, however large. Only one that stops short of it, such as 1.00891344545564E+29, for a count above 2^53, is held to the tolerance. It too fails if it's off by exactly one.
+- **Must a count that's too large for a double be exact?** The spec says that a whole number that's off by one always fails, but no spreadsheet can hold COMBIN(100,50). Today an output that's written out to its units digit has to be exact, however large. Only one that stops short of it, such as 1.00891344545564E+29, for a counting function's answer above 2^53, is held to the tolerance. It too fails if it's off by exactly one. An inverse always has to be exact.
 - **Which arguments are invalid?** Spreadsheets disagree at the edges, and the spec names none. README.md lists the choices. An inverse follows the spec's words, so a target of 0 gives 0, where some products give an error.
 - **How large may a case be?** The spec sets no limit, but one cell can ask for a fraction that no machine could hold. So a case that's over `--max-work` is reported as not computed, and the other cases go on. The user can raise it.
 

@@ -42,7 +42,7 @@ Give it a CSV file with `formula` and `output` columns. Export the outputs with 
        4  BINOM.DIST.RANGE(100,0.3,90,100)  0       4.4774821149017187E-36       0
 
 - An output has *d* correct digits if its error is at most 10^-*d* of the answer. So a perfect output that's shown to 15 digits may have 14. A chance passes with 12, or `--tolerance N`.
-- A count or an inverse has to be exact. The one exception is a count above 2^53 whose output stops short of its units digit, as COMBIN's does above. That's held to the tolerance, and still fails if it's off by one.
+- An inverse has to be exact, and so does a counting function's answer. The one exception is a counting function's answer above 2^53 whose output stops short of its units digit, as COMBIN's does above. That's held to the tolerance, and still fails if it's off by one.
 - Where the arguments are invalid, the answer is `#NUM!`, and any error passes.
 - `--csv` prints every case, with its `answer`, `correct_digits`, `verdict` and `cause`.
 - A cause is a guess, and never changes a verdict. [src/causes.stet](src/causes.stet) lists them.

@@ -53,15 +53,15 @@ pub fn Failure.likely_cause(self) -> Cause {
   :number(shown) = @output else return :needless_error
   match (@question, @answer) {
     (:chance(counts, event), :chance(chance)) => @chance_cause(counts, event, chance, shown)
-    (:inverse(counts, target), :whole(count)) => @inverse_cause(counts, target, count, shown)
-    (_, :whole(ways)) => @count_cause(ways, shown)
+    (:inverse(counts, target), :inverse(count)) => @inverse_cause(counts, target, count, shown)
+    (_, :ways(ways)) => @count_cause(ways, shown)
     else => :accepted_invalid
   }
 }
 
 fn Failure.is_beyond_doubles(self) -> Bool {
   match (@answer, @output) {
-    (:whole(whole), :error) => doubles.overflows(Fraction.whole(whole))
+    (:ways(whole) | :inverse(whole), :error) => doubles.overflows(Fraction.whole(whole))
     (:chance(chance), :error) => doubles.underflows(chance)
     (:chance(chance), :number(shown)) => doubles.underflows(chance)
       and (shown.significand.is_zero() or doubles.underflows(shown.value()))
@@ -150,6 +150,10 @@ fn is_cut_short(exact: Fraction, shown: Numeral) -> Bool {
     and exact.shifted(-shown.exponent).to_whole(:half_up) == shown.significand
 }
 
+fn is_count_cut_short(count: Integer, shown: Numeral) -> Bool {
+  shown.exponent > 0 and is_cut_short(Fraction.whole(count), shown)
+}
+
 fn Failure.by_accuracy(self) -> Cause {
   if @accuracy.is_at_least(convincing_digits) { :lost_precision } else { :unexplained }
 }
@@ -177,11 +181,12 @@ fn Failure.inverse_cause(
   is_next = grading.is_off_by_one(count, shown)
   if gap.sign() == 0 and is_next { return :missed_tie }
   if gap.shifted(9).compare(target) <= 0 and counts.is_possible(given) { return :near_jump }
-  if is_next { :off_by_one } else { :unexplained }
+  if is_next { return :off_by_one }
+  if is_count_cut_short(count, shown) { :short_output } else { :unexplained }
 }
 
 fn Failure.count_cause(self, ways: Integer, shown: Numeral) -> Cause {
-  if shown.exponent > 0 and is_cut_short(Fraction.whole(ways), shown) { return :short_output }
+  if is_count_cut_short(ways, shown) { return :short_output }
 
   // Below 2^53 a double holds the count, but a spreadsheet may still show only 15 of its digits.
   is_rounded = grading.is_beyond_exact_doubles(ways)

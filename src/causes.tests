@@ -33,6 +33,7 @@ test cause_of {
   "BINOM.INV(10,0.5,0.1)", "2"                          => "off_by_one"
   "BINOM.INV(10,0.5,0.1)", "7"                          => "unexplained"
   "BINOM.INV(10,0.5,0.1)", "3.5"                        => "unexplained"
+  "HYPGEOM.INV(9999999999999990,9999999999999990,1E16,0.5)", "1E+16" => "short_output"
   "NEGBINOM.INV(1,0.5,0.1)", "1E15"                     => "unexplained"
 
   "FACT(171)", "Infinity"                               => "beyond_doubles"

@@ -51,7 +51,8 @@ spec fn passes_wrong_inverse(grade: Grade, formula: Formula) -> Bool {
 }
 
 spec fn is_shortened(text: [u8], answer: Answer, digits: Int) -> Bool {
-  answer is :whole(whole) and numeral.is_rounded_text(text, Fraction.whole(whole), digits)
+  answer is :ways(whole) | :inverse(whole)
+    and numeral.is_rounded_text(text, Fraction.whole(whole), digits)
 }
 
 pub type Finding = checked(Checked) | not_checked(reason: Text)
@@ -122,7 +123,7 @@ fn try_to_check(call: Str, cell: Str, tolerance: Tolerance, budget: Budget) -> C
 }
 
 fn shortened(exact: Answer, in_full: Str, digits: Size) -> Text {
-  if exact is :whole(whole) and in_full.size > max(longest_brief_answer, digits) {
+  if exact is :ways(whole) | :inverse(whole) and in_full.size > max(longest_brief_answer, digits) {
     return numeral.rounded_text(Fraction.whole(whole), digits)
   }
 

@@ -87,7 +87,7 @@ fn cells(case: HardCase, budget: Budget) -> List<Text> {
 fn changed_by_doubles(parsed: Formula, exact: Answer, budget: Budget) -> Answer? {
   other = try doubles.answer_from_doubles(parsed, budget)
   output: grading.Output = match other {
-    :whole(whole) => :number(numeral.Numeral { significand: whole, exponent: 0 })
+    :ways(whole) | :inverse(whole) => :number(numeral.Numeral { significand: whole, exponent: 0 })
     :chance(chance) => :number(numeral.round(chance, usual_digits))
     :invalid => :error
   }

@@ -109,19 +109,21 @@ pub spec fn Grade.is_for(self, answer: Answer, output: Output, tolerance: Int) -
     (:chance(chance), :number(shown)) => @passes
         == is_within(chance.top(), chance.bottom(), shown, tolerance)
       and is_accuracy(@accuracy, chance.top(), chance.bottom(), shown)
-    (:whole(whole), :number(shown)) => @passes == passes_for_whole(whole.value(), shown, tolerance)
-      and is_accuracy(@accuracy, whole.value(), 1, shown)
+    (:ways(ways), :number(shown)) => @passes == passes_for_ways(ways.value(), shown, tolerance)
+      and is_accuracy(@accuracy, ways.value(), 1, shown)
+    (:inverse(count), :number(shown)) => @passes == (miss(count.value(), 1, shown) == 0)
+      and is_accuracy(@accuracy, count.value(), 1, shown)
     (:invalid, :error) => @passes and @accuracy is :exact
     else => not @passes and @accuracy is :digits(0)
   }
 }
 
 // The limit is 2^53. It's written out, so that a slip in the code's constant can't move it.
-spec fn passes_for_whole(whole: Int, shown: Numeral, tolerance: Int) -> Bool {
-  if whole > 9_007_199_254_740_992 and shown.exponent > 0 {
-    is_within(whole, 1, shown, tolerance) and miss(whole, 1, shown) != shown.bottom()
+spec fn passes_for_ways(ways: Int, shown: Numeral, tolerance: Int) -> Bool {
+  if ways > 9_007_199_254_740_992 and shown.exponent > 0 {
+    is_within(ways, 1, shown, tolerance) and miss(ways, 1, shown) != shown.bottom()
   } else {
-    miss(whole, 1, shown) == 0
+    miss(ways, 1, shown) == 0
   }
 }
 
@@ -129,7 +131,7 @@ pub fn grade(answer: Answer, output: Output, tolerance: Tolerance) -> Grade {
   claim result.is_for(answer, output, tolerance)
 
   // However it's written, an output that's one above or below a whole answer fails.
-  claim if answer is :whole(whole) and output is :number(shown) and result.passes {
+  claim if answer is :ways(whole) | :inverse(whole) and output is :number(shown) and result.passes {
     shown.top() != (whole.value() + 1) * shown.bottom()
       and shown.top() != (whole.value() - 1) * shown.bottom()
   }
@@ -142,7 +144,8 @@ pub fn grade(answer: Answer, output: Output, tolerance: Tolerance) -> Grade {
   prove ten_to(tolerance) >= 10
   match (answer, output) {
     (:chance(chance), :number(shown)) => grade_loosely(chance, shown, tolerance)
-    (:whole(whole), :number(shown)) => grade_whole(whole, shown, tolerance)
+    (:ways(ways), :number(shown)) => grade_ways(ways, shown, tolerance)
+    (:inverse(count), :number(shown)) => grade_exactly(count, shown)
     (:invalid, :error) => Grade { passes: true, accuracy: :exact }
     else => Grade { passes: false, accuracy: :digits(0) }
   }
@@ -168,15 +171,17 @@ pub fn is_beyond_exact_doubles(whole: Integer) -> Bool {
   whole.compare(Integer.from_int(exact_double_limit)) > 0
 }
 
+fn grade_exactly(whole: Integer, shown: Numeral) -> Grade {
+  accuracy = measure(Fraction.whole(whole), shown)
+  Grade { passes: accuracy is :exact, accuracy }
+}
+
 // The tolerance only applies to a count that no double holds, in an output such as 1.5E+30, which
 // doesn't say what the last digits are.
-fn grade_whole(whole: Integer, shown: Numeral, tolerance: Tolerance) -> Grade {
-  loose = grade_loosely(Fraction.whole(whole), shown, tolerance)
-  if not is_beyond_exact_doubles(whole) or shown.exponent <= 0 {
-    return Grade { ..loose, passes: loose.accuracy is :exact }
-  }
-
-  Grade { ..loose, passes: loose.passes and not is_off_by_one(whole, shown) }
+fn grade_ways(ways: Integer, shown: Numeral, tolerance: Tolerance) -> Grade {
+  if not is_beyond_exact_doubles(ways) or shown.exponent <= 0 { return grade_exactly(ways, shown) }
+  loose = grade_loosely(Fraction.whole(ways), shown, tolerance)
+  Grade { ..loose, passes: loose.passes and not is_off_by_one(ways, shown) }
 }
 
 pub fn is_off_by_one(whole: Integer, shown: Numeral) -> Bool {

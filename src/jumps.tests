@@ -12,7 +12,7 @@ test around {
 }
 
 fn count_for(case: HardCase) -> Integer {
-  :whole(count) =
+  :inverse(count) =
     question.evaluate(formula.parse(case.call, Budget {}), Budget {}) else panic("it's valid")
   count
 }

@@ -27,7 +27,7 @@ fn Calls.at(self, n: Int) -> Text {
 
 fn Calls.ways(self, n: Int, budget: Budget) -> Integer {
   answer = question.evaluate(sampling.parse_own(@at(n), budget), budget)
-  if answer is :whole(ways) { ways } else { panic("these arguments are valid") }
+  if answer is :ways(ways) { ways } else { panic("these arguments are valid") }
 }
 
 // Returns the last n whose answer isn't too large. The answer for 1 mustn't be.

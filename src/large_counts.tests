@@ -5,7 +5,7 @@ test "the factorials at a double's limits" {
 }
 
 fn bits(case: HardCase) -> Int {
-  :whole(ways) =
+  :ways(ways) =
     question.evaluate(formula.parse(case.call, Budget {}), Budget {}) else panic("it's a count")
   ways.sub_int(1).magnitude.bit_length()
 }

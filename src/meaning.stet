@@ -20,12 +20,12 @@ pub spec fn is_answer(answer: Answer, formula: Formula) -> Bool { of(formula).ha
 
 pub spec fn Meaning.has_answer(self, answer: Answer) -> Bool {
   match (self, answer) {
-    (:ways(ways), :whole(whole)) => whole.value() == ways
+    (:ways(ways), :ways(counted)) => counted.value() == ways
     (:exactly(law, k), :chance(chance)) => law.is_mass(chance, k)
     (:at_most(law, k), :chance(chance)) => law.is_cumulative(chance, k)
     (:more_than(law, k), :chance(chance)) => law.is_right_tail(chance, k)
     (:between(law, low, high), :chance(chance)) => law.is_range(chance, low, high)
-    (:inverse(law, target), :whole(count)) => law.is_inverse(count.value(), target)
+    (:inverse(law, target), :inverse(count)) => law.is_inverse(count.value(), target)
     (:inverse(law, target), :invalid) => law.is_out_of_reach(target)
     (:invalid, :invalid) => true
     else => false

@@ -15,8 +15,9 @@ pub type Question =
   | inverse(Distribution, target: Fraction)
   | invalid
 
-// A spreadsheet has to give an error where the answer is `invalid`.
-pub type Answer = whole(Integer) | chance(Fraction) | invalid
+// A count of ways and an inverse are both whole numbers, but they're graded differently. A
+// spreadsheet has to give an error where the answer is `invalid`.
+pub type Answer = ways(Integer) | chance(Fraction) | inverse(Integer) | invalid
 
 pub fn evaluate(formula: Formula, budget: Budget) -> Answer {
   // The answer is the function's exact value, and is an error just if the arguments are invalid.
@@ -45,16 +46,16 @@ pub fn Question.answer(self, budget: Budget) -> Answer {
   claim if succeeds and not @is_odd_range() { @meaning().has_answer(result) }
 
   match self {
-    :ways(ways) => :whole(ways)
+    :ways(ways) => :ways(ways)
     :chance(counts, event) => :chance(counts.chance(event, budget))
-    :inverse(counts, target) => :whole(counts.inverse(target, budget) else return :invalid)
+    :inverse(counts, target) => :inverse(counts.inverse(target, budget) else return :invalid)
     :invalid => :invalid
   }
 }
 
 pub spec fn Answer.is_exact_text(self, text: [u8]) -> Bool {
   match self {
-    :whole(number) => text == signed_decimal(number.value())
+    :ways(number) | :inverse(number) => text == signed_decimal(number.value())
     :chance(chance) => chance.is_exact_text(text)
     :invalid => text == "#NUM!"
   }
@@ -79,7 +80,7 @@ pub fn Answer.exact(self) -> Text {
   claim @is_exact_text(result)
 
   match self {
-    :whole(number) => "{number}"
+    :ways(number) | :inverse(number) => "{number}"
     :chance(chance) => "{chance}"
     :invalid => "#NUM!"
   }
