@@ -7,8 +7,10 @@ pub type Millions = Int where 1 <= it <= 1_000_000, "has to be from 1 to 1000000
 
 pub const default_millions: Millions = 50
 
+pub type Digits = Int where 1 <= it <= 1_000_000_000_000
+
 // Roughly how long a number in a calculation may get.
-pub data Budget { million_digits: Millions = default_millions }
+pub data Budget { digits: Digits = default_millions * 1_000_000 }
 
 pub data TooLarge {}
 
@@ -18,13 +20,15 @@ pub TooLarge is Shown {
 
 const bits_in_million_digits = 3_321_929
 
+fn Budget.bits(self) -> Int { @digits * bits_in_million_digits / 1_000_000 }
+
 // Returns `count` as an Int, if a product of that many factors, none of them above `largest`, is
 // within the budget.
 pub fn Budget.allow(self, count: Integer, largest: Integer) -> Size {
   require count.sign() >= 0
   claim if succeeds { result == count.value() }
 
-  most = @million_digits * bits_in_million_digits / max(largest.magnitude.bit_length(), 1)
+  most = @bits() / max(largest.magnitude.bit_length(), 1)
   allowed = count.to_int() else fail TooLarge {}
   if allowed > most { fail TooLarge {} }
   allowed

@@ -50,7 +50,7 @@ test cause_of {
 test "a cause that's too large to try doesn't cost a failure its verdict" {
   // As a double, 0.1 has a denominator of 56 bits in place of 4.
   :checked(found) = checking.check("BINOM.DIST(0,70000,0.1,TRUE)", "0.5", 12, Budget {
-    million_digits: 1,
+    digits: 1_000_000,
   }) else panic("the answer itself is within the budget")
 
   expect found.cause == :unexplained

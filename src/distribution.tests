@@ -87,5 +87,5 @@ test "no number of failures makes a success certain" {
 
 test "an inverse that's too far out is refused" {
   distribution = negative_binomial(integer(1), ratio(1, 1).shifted(-20_000), usual)
-  expect distribution.inverse(ratio(1, 2), Budget { million_digits: 1 }) fails TooLarge {}
+  expect distribution.inverse(ratio(1, 2), Budget { digits: 1_000_000 }) fails TooLarge {}
 }

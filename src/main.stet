@@ -64,7 +64,7 @@ fn named(titles: [Text]) -> List<Function> {
 
 // Whether the command was run with just what its options say, and came to this outcome.
 spec fn is_outcome_of(outcome: Outcome, options: Options) -> Bool {
-  allowed = Budget { million_digits: options.max_work }
+  allowed = Budget { digits: options.max_work * 1_000_000 }
   match options.command {
     :answer(formulas, printing) =>
       commands.answer(formulas, style_for(printing), allowed) returned outcome
@@ -90,7 +90,7 @@ spec fn layout_for(wanted: Checking) -> commands.Layout {
 fn run(options: Options) -> Outcome {
   claim if succeeds { is_outcome_of(result, options) }
 
-  allowed = Budget { million_digits: options.max_work }
+  allowed = Budget { digits: options.max_work * 1_000_000 }
   match options.command {
     :answer(formulas, printing) => commands.answer(formulas, printing.style(), allowed)
     :key(file, printing) => commands.key(read_all(file), printing.style(), allowed)
