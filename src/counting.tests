@@ -21,3 +21,7 @@ test "huge arguments are fine when the answer is short" {
   expect factorial(n, usual) fails TooLarge {}
   expect power(integer(2), n, usual) fails TooLarge {}
 }
+
+test "groups that each fit the budget are refused if together they don't" {
+  expect multinomial(List.filled(40, integer(100)), Budget { digits: 1000 }) fails TooLarge {}
+}
