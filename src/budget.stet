@@ -33,3 +33,11 @@ pub fn Budget.allow(self, count: Integer, largest: Integer) -> Size {
   if allowed > most { fail TooLarge {} }
   allowed
 }
+
+// Multiplies two numbers, if their product is within the budget.
+pub fn Budget.multiply(self, a: Integer, b: Integer) -> Integer {
+  claim if succeeds { result.value() == a.value() * b.value() }
+
+  if a.magnitude.bit_length() + b.magnitude.bit_length() > @bits() { fail TooLarge {} }
+  a.mul(b)
+}

@@ -98,7 +98,7 @@ pub fn multinomial(sizes: [Integer], budget: Budget) -> Integer {
 
     proof one_more_group(ways.value(), values, at)
     total = total.add(size)
-    ways = ways.mul(combinations(total, size, budget))
+    ways = budget.multiply(ways, combinations(total, size, budget))
   }
 
   ways
