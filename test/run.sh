@@ -14,6 +14,10 @@ expect_answer 'BINOM.INV(1000001,0.5,0.5000000000000000000000000000001)' 500001
 expect_answer 'NEGBINOM.DIST(199999,200000,0.5,TRUE)' 0.5
 expect_answer 'HYPGEOM.DIST(50000,100001,500000000,1000000000,TRUE)' 0.5
 
+# Ten million trials need numbers of under 40 million digits here, which --max-work allows.
+expect_answer 'BINOM.DIST(5000000,10000001,0.5,TRUE)' 0.5
+expect_answer 'BINOM.INV(10000001,0.5,0.5)' 5000000
+
 # 100,000! has 456,574 digits, and then there's a newline.
 [ "$("$PROGRAM" answer 'FACT(100000)' | wc -c)" -eq 456575 ]
 
