@@ -59,3 +59,28 @@ test "no answer is much longer than the budget" (arguments: Arguments, limit: Li
     expect length <= factors * limit + 1
   }
 }
+
+// The budget is only rough, so this leaves it half as much again.
+fn ample_for(length: Int) -> Budget { Budget { digits: length * 3 / 2 + 10 } }
+
+test "a case that's well within the budget is answered" (arguments: Arguments) {
+  // The other functions cancel or skip long numbers, so their answers don't show what they need.
+  function = each(
+    Function.fact, Function.factdouble, Function.permut, Function.permutationa, Function.binom_dist,
+    Function.binom_dist_range, Function.negbinom_dist, Function.hypgeom_dist,
+  )
+  call = arguments.call(function)
+  length = length_within(call, Budget {}) else panic("it's a small case")
+  expect length_within(call, ample_for(length)) == length
+}
+
+test "an inverse needs no more budget than its count's chance" (
+  arguments: Arguments,
+  limit: Limit,
+) {
+  function = each(Function.binom_dist_rt, Function.negbinom_dist_rt, Function.hypgeom_dist_rt)
+  asked = question.ask(formula.parse(arguments.call(function), Budget {}), Budget {})
+  :chance(counts, :more_than(count)) = asked else panic("it's a right tail")
+  target = counts.cumulative(count, Budget { digits: limit }) catch TooLarge(_) { return }
+  expect counts.inverse(target, Budget { digits: limit }) == count
+}

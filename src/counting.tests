@@ -22,6 +22,12 @@ test "huge arguments are fine when the answer is short" {
   expect power(integer(2), n, usual) fails TooLarge {}
 }
 
+test "a power of 2 is allowed up to the budget, and no further" {
+  // 2^3321 has 1,000 digits.
+  expect power(integer(2), integer(3321), Budget { digits: 1000 }) succeeds
+  expect power(integer(2), integer(3322), Budget { digits: 1000 }) fails TooLarge {}
+}
+
 test "groups that each fit the budget are refused if together they don't" {
   expect multinomial(List.filled(40, integer(100)), Budget { digits: 1000 }) fails TooLarge {}
 }
