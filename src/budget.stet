@@ -28,7 +28,8 @@ pub fn Budget.allow(self, count: Integer, largest: Integer) -> Size {
   require count.sign() >= 0
   claim if succeeds { result == count.value() }
 
-  most = @bits() / max(largest.magnitude.bit_length(), 1)
+  // A factor of up to 2^n adds at most n bits.
+  most = @bits() / max(largest.sub_int(1).magnitude.bit_length(), 1)
   allowed = count.to_int() else fail TooLarge {}
   if allowed > most { fail TooLarge {} }
   allowed

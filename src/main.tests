@@ -31,7 +31,7 @@ test "a formula with no answer doesn't stop the others" with scenarios {
 
 test "--max-work decides which cases are too large" with scenarios {
   with_tool(() => {
-    call = "PERMUTATIONA(2,2000000)"
+    call = "PERMUTATIONA(2,4000000)"
     expect run_command("--max-work 1 answer '{call}'") == CommandResult {
       ..refused("{call}: too large to compute exactly without raising --max-work"),
       stdout: "\n",

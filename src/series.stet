@@ -1,7 +1,7 @@
 // Sums of terms in which each is a simple multiple of the one before, as the chances of 0, 1, 2, …
 // successes are. Sums are built by halves (binary splitting), with no division anywhere.
 import big { Integer }
-import ./budget { Budget }
+import ./budget { Budget, TooLarge }
 import ./fraction { Fraction }
 
 // A number of things that changes by `step` from each term to the next, until none are left.
@@ -19,6 +19,9 @@ fn Factor.at(self, index: Size) -> Integer {
   value = @start.add_int(@step * index)
   if value.negative { Integer.from_int(0) } else { value }
 }
+
+// None of the first `count` values is above this.
+fn Factor.largest(self, count: Integer) -> Integer { @start.add(count.mul_int(max(@step, 0))) }
 
 // Term i + 1 is term i times gains.0(i) * gains.1(i) / ((i + 1) * loss(i)).
 pub data Series { first: Fraction, gains: (Factor, Factor), loss: Factor }
@@ -104,9 +107,24 @@ fn Series.allow(self, count: Integer, budget: Budget) -> Size {
   require count.sign() >= 0
   claim if succeeds { result == count.value() }
 
-  largest_gain = @gains.0.start.add(count).mul(@gains.1.start.add(count))
-  largest_loss = @loss.start.add(count).mul(count)
+  largest_gain = @gains.0.largest(count).mul(@gains.1.largest(count))
+  largest_loss = @loss.largest(count).mul(count)
   budget.allow(count, largest: largest_gain.add(largest_loss))
+}
+
+// Returns about twice `done`, or a count that's nearer to it if the budget won't go so far.
+fn Series.next_to_try(self, done: Size, budget: Budget) -> Size {
+  claim if succeeds { result > done }
+
+  var stride = done + 1
+  while stride > 1 {
+    return @allow(Integer.from_int(done + stride), budget) catch TooLarge(_) {
+      stride /= 2
+      continue
+    }
+  }
+
+  @allow(Integer.from_int(done + 1), budget)
 }
 
 pub fn Series.term(self, index: Integer, budget: Budget) -> Fraction {
@@ -156,11 +174,7 @@ pub fn Series.terms_to_reach(self, target: Fraction, budget: Budget) -> Size {
       return done + 1
     }
 
-    next = if enough is some(count) {
-      (done + count) / 2
-    } else {
-      @allow(Integer.from_int(2 * done + 1), budget)
-    }
+    next = if enough is some(count) { (done + count) / 2 } else { @next_to_try(done, budget) }
 
     run = @run(done, next)
     still_missing = missing.mul(run.loss).sub(unit.mul(run.sum))

@@ -25,8 +25,8 @@ expect_answer 'BINOM.INV(10000001,0.5,0.5)' 5000000
 "$PROGRAM" check many.csv > report
 grep -q '^100,000 cases: 100,000 passed' report
 
-# With a higher --max-work, a case that was refused is answered. 2^2,000,000 has 602,060 digits.
-[ "$("$PROGRAM" --max-work 2 answer 'PERMUTATIONA(2,2000000)' | wc -c)" -eq 602061 ]
+# With a higher --max-work, a case that was refused is answered. 2^4,000,000 has 1,204,120 digits.
+[ "$("$PROGRAM" --max-work 2 answer 'PERMUTATIONA(2,4000000)' | wc -c)" -eq 1204121 ]
 
 # Output that's lost mustn't look like a pass.
 if [ -w /dev/full ]; then
