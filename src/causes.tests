@@ -70,3 +70,20 @@ test "any wrong number gets a cause" (guess: Guess) {
   )
   expect cause_of(call, "{guess.significand}E{guess.exponent}") != "not checked"
 }
+
+type Few = Int where 1 <= it <= 12
+type Tenths = Int where 0 <= it <= 10
+
+test "an output that's one off is never called far off" (n: Few, k: Few, target: Tenths) {
+  call = each(
+    "COMBIN({n + k},{k})",
+    "PERMUTATIONA({n - 1},{k})",
+    "BINOM.INV({n},{k}/12,{target}/10)",
+    "NEGBINOM.INV({n},{k}/12,{target}/11)",
+    "HYPGEOM.INV({n},{k},12,{target}/10)",
+  )
+  answer = question.evaluate(formula.parse(call, Budget {}), Budget {})
+  :ways(whole) | :inverse(whole) = answer else panic("the call is valid")
+  cause = cause_of(call, "{whole.add_int(each(-1, 1))}")
+  expect cause is "off_by_one" | "missed_tie" | "near_jump" | "input_rounding"
+}
