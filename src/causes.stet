@@ -165,8 +165,19 @@ fn Failure.inverse_cause(
   count: Integer,
   shown: Numeral,
 ) -> Cause {
+  is_next = grading.is_off_by_one(count, shown)
+
+  // This is the cause unless a jump explains the output.
+  otherwise: Cause = if is_next {
+    :off_by_one
+  } else if is_count_cut_short(count, shown) {
+    :short_output
+  } else {
+    :unexplained
+  }
+
   given = shown.value().to_whole(:down)
-  if Fraction.whole(given).compare(shown.value()) != 0 or given.negative { return :unexplained }
+  if Fraction.whole(given).compare(shown.value()) != 0 or given.negative { return otherwise }
 
   // This is the farthest of the jumps that lie between the output and the answer.
   is_high = given.compare(count) > 0
@@ -174,15 +185,13 @@ fn Failure.inverse_cause(
     if is_high { given.sub_int(1) } else { given },
     @budget,
   ) catch TooLarge(_) {
-    return :unexplained
+    return otherwise
   }
 
   gap = jump.sub(target).abs()
-  is_next = grading.is_off_by_one(count, shown)
   if gap.sign() == 0 and is_next { return :missed_tie }
   if gap.shifted(9).compare(target) <= 0 and counts.is_possible(given) { return :near_jump }
-  if is_next { return :off_by_one }
-  if is_count_cut_short(count, shown) { :short_output } else { :unexplained }
+  otherwise
 }
 
 fn Failure.count_cause(self, ways: Integer, shown: Numeral) -> Cause {
