@@ -47,7 +47,8 @@ fn questions(form: Form) -> List<(Kind, Bool)> {
 }
 
 fn is_remote(text: Str, budget: Budget) -> Bool {
-  :chance(chance) = question.evaluate(sampling.parse_own(text, budget), budget) else return false
+  answer = question.evaluate(sampling.parse_own(text, budget), budget)
+  :chance(chance) = answer else panic("a generated formula's arguments are valid")
   chance.sign() > 0 and -deepest <= chance.leading_place() < -shallowest
 }
 
