@@ -226,7 +226,11 @@ fn with_findings(take given: Sheet, cases: [Case]) -> Sheet {
 }
 
 spec fn shows_finding(filled: Sheet, at: Int, finding: Finding) -> Bool {
-  :checked(found) = finding else return filled.holds(at, "verdict", "not checked")
+  :checked(found) = finding
+    else return filled.holds(at, "answer", "")
+      and filled.holds(at, "correct_digits", "")
+      and filled.holds(at, "verdict", "not checked")
+
   digits = if found.grade.accuracy is :digits(count) { signed_decimal(count) } else { "exact" }
   filled.holds(at, "answer", found.answer)
     and filled.holds(at, "correct_digits", digits)
