@@ -47,7 +47,7 @@ Give it a CSV file with `formula` and `output` columns. Export the outputs with 
 - `--csv` prints every case, with its `answer`, `correct_digits`, `verdict` and `cause`.
 - A cause is a guess, and never changes a verdict. [src/causes.stet](src/causes.stet) lists them.
 
-The exit code is 0 if all is well, 1 if an output failed, 2 if any input couldn't be read or computed, and 3 if output was lost.
+The exit code is 0 if all is well, 1 if an output failed, 2 if any input couldn't be read or computed, and 3 if output was lost, or 141 if its reader went away.
 
 ## Generate hard cases
 
@@ -87,7 +87,7 @@ An argument is a decimal, a ratio such as 1/6, TRUE or FALSE. A count's fraction
 
 Any other count that can't happen has a chance of 0.
 
-A million trials take about a second, and ten million about ten. `--fraction` is far slower at such sizes. A case that needs numbers of more than roughly 50 million digits is reported and left out, unless you raise `--max-work`.
+A million trials take about a second, and ten million about ten. A case that needs numbers of more than roughly 50 million digits is reported and left out, unless you raise `--max-work`. That goes by the numbers on the way, however short the answer is: chances are built up from the lowest count, so at ten million trials the limit is a count of about six million. `--fraction` takes about half a minute for a million trials, and its time grows with the square of their number.
 
 ## What's proved, and what's only tested
 
@@ -98,7 +98,7 @@ Proved:
 - **Answers.** Each function gives the exact value of its textbook definition: a count of ways, one count's chance, a cumulative chance, a right tail or a range. The answer is `#NUM!` just for the invalid arguments that are listed above.
 - **Inverses.** An inverse is the smallest count whose cumulative chance reaches the target. That's the same cumulative chance that the program gives for the count.
 - **Printing.** A chance's text spells the exact answer rounded once, with a tie to even, to the digits that were asked for. With `--fraction` it's equal to the answer. `answer` and `key` print a whole number in full.
-- **Verdicts.** The count of correct digits is exact, and a chance passes exactly when it's within the tolerance. 0 never passes for a chance above 0. A whole number passes just as described above, and never if it's off by one.
+- **Verdicts.** The count of correct digits is exact, and a chance passes exactly when it's within the tolerance. 0 never passes for a chance above 0. An inverse passes only if it's exact. Any other whole number passes just as described above. Neither passes if it's off by one as it's written, but an output that stops short of its units digit can hide such an error.
 - **Rows.** Once a file has been split into cells, `check` grades each row's output against that row's formula, at the tolerance that was asked for. `check --csv` and `key` put the results in that row, and keep its other cells. `answer` gives each formula its own line.
 - **Exit codes.** `check` exits with 0 only if there are cases and each one passed, and with 1 only if all were checked and one failed. `answer` and `key` exit with 0 only if they answered everything. In each case the whole output was printed.
 - **Jumps.** The targets around a jump are strictly below a count's cumulative chance, exactly on it and strictly above it.
@@ -110,8 +110,8 @@ Checked as the program runs:
 - `generate` only keeps a jump after finding that the answers on either side of it are one apart.
 
 Only tested:
-- that valid cases are accepted, and where `--max-work` stops;
-- splitting a CSV file into rows and cells, its line numbers, and writing it back;
+- that valid cases are accepted, and where `--max-work` stops, which is compared with the lengths of the numbers that are really made;
+- reading a CSV file, splitting it into rows and cells, its line numbers, and writing it back;
 - the command line, and the table of each function's name and number of arguments;
 - the report's counts, tables and groups, though the grades that it's given are proved;
 - a number's layout, such as when it has an exponent, and that a fraction has no common factor left;
