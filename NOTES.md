@@ -1,9 +1,7 @@
 # Notes
 
 ## Open questions about the spec
-- **Must a count that's too large for a double be exact?** The spec says that a whole number that's off by one always fails, but no spreadsheet can hold COMBIN(100,50). Today an output that's written out to its units digit has to be exact, however large. Only one that stops short of it, such as 1.00891344545564E+29, for a counting function's answer above 2^53, is held to the tolerance. It too fails if it's off by exactly one. An inverse always has to be exact. So above 2^53 the verdict depends on how the output was written. The best double for COMBIN(378079,3), shown as 9.00726562589208E+15, fails since that's one too high, while 9.00726562589300E+15 passes though it's 921 too high. The alternatives are to require every count to be exact, or to require it to be correctly rounded to the digits shown.
-- **Which arguments are invalid?** Spreadsheets disagree at the edges, and the spec names none. README.md lists the choices. An inverse follows the spec's words, so a target of 0 gives 0, where some products give an error. Any error passes for invalid arguments, even the #NAME? of a product that lacks the function.
-- **How large may a case be?** The spec sets no limit, but one cell can ask for a fraction that no machine could hold. So a case that's over `--max-work` is reported as not computed, and the other cases go on. The user can raise it. It limits the numbers' length and not the time, so `--fraction` on millions of trials is allowed, and can take many minutes.
+None.
 
 ## What must always hold
 1. A reference answer is the exact value of the formula as I typed it: 0.1 is one tenth.
@@ -15,9 +13,11 @@
 7. The cases that are generated around a jump really are on either side of it.
 
 ## Other rules that a user would notice
+- A counting function's answer above 2^53, with an output that stops short of its units digit, is held to the tolerance, and still fails if it's off by one as written. So an output that's further off can pass: for COMBIN(378079,3), 9.00726562589208E+15 is one too high and fails, while 9.00726562589300E+15 passes. The owner accepts that, since to ask for more would fail sound products.
+- The invalid arguments are those that README.md lists. An inverse at a target of 0 is 0, even where that count can't happen, and though some products give an error.
+- `--max-work` limits the numbers' length and not the time.
 - Function names and column names ignore case, and a formula may begin with `=`. Arguments may be separated by semicolons, but a decimal comma is refused.
 - A negative count is invalid even if dropping its fraction would give 0. Any `cumulative` but 0 means TRUE.
-- A count of 0 is the smallest, so an inverse at a target of 0 is 0 even where that count can't happen.
 - An output is an error if it's `#` and a letter, begins with `Err:`, or is NaN or an infinity. A blank or unreadable output, such as `#####`, isn't checked, and the run exits with 2. So does a file with no cases.
 - An answer outside a double's range is still the answer, so an error fails, and so does 0 for a chance. Those failures have a group of their own.
 - If the answer is 0, only an output of 0 passes.

@@ -95,6 +95,25 @@ test "check sums up each function and groups the failures" with scenarios {
   })
 }
 
+test "a count above 2^53 fails at one off, though further off may pass" with scenarios {
+  with_tool(() => {
+    input = """
+      formula,output
+      "COMBIN(378079,3)",9.00726562589208E+15
+      "COMBIN(378079,3)",9.00726562589300E+15
+      """
+    expect run_command("check - --csv", input: input) == CommandResult {
+      exit_code: 1,
+      stdout: """
+        formula,output,answer,correct_digits,verdict,cause
+        "COMBIN(378079,3)",9.00726562589208E+15,9007265625892079,15,fail,short_output
+        "COMBIN(378079,3)",9.00726562589300E+15,9007265625892079,12,pass,
+
+        """,
+    }
+  })
+}
+
 test "a case that can't be checked isn't a pass" with scenarios {
   with_tool(() => {
     input = "formula,output\nFACT(3),6\nFACT(3),7\nFACT(3),\nFACT(3),six\n"
