@@ -114,6 +114,61 @@ test "a count above 2^53 fails at one off, though further off may pass" with sce
   })
 }
 
+test "#NAME? fails even where another error would pass" with scenarios {
+  with_tool(() => {
+    input = """
+      formula,output
+      FACT(-1),#NAME?
+      "COMBIN(2,3)",#name?
+      FACT(5),#NAME?
+      "BINOM.DIST(0,2000,0.5,TRUE)",#NAME?
+      FACT(-2),#VALUE!
+      FACT(-3),#NOM?
+      FACT(6),#NUM!
+      """
+    expect run_command("check - --csv", input: input) == CommandResult {
+      exit_code: 1,
+      stdout: """
+        formula,output,answer,correct_digits,verdict,cause
+        FACT(-1),#NAME?,#NUM!,0,fail,unknown_function
+        "COMBIN(2,3)",#name?,#NUM!,0,fail,unknown_function
+        FACT(5),#NAME?,120,0,fail,unknown_function
+        "BINOM.DIST(0,2000,0.5,TRUE)",#NAME?,8.7098098162172167E-603,0,fail,unknown_function
+        FACT(-2),#VALUE!,#NUM!,exact,pass,
+        FACT(-3),#NOM?,#NUM!,exact,pass,
+        FACT(6),#NUM!,720,0,fail,needless_error
+
+        """,
+    }
+  })
+}
+
+test "unknown functions come first in the report" with scenarios {
+  input = "formula,output\nFACT(-2),1\nFACT(5),#NAME?\nFACT(-1),#NAME?\n\"COMBIN(5,2)\",10\n"
+  expected = """
+    4 cases: 1 passed, 3 failed. The tolerance is 12 correct digits.
+
+    function  checked  failed  fewest digits
+    FACT            3       3              0
+    COMBIN          1       0          exact
+
+    Unknown function: 2 failures
+    The product doesn't know this function's name.
+    line  formula   output  answer  digits
+       3  FACT(5)   #NAME?  120          0
+       4  FACT(-1)  #NAME?  #NUM!        0
+
+    Invalid arguments accepted: 1 failure
+    The answer is an error, but the output is a number.
+    line  formula   output  answer  digits
+       2  FACT(-2)  1       #NUM!        0
+
+    """
+  with_tool(() => {
+    expect run_command("check -", input: input) == CommandResult { exit_code: 1, stdout: expected }
+  })
+}
+
 test "a case that can't be checked isn't a pass" with scenarios {
   with_tool(() => {
     input = "formula,output\nFACT(3),6\nFACT(3),7\nFACT(3),\nFACT(3),six\n"
