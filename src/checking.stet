@@ -1,4 +1,5 @@
 // Checks one case: a formula, and the output that the product gave for it.
+import unicode
 import ./budget { Budget }
 import ./causes { Cause, Failure }
 import ./formula { Formula, Function }
@@ -27,18 +28,19 @@ pub data Checked {
 spec data Facts { formula: Formula, output: Output, answer: Answer, digits: Int }
 
 // Whether this has the exact answer to `call`, and the grade that `cell` earns against that answer.
-pub spec fn Checked.is_for(self, call: [u8], cell: [u8], tolerance: Int) -> Bool {
+pub spec fn Checked.is_for(self, call: [u8], cell: Str, tolerance: Int) -> Bool {
   opaque
 
   any facts: Facts { @follows_from(facts, call, cell, tolerance) }
 }
 
-spec fn Checked.follows_from(self, facts: Facts, call: [u8], cell: [u8], tolerance: Int) -> Bool {
+spec fn Checked.follows_from(self, facts: Facts, call: [u8], cell: Str, tolerance: Int) -> Bool {
   facts.formula.is_written_as(call)
     and facts.output.is_written_as(cell)
     and meaning.is_answer(facts.answer, facts.formula)
     and @grade.is_for(facts.answer, facts.output, tolerance)
     and not passes_wrong_inverse(@grade, facts.formula)
+    and (not says_unknown_name(cell) or @fails_as_unknown())
     and @function == facts.formula.function
     and facts.digits >= 17
     and facts.answer.is_rounded_text(@answer, facts.digits)
@@ -48,6 +50,14 @@ spec fn Checked.follows_from(self, facts: Facts, call: [u8], cell: [u8], toleran
 // This goes by the formula, so that it doesn't rest on which kind of answer the code says it has.
 spec fn passes_wrong_inverse(grade: Grade, formula: Formula) -> Bool {
   meaning.of(formula) is :inverse(_, _) and grade.passes and grade.accuracy is not :exact
+}
+
+// This goes by the cell's text, so that it doesn't rest on which kind of output the code read.
+spec fn says_unknown_name(cell: Str) -> Bool { unicode.trim(cell).equals_no_case_ascii("#NAME?") }
+
+// A product that never ran the function gets no credit.
+spec fn Checked.fails_as_unknown(self) -> Bool {
+  not @grade.passes and @grade.accuracy is :digits(0)
 }
 
 spec fn is_shortened(text: [u8], answer: Answer, digits: Int) -> Bool {
