@@ -11,6 +11,7 @@ None.
 5. An output never gets credit for more correct digits than it has, and one that's within the tolerance isn't failed, unless it has to be exact.
 6. A case that couldn't be checked never counts as a pass.
 7. The cases that are generated around a jump really are on either side of it.
+8. `#NAME?` never passes.
 
 ## Other rules that a user would notice
 - A counting function's answer above 2^53, with an output that stops short of its units digit, is held to the tolerance, and still fails if it's off by one as written. So an output that's further off can pass: for COMBIN(378079,3), 9.00726562589208E+15 is one too high and fails, while 9.00726562589300E+15 passes. The owner accepts that, since to ask for more would fail sound products.

@@ -43,7 +43,8 @@ Give it a CSV file with `formula` and `output` columns. Export the outputs with 
 
 - An output has *d* correct digits if its error is at most 10^-*d* of the answer. So a perfect output that's shown to 15 digits may have 14. A chance passes with 12, or `--tolerance N`.
 - An inverse has to be exact, and so does a counting function's answer. The one exception is a counting function's answer above 2^53 whose output stops short of its units digit, as COMBIN's does above. That's held to the tolerance, and still fails if it's off by one.
-- Where the arguments are invalid, the answer is `#NUM!`, and any error passes.
+- Where the arguments are invalid, the answer is `#NUM!`, and any error but `#NAME?` passes.
+- `#NAME?` means that the product never ran the function, so it always fails, with 0 correct digits, as an unknown function. Only that spelling is known, in either case and with any spaces around it. A translation such as `#NOM?` counts as any other error, and so passes for invalid arguments.
 - `--csv` prints every case, with its `answer`, `correct_digits`, `verdict` and `cause`.
 - A cause is a guess, and never changes a verdict. [src/causes.stet](src/causes.stet) lists them.
 
@@ -98,7 +99,7 @@ Proved:
 - **Answers.** Each function gives the exact value of its textbook definition: a count of ways, one count's chance, a cumulative chance, a right tail or a range. The answer is `#NUM!` just for the invalid arguments that are listed above.
 - **Inverses.** An inverse is the smallest count whose cumulative chance reaches the target. That's the same cumulative chance that the program gives for the count.
 - **Printing.** A chance's text spells the exact answer rounded once, with a tie to even, to the digits that were asked for. With `--fraction` it's equal to the answer. `answer` and `key` print a whole number in full.
-- **Verdicts.** The count of correct digits is exact, and a chance passes exactly when it's within the tolerance. 0 never passes for a chance above 0. An inverse passes only if it's exact. Any other whole number passes just as described above. Neither passes if it's off by one as it's written, but an output that stops short of its units digit can hide such an error.
+- **Verdicts.** The count of correct digits is exact, and a chance passes exactly when it's within the tolerance. 0 never passes for a chance above 0. An inverse passes only if it's exact. Any other whole number passes just as described above. Neither passes if it's off by one as it's written, but an output that stops short of its units digit can hide such an error. `#NAME?` never passes, and has 0 correct digits and the cause `unknown_function`.
 - **Rows.** Once a file has been split into cells, `check` grades each row's output against that row's formula, at the tolerance that was asked for. `check --csv` and `key` put the results in that row, and keep its other cells. `answer` gives each formula its own line.
 - **Exit codes.** `check` exits with 0 only if there are cases and each one passed, and with 1 only if all were checked and one failed. `answer` and `key` exit with 0 only if they answered everything. In each case the whole output was printed.
 - **Jumps.** The targets around a jump are strictly below a count's cumulative chance, exactly on it and strictly above it.
@@ -115,7 +116,7 @@ Only tested:
 - the command line, and the table of each function's name and number of arguments;
 - the report's counts, tables and groups, though the grades that it's given are proved;
 - a number's layout, such as when it has an exponent, and that a fraction has no common factor left;
-- the causes, and `answer_from_doubles`;
+- the other causes, and `answer_from_doubles`;
 - writing generated cases out, and that each is hard in the way that its kind says. A generated formula's answer is proved like any other.
 
 Small distributions are compared with a list of every outcome. test/reference.py has a separate implementation in Python, for a grid of small formulas, generated cases for every function, and the report on 5,000 mixed rows at four tolerances.

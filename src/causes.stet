@@ -12,6 +12,7 @@ import ./question { Answer, Question }
 
 // The report lists them in this order, from mistakes in logic to the limits of any spreadsheet.
 pub table Cause    | title: Str                   | explanation: Str {
+  unknown_function | "Unknown function"           | "The product doesn't know this function's name."
   wrong_tail       | "Wrong tail"                 | "The output is 1 minus the answer."
   cumulative_flag  | "Cumulative flag"            | "The output is cumulative where one count's chance was wanted, or the reverse."
   boundary         | "Boundary count"             | "The output is right for a count that's one higher or lower."
@@ -48,6 +49,9 @@ pub data Failure {
 }
 
 pub fn Failure.likely_cause(self) -> Cause {
+  claim (result is :unknown_function) == (@output is :unknown_name)
+
+  if @output is :unknown_name { return :unknown_function }
   if @is_beyond_doubles() { return :beyond_doubles }
   if @is_from_rounded_inputs() { return :input_rounding }
   :number(shown) = @output else return :needless_error

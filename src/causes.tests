@@ -37,6 +37,9 @@ test cause_of {
   "HYPGEOM.INV(9999999999999990,9999999999999990,1E16,0.5)", "1E+16" => "short_output"
   "NEGBINOM.INV(1,0.5,0.1)", "1E15"                     => "unexplained"
 
+  "FACT(171)", "#NAME?"                                 => "unknown_function"
+  "BINOM.INV(1E400,1,0.5)", "#NAME?"                    => "unknown_function"
+
   "FACT(171)", "Infinity"                               => "beyond_doubles"
   "COMBIN(200,3)", "#NUM!"                              => "needless_error"
   "COMBIN(5,2)", "9"                                    => "off_by_one"

@@ -1,5 +1,4 @@
 // Checks one case: a formula, and the output that the product gave for it.
-import unicode
 import ./budget { Budget }
 import ./causes { Cause, Failure }
 import ./formula { Formula, Function }
@@ -40,7 +39,7 @@ spec fn Checked.follows_from(self, facts: Facts, call: [u8], cell: Str, toleranc
     and meaning.is_answer(facts.answer, facts.formula)
     and @grade.is_for(facts.answer, facts.output, tolerance)
     and not passes_wrong_inverse(@grade, facts.formula)
-    and (not says_unknown_name(cell) or @fails_as_unknown())
+    and (not grading.says_unknown_name(cell) or @fails_as_unknown())
     and @function == facts.formula.function
     and facts.digits >= 17
     and facts.answer.is_rounded_text(@answer, facts.digits)
@@ -52,12 +51,9 @@ spec fn passes_wrong_inverse(grade: Grade, formula: Formula) -> Bool {
   meaning.of(formula) is :inverse(_, _) and grade.passes and grade.accuracy is not :exact
 }
 
-// This goes by the cell's text, so that it doesn't rest on which kind of output the code read.
-spec fn says_unknown_name(cell: Str) -> Bool { unicode.trim(cell).equals_no_case_ascii("#NAME?") }
-
-// A product that never ran the function gets no credit.
+// A product that never ran the function gets no credit, and nothing else gets the blame.
 spec fn Checked.fails_as_unknown(self) -> Bool {
-  not @grade.passes and @grade.accuracy is :digits(0)
+  not @grade.passes and @grade.accuracy is :digits(0) and @cause == :unknown_function
 }
 
 spec fn is_shortened(text: [u8], answer: Answer, digits: Int) -> Bool {

@@ -1,5 +1,6 @@
 // How close a product's output is to the exact answer, and whether that's close enough.
 import big { Integer }
+import unicode
 import ./budget { Budget }
 import ./fraction { Fraction, ten_to }
 import ./notation
@@ -14,14 +15,21 @@ pub const default_tolerance: Tolerance = 12
 // Above this, a double can't hold every whole number.
 pub const exact_double_limit = 1 << 53
 
-pub type Output = number(Numeral) | error
+// `unknown_name` is #NAME?, which means that the product never ran the function.
+pub type Output = number(Numeral) | unknown_name | error
 
 // Whether `cell` spells just this number, or names an error.
-pub spec fn Output.is_written_as(self, cell: [u8]) -> Bool {
+pub spec fn Output.is_written_as(self, cell: Str) -> Bool {
+  if says_unknown_name(cell) { return self is :unknown_name }
   match self {
     :number(shown) => notation.reading(cell.trim()) == shown.reading()
+    :unknown_name => false
     :error => names_error(cell.trim().lower_ascii())
   }
+}
+
+pub spec fn says_unknown_name(cell: Str) -> Bool {
+  unicode.trim(cell).equals_no_case_ascii("#NAME?")
 }
 
 spec fn names_error(text: [u8]) -> Bool {
@@ -41,6 +49,7 @@ spec fn is_not_finite(text: [u8]) -> Bool {
 pub fn parse_output(cell: Str, budget: Budget) -> Output? {
   claim if succeeds and result is some(output) { output.is_written_as(cell) }
 
+  if unicode.trim(cell).equals_no_case_ascii("#NAME?") { return :unknown_name }
   text = cell.trim().lower_ascii()
   is_error = (text.starts_with("#") and text.get(1) is some(next) and next.is_letter())
     or text.starts_with("err:")

@@ -35,6 +35,9 @@ test graded {
   "FACT(-1)", "#VALUE!", 12                            => "pass exact"
   "FACT(-1)", "Err:502", 12                            => "pass exact"
   "FACT(-1)", "-inf", 12                               => "pass exact"
+  "FACT(-1)", " #nAmE? ", 12                           => "fail 0"
+  "FACT(-1)", "#NAME?\u{a0}", 12                       => "fail 0"
+  "FACT(-1)", "#NOM?", 12                              => "pass exact"
   "FACT(-1)", "1", 12                                  => "fail 0"
   "FACT(-1)", "#####", 12                              => "unreadable"
   "FACT(-1)", "", 12                                   => "unreadable"
