@@ -70,6 +70,13 @@ pub fn Finding.is_failure(self) -> Bool { self is :checked(checked) and not chec
 pub fn check(call: Str, cell: Str, tolerance: Tolerance, budget: Budget) -> Finding {
   claim if result is :checked(checked) { checked.is_for(call, cell, tolerance) }
 
+  // If a row can be read and its answer is evident, it gets a verdict.
+  claim if formula.parse(call, budget) returns given
+      and meaning.of(given).is_evident()
+      and grading.parse_output(cell, budget) returns some(_) {
+    result is :checked(_)
+  }
+
   :checked(try_to_check(call, cell, tolerance, budget) catch e { return :not_checked("{e}") })
 }
 

@@ -57,6 +57,7 @@ fn answer_one(text: Str, style: Style, budget: Budget) -> Answered {
 
 fn printed_answer(text: Str, style: Style, budget: Budget) -> Text {
   claim if succeeds { is_answer_text(result, text, style) }
+  claim if formula.parse(text, budget) returns given and meaning.of(given).is_evident() { succeeds }
 
   parsed = formula.parse(text, budget)
   exact = question.evaluate(parsed, budget)

@@ -32,6 +32,21 @@ pub spec fn Meaning.has_answer(self, answer: Answer) -> Bool {
   }
 }
 
+// Whether the answer needs no calculation. A chance is 1 just if it takes in every count that can
+// happen, and 0 just if it takes in none.
+pub spec fn Meaning.is_evident(self) -> Bool {
+  match self {
+    :ways(_) => false
+    :exactly(law, k) => is_0_or_1(law.ways(k), law.outcomes(k))
+    :at_most(law, k) | :more_than(law, k) => is_0_or_1(law.ways_up_to(k), law.outcomes(k))
+    :between(law, low, high) => is_0_or_1(law.ways_between(low, high), law.outcomes(high))
+    :inverse(_, target) => is_0_or_1(target.top(), target.bottom())
+    :invalid => true
+  }
+}
+
+pub spec fn is_0_or_1(top: Int, bottom: Int) -> Bool { top == 0 or top == bottom }
+
 pub spec fn of(formula: Formula) -> Meaning {
   given = formula.arguments
   match formula.function {

@@ -23,6 +23,9 @@ pub fn evaluate(formula: Formula, budget: Budget) -> Answer {
   // The answer is the function's exact value, and is an error just if the arguments are invalid.
   claim if succeeds { meaning.is_answer(result, formula) }
 
+  // An evident answer is never refused, whatever the counts and the budget are.
+  claim if meaning.of(formula).is_evident() { succeeds }
+
   ask(formula, budget).answer(budget)
 }
 
