@@ -4,11 +4,13 @@ part proofs/terms, proofs/totals
 import big { Integer, power }
 import ./budget { Budget }
 import ./counting { descending, pascal }
+import ./deferred
 import ./fraction { Fraction }
 import ./series { Factor, Series }
 import ./textbook { Count, Law }
 
 // The counts from `least` to `most` are possible, and `chances` has a term for each, in order.
+// Making one takes no long calculation, however large the counts are.
 pub type Distribution {
   least: Integer,
   pub readonly most: Integer?,
@@ -18,6 +20,16 @@ pub type Distribution {
   // Every count, however large, has the chance that the textbook gives it.
   claim @law.is_valid()
   claim every k: Count { agrees_at(k.value, @law, @least.value(), @most, @chances) }
+
+  // Some count can happen, and those that can are just the ones from `least` to `most`.
+  claim @law.can_give(@least.value())
+  claim every k: Count {
+    @law.can_give(k.value) == is_from_to(k.value, @least.value(), @most)
+  }
+
+spec fn is_from_to(k: Int, least: Int, most: Integer?) -> Bool {
+  k >= least and not (most is some(last) and k > last.value())
+}
 
 spec fn agrees_at(k: Int, law: Law, least: Int, most: Integer?, chances: Series) -> Bool {
   is_right = if k < least { law.ways(k) == 0 } else { is_term(k - least, law, least, chances) }
@@ -50,10 +62,10 @@ pub spec fn Event.is_odd_range(self) -> Bool {
 pub fn is_chance(value: Fraction) -> Bool { value.sign() >= 0 and value.complement().sign() >= 0 }
 
 // The number of successes in `trials`.
-pub fn binomial(trials: Integer, chance: Fraction, budget: Budget) -> Distribution {
+pub fn binomial(trials: Integer, chance: Fraction) -> Distribution {
   require trials.sign() >= 0, is_chance(chance)
   spec law = Law.binomial(trials.value(), chance.top(), chance.bottom())
-  claim if succeeds { result.law == law }
+  claim result.law == law
 
   success = chance.in_lowest_terms()
   failure = success.complement()
@@ -61,7 +73,7 @@ pub fn binomial(trials: Integer, chance: Fraction, budget: Budget) -> Distributi
   if failure.sign() == 0 { return certain(trials, proof_only(law)) }
   spec lowest = success
   chances = Series {
-    first: in_a_row(failure, trials, budget),
+    first: deferred.power(failure, trials),
     gains: (Factor { start: trials, step: -1 }, Factor { start: success.numerator }),
     loss: Factor { start: failure.numerator },
   }
@@ -74,16 +86,16 @@ pub fn binomial(trials: Integer, chance: Fraction, budget: Budget) -> Distributi
 }
 
 // The number of failures before there have been this many successes.
-pub fn negative_binomial(successes: Integer, chance: Fraction, budget: Budget) -> Distribution {
+pub fn negative_binomial(successes: Integer, chance: Fraction) -> Distribution {
   require successes.sign() > 0, is_chance(chance), chance.sign() > 0
   spec law = Law.negative_binomial(successes.value(), chance.top(), chance.bottom())
-  claim if succeeds { result.law == law }
+  claim result.law == law
 
   success = chance.in_lowest_terms()
   failure = success.complement()
   if failure.sign() == 0 { return certain(Integer.from_int(0), proof_only(law)) }
   chances = Series {
-    first: in_a_row(success, successes, budget),
+    first: deferred.power(success, successes),
     gains: (Factor { start: successes, step: 1 }, Factor { start: failure.numerator }),
     loss: Factor { start: failure.denominator },
   }
@@ -96,16 +108,11 @@ pub fn negative_binomial(successes: Integer, chance: Fraction, budget: Budget) -
 }
 
 // The number of marked items among `draws` that are drawn without replacement.
-pub fn hypergeometric(
-  draws: Integer,
-  marked: Integer,
-  population: Integer,
-  budget: Budget,
-) -> Distribution {
+pub fn hypergeometric(draws: Integer, marked: Integer, population: Integer) -> Distribution {
   require draws.sign() >= 0, draws.compare(population) <= 0
   require marked.sign() >= 0, marked.compare(population) <= 0
   spec law = Law.hypergeometric(draws.value(), marked.value(), population.value())
-  claim if succeeds { result.law == law }
+  claim result.law == law
 
   // If some marked items have to be drawn, then each further one that's drawn leaves one more
   // unmarked item behind. So count those, which start from 0.
@@ -120,10 +127,7 @@ pub fn hypergeometric(
   (fewer, more) = if a.compare(b) <= 0 { (a, b) } else { (b, a) }
   others = population.sub(more)
   chances = Series {
-    first: Fraction(
-      counting.permutations(others, fewer, budget),
-      counting.permutations(population, fewer, budget),
-    ),
+    first: deferred.permutations(others, population, fewer),
     gains: (Factor { start: fewer, step: -1 }, Factor { start: more, step: -1 }),
     loss: Factor { start: others.sub(fewer).add_int(1), step: 1 },
   }
@@ -142,7 +146,7 @@ fn certain(count: Integer, law: ProofOnly<Law>) -> Distribution {
 
   nothing = Factor { start: Integer.from_int(0) }
   chances = Series {
-    first: Fraction.from_int(1),
+    first: deferred.known(Fraction.from_int(1)),
     gains: (nothing, nothing),
     loss: Factor { start: Integer.from_int(1) },
   }
@@ -154,13 +158,16 @@ fn certain(count: Integer, law: ProofOnly<Law>) -> Distribution {
   Distribution { least: count, most: count, chances, law }
 }
 
-fn in_a_row(chance: Fraction, times: Integer, budget: Budget) -> Fraction {
-  claim if succeeds { result.top() == power(chance.top(), times.value()) }
-  claim if succeeds { result.bottom() == power(chance.bottom(), times.value()) }
+// Works out the first term now, which each question would otherwise do again.
+pub fn Distribution.prepared(self, budget: Budget) -> Distribution {
+  claim if succeeds { result.law == @law }
 
-  // The denominator goes first, so that the budget refuses it before any work is done.
-  denominator = counting.power(chance.denominator, times, budget)
-  Fraction(counting.power(chance.numerator, times, budget), denominator)
+  chances = Series { ..@chances, first: deferred.known(@chances.first.value(budget)) }
+  prove every k: Count { agrees_at(k.value, @law, @least.value(), @most, chances) } by {
+    series.steps_ignore_first(@chances, chances, k.value - @least.value())
+  }
+
+  Distribution { ..self, chances }
 }
 
 // Whether `chance` is the textbook's chance of the event.
@@ -173,8 +180,19 @@ pub spec fn is_chance_of(chance: Fraction, event: Event, law: Law) -> Bool {
   }
 }
 
+spec fn has_chance_0_or_1(event: Event, law: Law) -> Bool {
+  (ways, k) = match event {
+    :exactly(count) => (law.ways(count.value()), count.value())
+    :at_most(count) | :more_than(count) => (law.ways_up_to(count.value()), count.value())
+    :between(low, high) => (law.ways_between(low.value(), high.value()), high.value())
+  }
+
+  ways == 0 or ways == law.outcomes(k)
+}
+
 pub fn Distribution.chance(self, event: Event, budget: Budget) -> Fraction {
   claim if succeeds and not event.is_odd_range() { is_chance_of(result, event, @law) }
+  claim if @is_evident(event) and not event.is_odd_range() { succeeds }
 
   match event {
     :exactly(count) => @mass(count, budget)
@@ -196,11 +214,35 @@ pub fn Distribution.is_possible(self, count: Integer) -> Bool {
   count.compare(@least) >= 0 and not (@most is some(most) and count.compare(most) > 0)
 }
 
+// Whether the event takes in every count that can happen, or none of them.
+pub fn Distribution.is_evident(self, event: Event) -> Bool {
+  claim if has_chance_0_or_1(event, @law) and not event.is_odd_range() { result }
+
+  match event {
+    :exactly(count) => @spans_all_or_none(count, count)
+    :at_most(count) | :more_than(count) => @spans_all_or_none(Integer.from_int(0), count)
+    :between(low, high) => @spans_all_or_none(low, high)
+  }
+}
+
+fn Distribution.spans_all_or_none(self, low: Integer, high: Integer) -> Bool {
+  claim result
+    or not (0 <= low.value() <= high.value())
+    or 0 < @law.ways_between(low.value(), high.value()) < @law.outcomes(high.value())
+
+  proof some_but_not_all(self, low.value(), high.value())
+  if high.compare(@least) < 0 { return true }
+  most = @most else return false
+  low.compare(most) > 0 or (low.compare(@least) <= 0 and high.compare(most) >= 0)
+}
+
 fn Distribution.mass(self, count: Integer, budget: Budget) -> Fraction {
   claim if succeeds { @law.is_mass(result, count.value()) }
 
   proof facts_at(self, count.value())
   if not @is_possible(count) { return Fraction.from_int(0) }
+  proof facts_at(self, count.value() - 1)
+  if @most is some(most) and most.compare(@least) == 0 { return Fraction.from_int(1) }
   @chances.term(count.sub(@least), budget)
 }
 
@@ -223,13 +265,17 @@ pub fn Distribution.inverse(self, target: Fraction, budget: Budget) -> Integer? 
 
   claim if succeeds and result is some(count) { @law.is_inverse(count.value(), target) }
   claim if succeeds and result is none { @law.is_out_of_reach(target) }
+  claim if target.top() == 0 or target.top() == target.bottom() { succeeds }
 
   if target.sign() == 0 {
     proof textbook.cumulative_never_falls(@law, -1, 0, target)
     return Integer.from_int(0)
   }
 
-  if @most is none and target.complement().sign() == 0 { return none }
+  if target.complement().sign() == 0 {
+    proof if @most is some(most) { most_is_inverse_of_1(self, most.value(), target) }
+    return @most
+  }
 
   terms = @chances.terms_to_reach(target, budget)
   proof fewest_terms_give_inverse(self, terms, target)

@@ -40,7 +40,7 @@ test "repeated trials match a list of every outcome" {
   (trials, winning) = (each(0..6), each(0..5))
   counts =
     List.filled_by(4.pow(trials), outcome => rolls(outcome, trials, winning, 4).count(won => won))
-  expect_to_match(binomial(integer(trials), ratio(winning, 4), usual), counts, known: trials + 1)
+  expect_to_match(binomial(integer(trials), ratio(winning, 4)), counts, known: trials + 1)
 }
 
 fn failures_before(successes: Int, results: [Bool]) -> Int {
@@ -57,7 +57,7 @@ test "waiting for successes matches a list of every outcome" {
   (successes, winning) = (each(1..5), each(1..4))
   counts =
     List.filled_by(3.pow(7), outcome => failures_before(successes, rolls(outcome, 7, winning, 3)))
-  distribution = negative_binomial(integer(successes), ratio(winning, 3), usual)
+  distribution = negative_binomial(integer(successes), ratio(winning, 3))
   expect_to_match(distribution, counts, known: 7 - successes)
 }
 
@@ -68,7 +68,7 @@ test "draws match a list of every hand" {
     hands = subsets.filter(is_drawn => is_drawn.count(drawn => drawn) == draws)
     for marked in 0..=population {
       counts = hands.map(is_drawn => is_drawn[..marked].count(drawn => drawn))
-      distribution = hypergeometric(integer(draws), integer(marked), integer(population), usual)
+      distribution = hypergeometric(integer(draws), integer(marked), integer(population))
       expect_to_match(distribution, counts, known: draws + 1)
     }
   }
@@ -76,16 +76,16 @@ test "draws match a list of every hand" {
 
 test "a huge population is fine when few are marked" {
   half = integer(10).pow(20)
-  distribution = hypergeometric(half, integer(1), half.mul_int(2), usual)
+  distribution = hypergeometric(half, integer(1), half.mul_int(2))
   expect "{distribution.chance(:exactly(integer(1)), usual)}" == "1/2"
   expect "{distribution.chance(:at_most(half), usual)}" == "1"
 }
 
 test "no number of failures makes a success certain" {
-  expect negative_binomial(integer(1), ratio(1, 2), usual).inverse(ratio(1, 1), usual) is none
+  expect negative_binomial(integer(1), ratio(1, 2)).inverse(ratio(1, 1), usual) is none
 }
 
 test "an inverse that's too far out is refused" {
-  distribution = negative_binomial(integer(1), ratio(1, 1).shifted(-20_000), usual)
+  distribution = negative_binomial(integer(1), ratio(1, 1).shifted(-20_000))
   expect distribution.inverse(ratio(1, 2), Budget { digits: 1_000_000 }) fails TooLarge {}
 }

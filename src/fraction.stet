@@ -34,6 +34,8 @@ pub fn Fraction.sign(self) -> Int {
   @numerator.sign()
 }
 
+pub fn Fraction.is_0_or_1(self) -> Bool { @sign() == 0 or @numerator.compare(@denominator) == 0 }
+
 pub fn Fraction.abs(self) -> Fraction { Fraction(@numerator.abs(), @denominator) }
 
 // Returns -1, 0 or 1, as this is less than, equal to or greater than `other`.

@@ -1,6 +1,6 @@
 // What each function asks for, which of its arguments are valid, and the exact answer.
 import big { Integer }
-import ./budget { Budget }
+import ./budget { Budget, TooLarge }
 import ./counting
 import ./distribution { Distribution, Event }
 import ./formula { Formula }
@@ -47,6 +47,7 @@ pub spec fn Question.is_odd_range(self) -> Bool {
 
 pub fn Question.answer(self, budget: Budget) -> Answer {
   claim if succeeds and not @is_odd_range() { @meaning().has_answer(result) }
+  claim if @meaning().is_evident() and not @is_odd_range() { succeeds }
 
   match self {
     :ways(ways) => :ways(ways)
@@ -96,7 +97,17 @@ pub fn ask(formula: Formula, budget: Budget) -> Question {
     result.meaning() == meaning.of(formula) and not result.is_odd_range()
   }
 
-  ask_if_valid(formula, budget) catch OutOfDomain(_) { :invalid }
+  claim if meaning.of(formula).is_evident() { succeeds }
+
+  asked = ask_if_valid(formula, budget) catch OutOfDomain(_) { return :invalid }
+
+  // The answer and the guesses at a cause share one first term, unless the answer needs none.
+  match asked {
+    :chance(counts, event) if not counts.is_evident(event) =>
+      :chance(counts.prepared(budget), event)
+    :inverse(counts, target) if not target.is_0_or_1() => :inverse(counts.prepared(budget), target)
+    else => asked
+  }
 }
 
 fn ask_if_valid(formula: Formula, budget: Budget) -> Question {
@@ -105,6 +116,7 @@ fn ask_if_valid(formula: Formula, budget: Budget) -> Question {
   }
 
   claim if fails OutOfDomain(_) { meaning.of(formula) is :invalid }
+  claim if fails TooLarge(_) { meaning.of(formula) is :ways(_) }
 
   given = formula.arguments
   match formula.function {
@@ -118,35 +130,35 @@ fn ask_if_valid(formula: Formula, budget: Budget) -> Question {
 
     :binom_dist | :binomdist | :binom_dist_rt => {
       event = event_at(part(given[0], given[1]), formula, flag_at: 3)
-      :chance(trials(given[1..], budget), event)
+      :chance(trials(given[1..]), event)
     }
     :binom_dist_range => {
       low = part(given[2], given[0])
       high = if given.size == 4 { part(given[3], given[0]) } else { low }
       if low.compare(high) > 0 { fail OutOfDomain {} }
-      :chance(trials(given, budget), :between(low, high))
+      :chance(trials(given), :between(low, high))
     }
     :binom_inv | :critbinom => {
       target = chance(given[2])
-      :inverse(trials(given, budget), target)
+      :inverse(trials(given), target)
     }
 
     :negbinom_dist | :negbinomdist | :negbinom_dist_rt => {
       event = event_at(count(given[0]), formula, flag_at: 3)
-      :chance(waiting(given[1..], budget), event)
+      :chance(waiting(given[1..]), event)
     }
     :negbinom_inv => {
       target = chance(given[2])
-      :inverse(waiting(given, budget), target)
+      :inverse(waiting(given), target)
     }
 
     :hypgeom_dist | :hypgeomdist | :hypgeom_dist_rt => {
       event = event_at(part(given[0], given[1]), formula, flag_at: 4)
-      :chance(draws(given[1..], budget), event)
+      :chance(draws(given[1..]), event)
     }
     :hypgeom_inv => {
       target = chance(given[3])
-      :inverse(draws(given, budget), target)
+      :inverse(draws(given), target)
     }
   }
 }
@@ -214,33 +226,28 @@ fn in_groups(given: [Fraction], budget: Budget) -> Integer {
   counting.multinomial(sizes, budget)
 }
 
-fn trials(given: [Fraction], budget: Budget) -> Distribution {
+fn trials(given: [Fraction]) -> Distribution {
   require given.size >= 2
   claim if succeeds { result.law == meaning.trials(given[0], given[1]) }
   claim if fails OutOfDomain(_) { not meaning.trials(given[0], given[1]).is_valid() }
 
-  distribution.binomial(count(given[0]), chance(given[1]), budget)
+  distribution.binomial(count(given[0]), chance(given[1]))
 }
 
-fn waiting(given: [Fraction], budget: Budget) -> Distribution {
+fn waiting(given: [Fraction]) -> Distribution {
   require given.size >= 2
   claim if succeeds { result.law == meaning.waiting(given[0], given[1]) }
   claim if fails OutOfDomain(_) { not meaning.waiting(given[0], given[1]).is_valid() }
 
   (successes, success) = (count(given[0]), chance(given[1]))
   if successes.is_zero() or success.sign() == 0 { fail OutOfDomain {} }
-  distribution.negative_binomial(successes, success, budget)
+  distribution.negative_binomial(successes, success)
 }
 
-fn draws(given: [Fraction], budget: Budget) -> Distribution {
+fn draws(given: [Fraction]) -> Distribution {
   require given.size >= 3
   claim if succeeds { result.law == meaning.draws(given[0], given[1], given[2]) }
   claim if fails OutOfDomain(_) { not meaning.draws(given[0], given[1], given[2]).is_valid() }
 
-  distribution.hypergeometric(
-    part(given[0], given[2]),
-    part(given[1], given[2]),
-    count(given[2]),
-    budget,
-  )
+  distribution.hypergeometric(part(given[0], given[2]), part(given[1], given[2]), count(given[2]))
 }

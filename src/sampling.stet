@@ -72,12 +72,12 @@ pub fn trials(family: Family, count: Int, chance: Numeral, budget: Budget) -> Sa
   require family is not :hypergeometric
 
   counts = if family is :binomial {
-    distribution.binomial(Integer.from_int(count), chance.value(), budget)
+    distribution.binomial(Integer.from_int(count), chance.value())
   } else {
-    distribution.negative_binomial(Integer.from_int(count), chance.value(), budget)
+    distribution.negative_binomial(Integer.from_int(count), chance.value())
   }
 
-  Sample { parameters: "{count},{chance}", counts }
+  Sample { parameters: "{count},{chance}", counts: counts.prepared(budget) }
 }
 
 fn draws(drawn: Int, marked: Int, population: Int, budget: Budget) -> Sample {
@@ -85,9 +85,8 @@ fn draws(drawn: Int, marked: Int, population: Int, budget: Budget) -> Sample {
     Integer.from_int(drawn),
     Integer.from_int(marked),
     Integer.from_int(population),
-    budget,
   )
-  Sample { parameters: "{drawn},{marked},{population}", counts }
+  Sample { parameters: "{drawn},{marked},{population}", counts: counts.prepared(budget) }
 }
 
 pub fn decimal(significand: Int, exponent: Int) -> Numeral {

@@ -2,6 +2,7 @@
 // successes are. Sums are built by halves (binary splitting), with no division anywhere.
 import big { Integer }
 import ./budget { Budget, TooLarge }
+import ./deferred { Deferred }
 import ./fraction { Fraction }
 
 // A number of things that changes by `step` from each term to the next, until none are left.
@@ -24,8 +25,8 @@ fn Factor.at(self, index: Size) -> Integer {
 fn Factor.largest(self, count: Integer) -> Integer { @start.add(count.mul_int(max(@step, 0))) }
 
 // Term i + 1 is term i times gains.0(i) * gains.1(i) / ((i + 1) * loss(i)).
-pub data Series { first: Fraction, gains: (Factor, Factor), loss: Factor }
-  where first.sign() > 0, loss.start.sign() > 0, loss.step >= 0
+pub data Series { first: Deferred, gains: (Factor, Factor), loss: Factor }
+  where loss.start.sign() > 0, loss.step >= 0
 
 pub spec fn Series.gain_at(self, index: Int) -> Int {
   claim result >= 0
@@ -132,8 +133,9 @@ pub fn Series.term(self, index: Integer, budget: Budget) -> Fraction {
   claim if succeeds { result.top() == @term_top(index.value()) }
   claim if succeeds { result.bottom() == @term_bottom(index.value()) }
 
-  run = @run(0, @allow(index, budget))
-  @first.mul(Fraction(run.gain, run.loss))
+  (steps, first) = (@allow(index, budget), @first.value(budget))
+  run = @run(0, steps)
+  first.mul(Fraction(run.gain, run.loss))
 }
 
 // Returns the sum of the first `count` terms.
@@ -142,8 +144,9 @@ pub fn Series.total(self, count: Integer, budget: Budget) -> Fraction {
   claim if succeeds { result.top() == @total_top(count.value()) }
   claim if succeeds { result.bottom() == @total_bottom(count.value()) }
 
-  run = @run(0, @allow(count, budget))
-  @first.mul(Fraction(run.sum, run.loss))
+  (steps, first) = (@allow(count, budget), @first.value(budget))
+  run = @run(0, steps)
+  first.mul(Fraction(run.sum, run.loss))
 }
 
 // This is positive if the first `count` terms come to less than `target`.
@@ -160,9 +163,11 @@ pub fn Series.terms_to_reach(self, target: Fraction, budget: Budget) -> Size {
     every fewer in 0..result { @shortfall(fewer, target) > 0 }
   }
 
+  first = @first.value(budget)
+
   // After `done` terms, the sum is short of the target by missing / unit times the next term.
-  var missing = target.numerator.mul(@first.denominator)
-  var unit = target.denominator.mul(@first.numerator)
+  var missing = target.numerator.mul(first.denominator)
+  var unit = target.denominator.mul(first.numerator)
   var done: Size = 0, enough: Size? = none
   loop {
     invariant missing.value() == @shortfall(done, target) and missing.value() > 0
@@ -199,6 +204,15 @@ proof fn fewer_terms_fall_short(series: Series, count: Int, target: Fraction) {
       == (series.shortfall(count - 1, target) - term) * series.loss_at(count - 1)
     fewer_terms_fall_short(series, count - 1, target)
   }
+}
+
+pub proof fn steps_ignore_first(a: Series, b: Series, index: Int) {
+  require identical(a.gains, b.gains), identical(a.loss, b.loss)
+  decreases index
+  claim a.gain_over(0, index) == b.gain_over(0, index)
+  claim a.loss_over(0, index) == b.loss_over(0, index)
+
+  if index > 0 { steps_ignore_first(a, b, index - 1) }
 }
 
 proof fn runs_join(series: Series, from: Int, middle: Int, to: Int) {

@@ -4,7 +4,7 @@ import ./helpers { integer, ratio }
 // 1/16, 4/16, 6/16, 4/16 and 1/16.
 fn four_coins() -> Series {
   Series {
-    first: ratio(1, 16),
+    first: deferred.known(ratio(1, 16)),
     gains: (Factor { start: integer(4), step: -1 }, Factor { start: integer(1) }),
     loss: Factor { start: integer(1) },
   }

@@ -44,6 +44,17 @@ pub spec fn Law.outcomes(self, k: Int) -> Int {
   }
 }
 
+// Whether the count k has any chance.
+pub spec fn Law.can_give(self, k: Int) -> Bool {
+  match self {
+    :binomial(trials, top, bottom) =>
+      0 <= k <= trials and (top > 0 or k == 0) and (top < bottom or k == trials)
+    :negative_binomial(_, top, bottom) => k >= 0 and (top < bottom or k == 0)
+    :hypergeometric(draws, marked, population) =>
+      0 <= k <= marked and 0 <= draws - k <= population - marked
+  }
+}
+
 // outcomes(k) is this many times outcomes(k - 1), since one more failure takes one more trial.
 pub spec fn Law.growth(self) -> Int {
   if self is :negative_binomial(_, _, bottom) { bottom } else { 1 }
@@ -97,6 +108,20 @@ pub proof fn chances_are_not_negative(law: Law, k: Int) {
   claim k < 0 or law.outcomes(k) == law.outcomes(k - 1) * law.growth()
 
   if law is :binomial(trials, _, _) { pascal_sign(trials, k) }
+}
+
+// A range has some chance if one of its counts, k, has.
+pub proof fn range_has_chance(law: Law, low: Int, k: Int, high: Int) {
+  require law.is_valid()
+  decreases high - low + 1
+  claim law.ways_between(low, high) >= 0
+  claim if low <= k <= high and law.can_give(k) { law.ways_between(low, high) > 0 }
+
+  if low <= high {
+    range_has_chance(law, low, k, high - 1)
+    chances_are_not_negative(law, high)
+    count_has_chance(law, high)
+  }
 }
 
 pub proof fn cumulative_never_falls(law: Law, k: Int, later: Int, target: Fraction) {
