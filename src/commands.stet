@@ -1,5 +1,4 @@
 // What each command prints, given its input. Nothing here reads or writes a file.
-import big { Integer }
 import parallel
 import ./budget { Budget }
 import ./checking { Finding }
@@ -61,9 +60,9 @@ fn printed_answer(text: Str, style: Style, budget: Budget) -> Text {
 
   parsed = formula.parse(text, budget)
   exact = question.evaluate(parsed, budget)
+  proof meaning.evident_chance_is_0_or_1(meaning.of(parsed), exact)
   match style {
-    :rounded(digits) =>
-      exact.rounded(budget.allow(Integer.from_int(digits), largest: Integer.from_int(10)))
+    :rounded(digits) => exact.rounded_within(digits, budget)
     :fraction => exact.exact()
   }
 }

@@ -47,6 +47,12 @@ pub spec fn Meaning.is_evident(self) -> Bool {
 
 pub spec fn is_0_or_1(top: Int, bottom: Int) -> Bool { top == 0 or top == bottom }
 
+pub proof fn evident_chance_is_0_or_1(asked: Meaning, answer: Answer) {
+  claim if asked.is_evident() and asked.has_answer(answer) and answer is :chance(chance) {
+    is_0_or_1(chance.top(), chance.bottom())
+  }
+}
+
 pub spec fn of(formula: Formula) -> Meaning {
   given = formula.arguments
   match formula.function {

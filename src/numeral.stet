@@ -92,6 +92,22 @@ pub fn rounded_text(value: Fraction, digits: Size) -> Text {
   round(value, digits).text()
 }
 
+pub proof fn rounding_keeps_0_and_1(value: Fraction, digits: Int) {
+  require digits >= 1
+  claim if value.top() == 0 { is_rounded_text("0", value, digits) }
+  claim if value.top() == value.bottom() { is_rounded_text("1", value, digits) }
+
+  zero = Reading { significand: 0, exponent: 0 }
+  prove if value.top() == 0 {
+    is_rounding(zero, value, digits) and notation.spells("0", zero)
+  }
+
+  one = Reading { significand: ten_to(digits - 1), exponent: 1 - digits }
+  prove if value.top() == value.bottom() {
+    is_rounding(one, value, digits) and notation.spells("1", one)
+  }
+}
+
 // Like a spreadsheet, this drops zeros at the end, and gives a very small or large number an
 // exponent.
 pub Numeral is Shown {

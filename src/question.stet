@@ -80,6 +80,23 @@ pub fn Answer.rounded(self, digits: Size) -> Text {
   if self is :chance(chance) { numeral.rounded_text(chance, digits) } else { @exact() }
 }
 
+// However many digits are asked for, they only take work if there's something to round.
+pub fn Answer.rounded_within(self, digits: Int, budget: Budget) -> Text {
+  require digits >= 1
+  claim if succeeds { @is_rounded_text(result, digits) }
+  claim if fails {
+    self is :chance(chance) and not meaning.is_0_or_1(chance.top(), chance.bottom())
+  }
+
+  :chance(chance) = self else return @exact()
+  if chance.is_0_or_1() {
+    proof numeral.rounding_keeps_0_and_1(chance, digits)
+    return if chance.sign() == 0 { "0" } else { "1" }
+  }
+
+  @rounded(budget.allow(Integer.from_int(digits), largest: Integer.from_int(10)))
+}
+
 pub fn Answer.exact(self) -> Text {
   claim @is_exact_text(result)
 
