@@ -185,13 +185,12 @@ fn Failure.inverse_cause(
 
   // This is the farthest of the jumps that lie between the output and the answer.
   is_high = given.compare(count) > 0
-  jump = counts.cumulative(
-    if is_high { given.sub_int(1) } else { given },
-    @budget,
-  ) catch TooLarge(_) {
-    return otherwise
-  }
+  before_jump = given.sub_int(Int(is_high))
 
+  // Only a jump at 0 is near a target of 0, so no other needs working out.
+  if target.sign() == 0 and not counts.is_evident(:at_most(before_jump)) { return otherwise }
+
+  jump = counts.cumulative(before_jump, @budget) catch TooLarge(_) { return otherwise }
   gap = jump.sub(target).abs()
   if gap.sign() == 0 and is_next { return :missed_tie }
   if gap.shifted(9).compare(target) <= 0 and counts.is_possible(given) { return :near_jump }

@@ -32,6 +32,9 @@ test cause_of {
   "BINOM.INV(10,0.5,0.17187500000000000001)", "3"       => "input_rounding"
   "BINOM.INV(10,0.5,0.1)", "2"                          => "off_by_one"
   "BINOM.INV(10,0.5,0.0001)", "-1"                      => "off_by_one"
+  "BINOM.INV(3E9,0.5,1)", "3000000001"                  => "missed_tie"
+  "HYPGEOM.INV(1.5E9,1.5E9,2E9,0)", "1"                 => "missed_tie"
+  "HYPGEOM.INV(1.5E9,1.5E9,2E9,0)", "1E9"               => "near_jump"
   "BINOM.INV(10,0.5,0.1)", "7"                          => "unexplained"
   "BINOM.INV(10,0.5,0.1)", "3.5"                        => "unexplained"
   "HYPGEOM.INV(9999999999999990,9999999999999990,1E16,0.5)", "1E+16" => "short_output"

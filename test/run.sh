@@ -28,6 +28,10 @@ grep -q '^100,000 cases: 100,000 passed' report
 # With a higher --max-work, a case that was refused is answered. 2^4,000,000 has 1,204,120 digits.
 [ "$("$PROGRAM" --max-work 2 answer 'PERMUTATIONA(2,4000000)' | wc -c)" -eq 1204121 ]
 
+# The cause of a wrong inverse at a target of 0 takes no work, however much is allowed.
+printf 'formula,output\n"BINOM.INV(5E9,0.3,0)",1\n' \
+  | timeout 10 "$PROGRAM" --max-work 1000000 check - --csv | grep -q ',0,0,fail,off_by_one$'
+
 # Output that's lost mustn't look like a pass.
 if [ -w /dev/full ]; then
   code=0
