@@ -16,9 +16,13 @@ from math import comb
 sys.set_int_max_str_digits(0)
 
 
-def printed_by(*arguments, input=None, exit_code=0):
+def printed_by(*arguments, input=None, exit_code=0, timeout=None):
     done = subprocess.run(
-        [os.environ["PROGRAM"], *arguments], input=input, capture_output=True, text=True
+        [os.environ["PROGRAM"], *arguments],
+        input=input,
+        capture_output=True,
+        text=True,
+        timeout=timeout,
     )
     assert done.returncode == exit_code, (arguments, done.returncode, done.stderr)
     return done.stdout
@@ -145,6 +149,42 @@ def small_formulas():
 small = {formula: answer(formula) for formula in small_formulas()}
 rows = run("key", "-", "--fraction", input=to_csv((formula, "") for formula in small))
 assert [(row["formula"], row["answer"]) for row in rows] == [(f, str(v)) for f, v in small.items()]
+
+
+# Gives formulas with their answers, which go only by the lowest and highest counts that can happen.
+def evident_cases(n):
+    laws = [("BINOM", f"{n},{p}", n * (p == "1"), n * (p != "0"), n) for p in ("0", "0.3", "1")]
+    laws.append(("NEGBINOM", f"{n},1", 0, 0, n))
+    for draws, marked in itertools.product((0, n, 2 * n, 3 * n), repeat=2):
+        least, most = max(draws + marked - 3 * n, 0), min(draws, marked)
+        laws.append(("HYPGEOM", f"{draws},{marked},{3 * n}", least, most, draws))
+    yield f"NEGBINOM.INV({n},0.3,0)", 0
+    for family, law, least, most, limit in laws:
+        yield from ((f"{family}.INV({law},0)", 0), (f"{family}.INV({law},1)", most))
+        counts = [k for k in sorted({0, least - 1, least, most, most + 1, limit}) if 0 <= k <= limit]
+        for low, high in itertools.combinations_with_replacement(counts, 2):
+            chance = int(low <= least and most <= high)
+            if not (chance or high < least or most < low):
+                continue
+            if low == high:
+                yield f"{family}.DIST({high},{law},FALSE)", chance
+            if low == 0:
+                yield f"{family}.DIST({high},{law},TRUE)", chance
+                yield f"{family}.DIST.RT({high},{law})", 1 - chance
+            if family == "BINOM":
+                yield f"BINOM.DIST.RANGE({law},{low},{high})", chance
+
+
+# Where the counts are small, those are the answers that the full calculation gives.
+for formula, value in evident_cases(4):
+    assert answer(formula) == value, formula
+
+# Where they're huge, a low --max-work doesn't refuse them, and a high one doesn't start the work.
+huge = [(f, str(value)) for n in (2**31, 10**11, 10**400) for f, value in evident_cases(n)]
+huge += [(f"NEGBINOM.INV({n},0.3,1)", "#NUM!") for n in (2**31, 10**400)]
+for max_work, command in itertools.product(("1", "1000000"), (["key"], ["check", "--csv"])):
+    rows = run("--max-work", max_work, *command, "-", input=to_csv(huge), timeout=20)
+    assert [(row["formula"], row["answer"]) for row in rows] == huge
 
 
 def digits_in(output, value):
