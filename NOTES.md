@@ -12,6 +12,8 @@ None.
 6. A case that couldn't be checked never counts as a pass.
 7. The cases that are generated around a jump really are on either side of it.
 8. `#NAME?` never passes.
+9. An evident answer is the same one that the full calculation would give.
+10. Invalid arguments that can be read are never refused as too large.
 
 ## Other rules that a user would notice
 - A counting function's answer above 2^53, with an output that stops short of its units digit, is held to the tolerance, and still fails if it's off by one as written. So an output that's further off can pass: for COMBIN(378079,3), 9.00726562589208E+15 is one too high and fails, while 9.00726562589300E+15 passes. The owner accepts that, since to ask for more would fail sound products.
@@ -25,6 +27,7 @@ None.
 - `key` and `check --csv` keep a file's other columns, replace any that have the names of their own, and drop blank rows.
 - A file is refused if two of its columns have exactly the same name, unless that's empty.
 - `check` shows a chance to 17 digits, or to three more than the output got right. So an output of 1 for a chance that's very near 1 can have an answer thousands of digits long.
+- `--digits` counts against `--max-work` only for a chance that isn't 0 or 1.
 - `answer` prints an empty line for a formula that it can't answer.
-- A cause that would take more than `--max-work` to try isn't tried, so such a failure may get a vaguer one.
+- A cause that would take more than `--max-work` to try isn't tried, so such a failure may get a vaguer one. That holds where the answer is evident too.
 - `generate` repeats its cases for the same seed and size, gives no formula twice, and prints nothing if one of them, or its `answer_from_doubles`, is over `--max-work`.

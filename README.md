@@ -88,16 +88,24 @@ An argument is a decimal, a ratio such as 1/6, TRUE or FALSE. A count's fraction
 
 Any other count that can't happen has a chance of 0.
 
-A million trials take about a second, and ten million about ten. A case that needs numbers of more than roughly 50 million digits is reported and left out, unless you raise `--max-work`. That goes by the numbers on the way, however short the answer is: chances are built up from the lowest count, so at ten million trials the limit is a count of about six million. `--fraction` takes about half a minute for a million trials, and its time grows with the square of their number.
+Some answers are evident, and come at once, however large the counts and whatever `--max-work` is:
+- Invalid arguments give `#NUM!`.
+- An inverse is 0 at a target of 0, and the largest count that can happen at a target of 1.
+- A chance is 1 if it takes in every count that can happen, and 0 if it takes in none.
+
+If the output for such a case is wrong, guessing its cause can take as much work as `--max-work` allows. An argument that's itself too long to hold, such as 1E999999999, is refused.
+
+A million trials take about a second, and ten million about ten. Any other case that needs numbers of more than roughly 50 million digits is reported and left out, unless you raise `--max-work`. That goes by the numbers on the way, however short the answer is: chances are built up from the lowest count, so at ten million trials the limit is a count of about six million. `--fraction` takes about half a minute for a million trials, and its time grows with the square of their number.
 
 ## What's proved, and what's only tested
 
-The proofs cover every case that gets an answer or a verdict, at any size. They don't show that a case gets one, rather than being refused as unreadable or too large, or that the program never panics. They take the claims of Stet's own libraries as given.
+The proofs cover every case that gets an answer or a verdict, at any size. Evident answers aside, they don't show that a case gets one, rather than being refused as unreadable or too large, or that the program never panics. They take the claims of Stet's own libraries as given.
 
 Proved:
 - **Reading.** A decimal is read as exactly the number that it spells. A formula's arguments are the decimals, ratios, TRUE and FALSE that were typed, in order, and an output is the number or the error in its cell.
 - **Answers.** Each function gives the exact value of its textbook definition: a count of ways, one count's chance, a cumulative chance, a right tail or a range. The answer is `#NUM!` just for the invalid arguments that are listed above.
 - **Inverses.** An inverse is the smallest count whose cumulative chance reaches the target. That's the same cumulative chance that the program gives for the count.
+- **Evident answers.** Once its formula has been read, a case with an evident answer is never refused as too large, and `check` gives it a verdict if its output can be read. Its answer meets the same definitions as any other.
 - **Printing.** A chance's text spells the exact answer rounded once, with a tie to even, to the digits that were asked for. With `--fraction` it's equal to the answer. `answer` and `key` print a whole number in full.
 - **Verdicts.** The count of correct digits is exact, and a chance passes exactly when it's within the tolerance. 0 never passes for a chance above 0. An inverse passes only if it's exact. Any other whole number passes just as described above. Neither passes if it's off by one as it's written, but an output that stops short of its units digit can hide such an error. `#NAME?` never passes, and has 0 correct digits and the cause `unknown_function`.
 - **Rows.** Once a file has been split into cells, `check` grades each row's output against that row's formula, at the tolerance that was asked for. `check --csv` and `key` put the results in that row, and keep its other cells. `answer` gives each formula its own line.
@@ -111,7 +119,7 @@ Checked as the program runs:
 - `generate` only keeps a jump after finding that the answers on either side of it are one apart.
 
 Only tested:
-- that valid cases are accepted, and where `--max-work` stops, which is compared with the lengths of the numbers that are really made;
+- that formulas can be read, that evident answers come at once, that other valid cases are accepted, and where `--max-work` stops, which is compared with the lengths of the numbers that are really made;
 - reading a CSV file, splitting it into rows and cells, its line numbers, and writing it back;
 - the command line, and the table of each function's name and number of arguments;
 - the report's counts, tables and groups, though the grades that it's given are proved;
@@ -119,4 +127,4 @@ Only tested:
 - the other causes, and `answer_from_doubles`;
 - writing generated cases out, and that each is hard in the way that its kind says. A generated formula's answer is proved like any other.
 
-Small distributions are compared with a list of every outcome. test/reference.py has a separate implementation in Python, for a grid of small formulas, generated cases for every function, and the report on 5,000 mixed rows at four tolerances.
+Small distributions are compared with a list of every outcome. test/reference.py has a separate implementation in Python, for a grid of small formulas, generated cases for every function, evident cases with huge counts, and the report on 5,000 mixed rows at four tolerances.
