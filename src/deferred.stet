@@ -45,7 +45,6 @@ pub fn permutations(above: Integer, below: Integer, chosen: Integer) -> Deferred
   require chosen.sign() >= 0, chosen.compare(above) <= 0, above.compare(below) <= 0
 
   proof counting.products_are_positive(above.value(), chosen.value())
-  proof counting.products_are_positive(below.value(), chosen.value())
   Deferred { form: :permutations(above, below, chosen) }
 }
 

@@ -120,7 +120,6 @@ pub proof fn range_has_chance(law: Law, low: Int, k: Int, high: Int) {
   if low <= high {
     range_has_chance(law, low, k, high - 1)
     chances_are_not_negative(law, high)
-    count_has_chance(law, high)
   }
 }
 

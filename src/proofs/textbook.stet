@@ -11,20 +11,6 @@ pub proof fn pascal_sign(n: Int, k: Int) {
   }
 }
 
-proof fn count_has_chance(law: Law, k: Int) {
-  require law.is_valid()
-  claim if law.can_give(k) { law.ways(k) > 0 }
-
-  match law {
-    :binomial(trials, _, _) => pascal_sign(trials, k)
-    :negative_binomial(successes, _, _) => pascal_sign(k + successes - 1, k)
-    :hypergeometric(draws, marked, population) => {
-      pascal_sign(marked, k)
-      pascal_sign(population - marked, draws - k)
-    }
-  }
-}
-
 proof fn only_0_is_possible(law: Law, k: Int) {
   require k >= 0
   require law is :binomial(0, _, _) | :negative_binomial(0, _, _) | :hypergeometric(_, 0, _)

@@ -81,11 +81,9 @@ proof fn short_of_1(counts: Distribution, k: Int) {
   require k >= 0, not (counts.most is some(most) and k >= most.value())
   claim counts.law.ways_up_to(k) < counts.law.outcomes(k)
 
-  facts_at(counts, k)
   if counts.most is some(most) {
     last = Count { value: most.value() }
     facts_at(counts, last.value)
-    prove counts.law.can_give(last.value)
     textbook.range_has_chance(counts.law, k + 1, last.value, last.value)
     totals_split(counts.law, k + 1, last.value)
   }
@@ -95,7 +93,6 @@ proof fn most_is_inverse_of_1(counts: Distribution, most: Int, target: Fraction)
   require counts.most is some(last) and last.value() == most, target.top() == target.bottom()
   claim counts.law.is_inverse(most, target)
 
-  facts_at(counts, most)
   prove every k in 0..most { not counts.law.reaches(k, target) } by { short_of_1(counts, k) }
 }
 
@@ -109,10 +106,8 @@ proof fn some_but_not_all(counts: Distribution, low: Int, high: Int) {
 
   if has_some and not has_all {
     inside = Count { value: max(low, least) }
-    prove law.can_give(inside.value)
     textbook.range_has_chance(law, low, inside.value, high)
     textbook.range_has_chance(law, 0, least, low - 1)
-    textbook.chances_are_not_negative(law, low - 1)
     facts_at(counts, high)
     totals_split(law, low, high)
     if not (counts.most is some(most) and high >= most.value()) { short_of_1(counts, high) }
