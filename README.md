@@ -90,7 +90,7 @@ Any other count that can't happen has a chance of 0.
 
 Some answers are evident, and come at once, however large the counts and whatever `--max-work` is:
 - Invalid arguments give `#NUM!`.
-- An inverse is 0 at a target of 0, and the largest count that can happen at a target of 1.
+- A valid inverse is 0 at a target of 0, and the largest count that can happen at a target of 1.
 - A chance is 1 if it takes in every count that can happen, and 0 if it takes in none.
 
 If the output for such a case is wrong, guessing its cause can take as much work as `--max-work` allows. An argument that's itself too long to hold, such as 1E999999999, is refused.
@@ -99,7 +99,7 @@ A million trials take about a second, and ten million about ten. Any other case 
 
 ## What's proved, and what's only tested
 
-The proofs cover every case that gets an answer or a verdict, at any size. Evident answers aside, they don't show that a case gets one, rather than being refused as unreadable or too large, or that the program never panics. They take the claims of Stet's own libraries as given.
+The proofs cover every case that gets an answer or a verdict, at any size. They don't show that a case can be read, or that the program never panics. Only an evident answer is proved never to be refused as too large. They take the claims of Stet's own libraries as given.
 
 Proved:
 - **Reading.** A decimal is read as exactly the number that it spells. A formula's arguments are the decimals, ratios, TRUE and FALSE that were typed, in order, and an output is the number or the error in its cell.
