@@ -14,6 +14,9 @@ None.
 8. `#NAME?` never passes.
 9. An evident answer is the same one that the full calculation would give.
 10. Invalid arguments that can be read are never refused as too large.
+11. `compare` never exits with 0 if a case that passed now fails or is gone.
+12. In `compare`, every row of either file is in exactly one case, with the grade that `check` gives it.
+13. Swapping `compare`'s files swaps `broken` with `fixed`, and `worse` with `better`.
 
 ## Other rules that a user would notice
 - A counting function's answer above 2^53, with an output that stops short of its units digit, is held to the tolerance, and still fails if it's off by one as written. So an output that's further off can pass: for COMBIN(378079,3), 9.00726562589208E+15 is one too high and fails, while 9.00726562589300E+15 passes. The owner accepts that, since to ask for more would fail sound products.
@@ -31,3 +34,7 @@ None.
 - `answer` prints an empty line for a formula that it can't answer.
 - A cause that would take more than `--max-work` to try isn't tried, so such a failure may get a vaguer one. That holds where the answer is evident too.
 - `generate` repeats its cases for the same seed and size, gives no formula twice, and prints nothing if one of them, or its `answer_from_doubles`, is over `--max-work`.
+- `compare` takes TRUE and FALSE as 1 and 0, so TRUE pairs with 1 but not with 2. An argument that's left out doesn't pair with one that's written.
+- A row whose output can't be read, or whose answer is over `--max-work`, still pairs. One with an argument that's too long to hold has a formula that can't be read, so it's a case alone.
+- `compare`'s messages name a file as it was typed, so standard input is `-`. If neither file can be used, or neither row of a case can be checked, both are named.
+- `compare --csv` keeps none of the files' other columns.
