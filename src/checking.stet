@@ -77,7 +77,23 @@ pub fn check(call: Str, cell: Str, tolerance: Tolerance, budget: Budget) -> Find
     result is :checked(_)
   }
 
-  :checked(try_to_check(call, cell, tolerance, budget) catch e { return :not_checked("{e}") })
+  examine(call, cell, tolerance, budget).finding()
+}
+
+// A checked case with its exact answer, which is too large to keep for every row of a file.
+pub data Graded { checked: Checked, answer: Answer, output: Output }
+
+pub type Examined = graded(Graded) | not_checked(reason: Text)
+
+pub fn Examined.finding(take self) -> Finding {
+  match take self {
+    :graded(graded) => :checked(graded.checked)
+    :not_checked(reason) => :not_checked(reason)
+  }
+}
+
+pub fn examine(call: Str, cell: Str, tolerance: Tolerance, budget: Budget) -> Examined {
+  :graded(try_to_check(call, cell, tolerance, budget) catch e { return :not_checked("{e}") })
 }
 
 data BadOutput { cell: Text }
@@ -92,8 +108,8 @@ BadOutput is Shown {
   }
 }
 
-fn try_to_check(call: Str, cell: Str, tolerance: Tolerance, budget: Budget) -> Checked {
-  claim if succeeds { result.is_for(call, cell, tolerance) }
+fn try_to_check(call: Str, cell: Str, tolerance: Tolerance, budget: Budget) -> Graded {
+  claim if succeeds { result.checked.is_for(call, cell, tolerance) }
 
   parsed = formula.parse(call, budget)
   output = grading.parse_output(cell, budget) else fail BadOutput { cell }
@@ -132,7 +148,7 @@ fn try_to_check(call: Str, cell: Str, tolerance: Tolerance, budget: Budget) -> C
 
   spec facts = Facts { formula: parsed, output, answer: exact, digits }
   prove checked.follows_from(facts, call, cell, tolerance)
-  checked
+  Graded { checked, answer: exact, output }
 }
 
 fn shortened(exact: Answer, in_full: Str, digits: Size) -> Text {
