@@ -1,7 +1,9 @@
 // What each command prints, given its input. Nothing here reads or writes a file.
 import parallel
 import ./budget { Budget }
+import ./change_report
 import ./checking { Finding }
+import ./comparing { Compared, Release }
 import ./formula { Formula }
 import ./grading { Tolerance }
 import ./meaning
@@ -247,4 +249,28 @@ fn finding_cells(finding: Finding) -> FindingCells {
     verdict: if found.grade.passes { "pass" } else { "fail" },
     cause: found.cause?.name else "",
   }
+}
+
+pub fn compare(earlier: Release, later: Release, tolerance: Tolerance, budget: Budget) -> Outcome {
+  cases = comparing.compare(earlier.rows, later.rows, tolerance, budget)
+  Outcome {
+    output: change_report.write(cases, tolerance),
+    problems: unchecked_rows(cases, earlier.name, later.name),
+    has_failures: cases.any(case => case.change.is_regression),
+  }
+}
+
+fn unchecked_rows(cases: [Compared], old_name: Str, new_name: Str) -> List<Text> {
+  var problems = List<Text>()
+  for case in cases {
+    if case.earlier is some(row) and problem_in(row) is some(problem) {
+      problems.push("{old_name}: {problem}")
+    }
+
+    if case.later is some(row) and problem_in(row) is some(problem) {
+      problems.push("{new_name}: {problem}")
+    }
+  }
+
+  problems
 }

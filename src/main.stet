@@ -5,6 +5,7 @@ import system
 import ./budget { Budget, Millions }
 import ./checking
 import ./commands { Outcome, Style }
+import ./comparing { Release }
 import ./formula { Function, Malformed }
 import ./generating { Plan }
 import ./grading { Tolerance }
@@ -21,6 +22,8 @@ type Command =
   | answer(formulas: Formulas, Printing)  // print the answer to each formula
   | key(file: cli.FileOrDash, Printing)  // add an answer column to a CSV file with a formula column
   | check(file: cli.FileOrDash, Checking)  // grade a CSV file with formula and output columns
+  // grade two releases' files, and show what got worse
+  | compare(old_file: cli.FileOrDash, new_file: cli.FileOrDash, Checking)
   // print hard cases as CSV, for these functions or the standard ones
   | generate(functions: List<Text>, Generating)
 
@@ -54,6 +57,32 @@ fn Printing.style(self) -> Style {
 
 fn read_all(file: cli.FileOrDash) -> List<u8> { io.reader_or_stdin(file.path()).read_all() }
 
+// Returns none, and says why in `problems`, if the file can't be used.
+fn read_release(file: cli.FileOrDash, edit problems: List<Text>) -> Release? {
+  Release.parse(file.text(), read_all(file)) catch e {
+    reason = if e is io.Error(error) { "{error.reason}" } else { "{e}" }
+    problems.push("{file.text()}: {reason}")
+    return none
+  }
+}
+
+fn compare(
+  old_file: cli.FileOrDash,
+  new_file: cli.FileOrDash,
+  wanted: Checking,
+  allowed: Budget,
+) -> Outcome {
+  if old_file.file() is none and new_file.file() is none {
+    return Outcome { output: "", problems: ["only one of the files can be -"] }
+  }
+
+  var problems = List<Text>()
+  earlier = read_release(old_file, edit problems)
+  later = read_release(new_file, edit problems)
+  (some(olds), some(news)) = (earlier, later) else return Outcome { output: "", problems }
+  commands.compare(olds, news, wanted.tolerance, allowed)
+}
+
 fn named(titles: [Text]) -> List<Function> {
   if titles.is_empty() {
     return Function.all.filter(function => function.origin is :standard)
@@ -75,7 +104,7 @@ spec fn is_outcome_of(outcome: Outcome, options: Options) -> Bool {
       named_file == file
         and commands.check(contents, wanted.tolerance, layout_for(wanted), allowed) returned outcome
     }
-    :generate(_, _) => true
+    :compare(_, _, _) | :generate(_, _) => true
   }
 }
 
@@ -100,6 +129,7 @@ fn run(options: Options) -> Outcome {
       if wanted.csv { :csv } else { :report },
       allowed,
     )
+    :compare(old_file, new_file, wanted) => compare(old_file, new_file, wanted, allowed)
     :generate(titles, wanted) => {
       plan = Plan {
         functions: named(titles),

@@ -338,3 +338,146 @@ test "a reader that goes away ends the tool with 141" with scenarios {
     expect process.wait_for_exit(1m) == 141
   })
 }
+
+fn with_releases(olds: Str, news: Str, scene: fn()) {
+  scenarios.run(main, autostart: false, files: [("old.csv", olds), ("new.csv", news)], scene)
+}
+
+test "compare counts each change, and lists the first six" with scenarios {
+  olds = """
+    formula,output
+    "BINOM.INV(10,0.5,0.171875)",3
+    FACT(5),120
+    "BINOM.DIST(1,3,0.5,FALSE)",0.37500001
+    "COMBIN(10,3)",120
+    FACT(-1),1
+    "BINOM.DIST.RANGE(100,0.3,90,100)",0
+    FACT(171),#NUM!
+    FACT(50),3.04140932017134E+64
+    """
+  news = """
+    formula,output
+    FACT(5),120
+    FACT(50),#NUM!
+    "BINOM.INV(10,0.5,0.171875)",4
+    "BINOM.DIST(1,3,0.5,FALSE)",0.625
+    FACT(-1),#NUM!
+    "BINOM.DIST.RANGE(100,0.3,90,100)",4.47748211E-36
+    FACT(171),#NUM!
+    "PERMUT(5,2)",21
+    "PERMUT(5,3)",60
+    """
+  expected = """
+    10 cases: 2 broken, 1 worse, 1 missing, 1 added failing, 1 fixed, 1 better, 1 added passing, 1 still failing, 1 still passing. The tolerance is 12 correct digits.
+
+    Broken: 2 cases
+    line  formula                     old                   new    answer                  cause
+       3  FACT(50)                    3.04140932017134E+64  #NUM!  3.0414093201713378E+64  needless_error
+       4  BINOM.INV(10,0.5,0.171875)  3                     4      3                       missed_tie
+
+    Worse: 1 case
+    line  formula                    old         new    answer  cause
+       5  BINOM.DIST(1,3,0.5,FALSE)  0.37500001  0.625  0.375   wrong_tail
+
+    Missing: 1 case
+    line  formula       old  new  answer  cause
+       5  COMBIN(10,3)  120  -    120     -
+
+    Added failing: 1 case
+    line  formula      old  new  answer  cause
+       9  PERMUT(5,2)  -    21   20      off_by_one
+
+    Fixed: 1 case
+    line  formula   old  new    answer  cause
+       6  FACT(-1)  1    #NUM!  #NUM!   -
+
+    Better: 1 case
+    line  formula                           old  new             answer                  cause
+       7  BINOM.DIST.RANGE(100,0.3,90,100)  0    4.47748211E-36  4.4774821149017187E-36  short_output
+
+    """
+  with_releases(olds, news, () => {
+    expect run_command("compare old.csv new.csv")
+      == CommandResult { exit_code: 1, stdout: expected }
+  })
+}
+
+test "known failures don't fail a comparison" with scenarios {
+  olds = """
+    id,formula,output,verdict
+    a,"BINOM.INV(10,0.5,0.171875)",4,pass
+    b,"BINOM.DIST(1,3,1/3,FALSE)",0.444444444444444,fail
+    c,FACT(171),#NUM!,pass
+    """
+  news = """
+    Output,Formula
+    #NUM!,FACT(171)
+    0.4444444444444,"BINOM.DIST(1,3,1/3,FALSE)"
+    4,"BINOM.INV(10,0.5,0.171875)"
+    6,FACT(3)
+    """
+  expected = """
+    4 cases: 1 added passing, 2 still failing, 1 still passing. The tolerance is 12 correct digits.
+
+    """
+  with_releases(olds, news, () => {
+    expect run_command("compare old.csv -", input: news) == CommandResult { stdout: expected }
+  })
+}
+
+test "compare grades both files at the tolerance" with scenarios {
+  olds = """
+    formula,output
+    "BINOM.DIST(1,3,1/3,FALSE)",0.444444444444444
+    "COMBIN(40,20)",137846528820
+    """
+  news = """
+    formula,output
+    "BINOM.DIST(1,3,1/3,FALSE)",0.44444
+    "COMBIN(40,20)",137846528821
+    """
+  expected = """
+    2 cases: 1 broken, 1 still passing. The tolerance is 3 correct digits.
+
+    Broken: 1 case
+    line  formula        old           new           answer        cause
+       3  COMBIN(40,20)  137846528820  137846528821  137846528820  off_by_one
+
+    """
+  with_releases(olds, news, () => {
+    expect run_command("compare old.csv new.csv --tolerance 3")
+      == CommandResult { exit_code: 1, stdout: expected }
+  })
+}
+
+test "compare names the file, line and reason of each row that it can't check" with scenarios {
+  olds = "formula,output\nFACT(3),6\nFACT(1E15),1\nFACT(4),24\n"
+  news = "formula,output\nFACT(1E15),1\n,\nFACT(3),\nFACT(4),24\n"
+  with_releases(olds, news, () => {
+    expect run_command("compare old.csv -", input: news) == CommandResult {
+      exit_code: 2,
+      stdout: "3 cases: 1 still passing, 2 not checked. The tolerance is 12 correct digits.\n",
+      stderr: """
+        answerkey: old.csv: line 3: too large to compute exactly without raising --max-work
+        answerkey: -: line 2: too large to compute exactly without raising --max-work
+        answerkey: -: line 4: there's no output
+
+        """,
+    }
+  })
+}
+
+test "compare prints nothing if a file can't be used, and names it" with scenarios {
+  with_releases("formula,output\n", "formula,output\nFACT(3),6\n", () => {
+    expect run_command("compare old.csv new.csv") == refused("old.csv: the file has no cases")
+    expect run_command("compare new.csv old.csv") == refused("old.csv: the file has no cases")
+    expect run_command("compare new.csv gone") == refused("gone: no such file or folder")
+    expect run_command("compare new.csv -", input: [0xff]) == refused("-: the file isn't UTF-8")
+    expect run_command("compare - new.csv", input: "formula\nFACT(3)\n")
+      == refused("-: the first row names no 'output' column")
+    expect run_command("compare old.csv gone")
+      == refused("old.csv: the file has no cases\nanswerkey: gone: no such file or folder")
+    expect run_command("compare - -", input: "formula,output\nFACT(3),6\n")
+      == refused("only one of the files can be -")
+  })
+}

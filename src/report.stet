@@ -28,7 +28,11 @@ fn summary(cases: [Case], tolerance: Tolerance) -> Text {
   left = cases.size - passed - failed
   unchecked = if left > 0 { ", {left.with_commas()} not checked" } else { "" }
   counts = "{passed.with_commas()} passed, {failed.with_commas()} failed{unchecked}"
-  "{cases.size.with_noun("case")}: {counts}. The tolerance is {tolerance.with_noun("correct digit")}.\n"
+  first_line(cases.size, counts, tolerance)
+}
+
+pub fn first_line(cases: Int, counts: Str, tolerance: Tolerance) -> Text {
+  "{cases.with_noun("case")}: {counts}. The tolerance is {tolerance.with_noun("correct digit")}.\n"
 }
 
 fn by_function(checked: [Checked]) -> Text {

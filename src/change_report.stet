@@ -1,0 +1,44 @@
+// What a comparison prints.
+import unicode { format_table }
+import ./changes { Change }
+import ./comparing { Compared }
+import ./grading { Tolerance }
+import ./report
+
+pub fn write(cases: [Compared], tolerance: Tolerance) -> Text {
+  var counts = List<Text>(), groups = List<Text>()
+  for change in Change.all {
+    count = cases.count(case => case.change == change)
+    if count == 0 { continue }
+    counts.push("{count.with_commas()} {change.words}")
+    if change.heading is some(heading) {
+      groups.push("\n{heading}: {count.with_noun("case")}\n{listing(cases, change)}")
+    }
+  }
+
+  report.first_line(cases.size, counts.join(", "), tolerance) + groups.join("")
+}
+
+fn listing(cases: [Compared], change: Change) -> Text {
+  var rows: List<List<Text>> = [["line", "formula", "old", "new", "answer", "cause"]]
+  for case in cases {
+    if case.change != change { continue }
+    shown = case.shown()
+    :checked(checked) = shown.finding else panic("a case in a group has been checked")
+    rows.push([
+      "{shown.line}",
+      shown.call,
+      case.earlier?.output else "-",
+      case.later?.output else "-",
+      checked.brief_answer,
+      cause_of(case) else "-",
+    ])
+  }
+
+  format_table(rows, [:right, :left, :left, :left, :left, :left])
+}
+
+fn cause_of(case: Compared) -> Str? {
+  :checked(checked) = (try case.later).finding else return none
+  checked.cause?.name
+}
