@@ -1,9 +1,10 @@
 // What a comparison prints.
+import csv
 import unicode { format_table }
 import ./changes { Change }
 import ./comparing { Compared }
 import ./grading { Tolerance }
-import ./report
+import ./report { Case }
 
 pub fn write(cases: [Compared], tolerance: Tolerance) -> Text {
   var counts = List<Text>(), groups = List<Text>()
@@ -36,6 +37,42 @@ fn listing(cases: [Compared], change: Change) -> Text {
   }
 
   format_table(rows, [:right, :left, :left, :left, :left, :left])
+}
+
+pub fn to_csv(cases: [Compared]) -> Text {
+  var writer = csv.Writer.for_programs(',', line_ending: :lf)
+  writer.write_row([
+    "formula", "old_line", "new_line", "old_output", "new_output", "answer", "old_digits",
+    "new_digits", "change", "cause",
+  ])
+  for case in cases {
+    (shown, was, now) = (case.shown(), cells_for(case.earlier), cells_for(case.later))
+    writer.write_row([
+      shown.call,
+      was.line,
+      now.line,
+      was.output,
+      now.output,
+      if shown.finding is :checked(checked) { checked.answer } else { "" },
+      was.digits,
+      now.digits,
+      case.change.name,
+      cause_of(case) else "",
+    ])
+  }
+
+  writer.take_text()
+}
+
+data RowCells { line: Text = "", output: Str = "", digits: Text = "" }
+
+fn cells_for(row: Case?) -> RowCells {
+  case = row else return RowCells {}
+  RowCells {
+    line: "{case.line}",
+    output: case.output,
+    digits: if case.finding is :checked(checked) { "{checked.grade.accuracy}" } else { "" },
+  }
 }
 
 fn cause_of(case: Compared) -> Str? {

@@ -251,10 +251,19 @@ fn finding_cells(finding: Finding) -> FindingCells {
   }
 }
 
-pub fn compare(earlier: Release, later: Release, tolerance: Tolerance, budget: Budget) -> Outcome {
+pub fn compare(
+  earlier: Release,
+  later: Release,
+  tolerance: Tolerance,
+  layout: Layout,
+  budget: Budget,
+) -> Outcome {
   cases = comparing.compare(earlier.rows, later.rows, tolerance, budget)
   Outcome {
-    output: change_report.write(cases, tolerance),
+    output: match layout {
+      :report => change_report.write(cases, tolerance)
+      :csv => change_report.to_csv(cases)
+    },
     problems: unchecked_rows(cases, earlier.name, later.name),
     has_failures: cases.any(case => case.change.is_regression),
   }

@@ -55,6 +55,10 @@ fn Printing.style(self) -> Style {
   if @fraction { :fraction } else { :rounded(@digits) }
 }
 
+fn Checking.layout(self) -> commands.Layout {
+  if @csv { :csv } else { :report }
+}
+
 fn read_all(file: cli.FileOrDash) -> List<u8> { io.reader_or_stdin(file.path()).read_all() }
 
 // Returns none, and says why in `problems`, if the file can't be used.
@@ -80,7 +84,7 @@ fn compare(
   earlier = read_release(old_file, edit problems)
   later = read_release(new_file, edit problems)
   (some(olds), some(news)) = (earlier, later) else return Outcome { output: "", problems }
-  commands.compare(olds, news, wanted.tolerance, allowed)
+  commands.compare(olds, news, wanted.tolerance, wanted.layout(), allowed)
 }
 
 fn named(titles: [Text]) -> List<Function> {
@@ -123,12 +127,8 @@ fn run(options: Options) -> Outcome {
   match options.command {
     :answer(formulas, printing) => commands.answer(formulas, printing.style(), allowed)
     :key(file, printing) => commands.key(read_all(file), printing.style(), allowed)
-    :check(file, wanted) => commands.check(
-      read_all(file),
-      wanted.tolerance,
-      if wanted.csv { :csv } else { :report },
-      allowed,
-    )
+    :check(file, wanted) =>
+      commands.check(read_all(file), wanted.tolerance, wanted.layout(), allowed)
     :compare(old_file, new_file, wanted) => compare(old_file, new_file, wanted, allowed)
     :generate(titles, wanted) => {
       plan = Plan {
