@@ -231,3 +231,105 @@ for tolerance in (1, 7, 12, 15):
         failed = sum(not passes(f, output, tolerance) for f, output in own)
         fewest = min(digits_in(output, small[f]) for f, output in own)
         assert cells == [str(len(own)), str(failed), str(fewest).replace("inf", "exact")], name
+
+
+# Two releases are compared with a plain reading of the rules. They have repeats, other spellings,
+# rows in another order, errors, and rows that can't be checked.
+CHANGES = (
+    "broken worse missing added_failing fixed better added_passing still_failing still_passing "
+    "not_checked"
+).split()
+values = {**dict(rng.sample(list(small.items()), 400)), "FACT(-1)": None, "FACT(x)": None}
+
+
+def release():
+    rows = []
+    for formula in rng.choices(list(values), k=3000) + ["FACT(-1)"] * 50:
+        value = float(values[formula] or 0)
+        error = rng.choice([0, 0, 0, 1, -1, 2, 10, 1e-3, -1e-4, 1e-5, 1e-14])
+        output = rng.choice([f"{value + error:.17G}"] * 12 + ["#NUM!", "#NAME?", "#####"])
+        respelled = "=" + formula.lower().replace(",", "; ").replace("0.25", "2/8")
+        rows.append({"call": formula, "formula": rng.choice([formula, respelled]), "output": output})
+    return rows
+
+
+def as_checked(rows, name):
+    with open(name, "w") as file:
+        file.write(to_csv((row["formula"], row["output"]) for row in rows))
+    found = run("check", name, "--csv", "--tolerance", "4", exit_code=2)
+    return [{**row, **cells, "line": str(at + 2)} for at, (row, cells) in enumerate(zip(rows, found))]
+
+
+def identity(row):
+    name, inside = row["call"].rstrip(")").split("(")
+    if inside == "x":
+        return object()
+    return name, [Fraction({"TRUE": 1, "FALSE": 0}.get(word, word)) for word in inside.split(",")]
+
+
+def is_worse(one, other):
+    outputs, value = [one["output"], other["output"]], values[one["call"]]
+    if outputs.count("#NAME?") == 1:
+        return one["output"] == "#NAME?"
+    if value is None or any(output.startswith("#") for output in outputs):
+        return int(one["correct_digits"]) < int(other["correct_digits"])
+    far, near = (abs(Fraction(output) - value) for output in outputs)
+    return far > near if "INV" in one["call"] else far >= 10 * near
+
+
+def change_of(old, new):
+    verdicts = old.get("verdict"), new.get("verdict")
+    if "not checked" in verdicts:
+        return "not_checked"
+    if verdicts == ("fail", "fail"):
+        return "worse" if is_worse(new, old) else "better" if is_worse(old, new) else "still_failing"
+    return {
+        ("pass", "fail"): "broken",
+        ("fail", "pass"): "fixed",
+        ("pass", "pass"): "still_passing",
+        (None, "fail"): "added_failing",
+        (None, "pass"): "added_passing",
+    }.get(verdicts, "missing")
+
+
+def compared(olds, news):
+    left, calls, pairs = list(olds), [identity(row) for row in olds], []
+    for new in news:
+        call = identity(new)
+        at = next((at for at, other in enumerate(calls) if other == call), None)
+        pairs.append(({} if at is None else left.pop(at), new))
+        if at is not None:
+            calls.pop(at)
+    for old, new in pairs + [(old, {}) for old in left]:
+        yield {
+            **{column: (new or old)[column] for column in ("formula", "answer")},
+            **{f"old_{column}": old.get(column, "") for column in ("line", "output")},
+            **{f"new_{column}": new.get(column, "") for column in ("line", "output")},
+            "old_digits": old.get("correct_digits", ""),
+            "new_digits": new.get("correct_digits", ""),
+            "change": change_of(old, new),
+            "cause": new.get("cause", ""),
+        }
+
+
+def group_of(change, cases):
+    title = f"{change.replace('_', ' ').capitalize()}: {len(cases):,} cases"
+    columns = ("formula", "old_output", "new_output", "answer", "cause")
+    return [[title], ["line", "formula", "old", "new", "answer", "cause"]] + [
+        [case["new_line"] or case["old_line"], *(case[column] or "-" for column in columns)]
+        for case in cases
+    ]
+
+
+releases = {name: as_checked(release(), name) for name in ("a.csv", "b.csv")}
+for names in itertools.permutations(releases):
+    expected = list(compared(*(releases[name] for name in names)))
+    assert run("compare", *names, "--csv", "--tolerance", "4", exit_code=2) == expected
+
+    groups = {change: [case for case in expected if case["change"] == change] for change in CHANGES}
+    counts = ", ".join(f"{len(own):,} {change.replace('_', ' ')}" for change, own in groups.items())
+    first, *printed_groups = printed_by("compare", *names, "--tolerance", "4", exit_code=2).split("\n\n")
+    assert first == f"{len(expected):,} cases: {counts}. The tolerance is 4 correct digits."
+    assert [
+        [re.split("  +", line.strip()) for line in group.splitlines()] for group in printed_groups
+    ] == [group_of(change, groups[change]) for change in CHANGES[:6]]

@@ -25,6 +25,15 @@ expect_answer 'BINOM.INV(10000001,0.5,0.5)' 5000000
 "$PROGRAM" check many.csv > report
 grep -q '^100,000 cases: 100,000 passed' report
 
+# Two releases of 100,000 rows are compared at once, in opposite orders or with one formula repeated.
+{ echo formula,output; seq 100000 | sed 's/.*/"COMBIN(&,1)",&/'; } > rising.csv
+{ echo formula,output; seq 100000 -1 1 | sed 's/.*/=combin(&.0;1),&/'; } > falling.csv
+timeout 60 "$PROGRAM" compare rising.csv falling.csv > report
+grep -q '^100,000 cases: 100,000 still passing\.' report
+{ echo formula,output; yes 'FACT(3),7' | head -n 100000; } > repeats.csv
+timeout 60 "$PROGRAM" compare repeats.csv - < repeats.csv > report
+grep -q '^100,000 cases: 100,000 still failing\.' report
+
 # With a higher --max-work, a case that was refused is answered. 2^4,000,000 has 1,204,120 digits.
 [ "$("$PROGRAM" --max-work 2 answer 'PERMUTATIONA(2,4000000)' | wc -c)" -eq 1204121 ]
 
