@@ -57,6 +57,9 @@ fn compare_failures(one: Graded, other: Graded) -> Int {
   (some(gap), some(other_gap)) = (distance(one), distance(other))
     else return (correct_digits(other) - correct_digits(one)).sign()
 
+  // Most known failures haven't moved, and this spares them two long multiplications.
+  if gap == other_gap { return 0 }
+
   // Over one denominator, the distances compare as their numerators do.
   (miss, other_miss) =
     (gap.numerator.mul(other_gap.denominator), other_gap.numerator.mul(gap.denominator))
