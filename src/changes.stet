@@ -1,6 +1,8 @@
 // How a case has changed from one release to the next.
 import ./checking { Examined, Graded }
 import ./fraction { Fraction }
+import ./grading
+import ./question { Answer }
 
 // The report counts them in this order, and gives a group to each that has a heading.
 pub table Change | words: Str      | heading: Str?   | is_regression: Bool {
@@ -16,9 +18,90 @@ pub table Change | words: Str      | heading: Str?   | is_regression: Bool {
   not_checked    | "not checked"   | none            | false
 }
 
+// Whether README.md's rules give this change to a case with these rows.
+pub spec fn Change.is_between(self, earlier: Examined?, later: Examined?) -> Bool {
+  opaque
+
+  match self {
+    :broken => is_pass(earlier) and is_failure(later)
+    :worse => is_failure(earlier) and is_failure(later) and is_worse(later, earlier)
+    :missing => (is_pass(earlier) or is_failure(earlier)) and later is none
+    :added_failing => earlier is none and is_failure(later)
+    :fixed => is_failure(earlier) and is_pass(later)
+    :better => is_failure(earlier) and is_failure(later) and is_worse(earlier, later)
+    :added_passing => earlier is none and is_pass(later)
+    :still_failing => is_failure(earlier)
+      and is_failure(later)
+      and not is_worse(earlier, later)
+      and not is_worse(later, earlier)
+    :still_passing => is_pass(earlier) and is_pass(later)
+    :not_checked => earlier is some(:not_checked(_)) or later is some(:not_checked(_))
+  }
+}
+
+spec fn is_pass(row: Examined?) -> Bool {
+  row is some(:graded(graded)) and graded.checked.grade.passes
+}
+
+spec fn is_failure(row: Examined?) -> Bool {
+  row is some(:graded(graded)) and not graded.checked.grade.passes
+}
+
+spec fn is_worse(one: Examined?, other: Examined?) -> Bool {
+  one is some(:graded(first)) and other is some(:graded(second)) and is_worse_failure(first, second)
+}
+
+spec fn is_worse_failure(one: Graded, other: Graded) -> Bool {
+  if one.output is :unknown_name and other.output is not :unknown_name { return true }
+  if other.output is :unknown_name and one.output is not :unknown_name { return false }
+  if one.output is :number(shown)
+      and other.output is :number(other_shown)
+      and one.answer is not :invalid
+      and other.answer is not :invalid {
+    // These are the two distances, over one denominator.
+    far = grading.miss(top(one.answer), bottom(one.answer), shown)
+      * (other_shown.bottom() * bottom(other.answer))
+    near = grading.miss(top(other.answer), bottom(other.answer), other_shown)
+      * (shown.bottom() * bottom(one.answer))
+    is_inverse = one.answer is :inverse(_) and other.answer is :inverse(_)
+    return far > near and (is_inverse or far >= 10 * near)
+  }
+
+  one.checked.grade.accuracy is :digits(fewer)
+    and other.checked.grade.accuracy is :digits(more)
+    and fewer < more
+}
+
+spec fn top(answer: Answer) -> Int {
+  match answer {
+    :ways(whole) | :inverse(whole) => whole.value()
+    :chance(chance) => chance.top()
+    :invalid => 0
+  }
+}
+
+spec fn bottom(answer: Answer) -> Int {
+  if answer is :chance(chance) { chance.bottom() } else { 1 }
+}
+
+// Whether a case could have one of these changes, and the other once the files are swapped.
+pub spec fn Change.mirrors(self, other: Change) -> Bool {
+  (self is :broken) == (other is :fixed)
+    and (self is :fixed) == (other is :broken)
+    and (self is :worse) == (other is :better)
+    and (self is :better) == (other is :worse)
+}
+
+pub proof fn swapping_mirrors(forward: Change, backward: Change, one: Examined?, other: Examined?) {
+  claim if forward.is_between(one, other) and backward.is_between(other, one) {
+    forward.mirrors(backward)
+  }
+}
+
 // A side is none if its file has no row for the case.
 pub fn between(earlier: Examined?, later: Examined?) -> Change {
   require earlier is not none or later is not none
+  claim result.is_between(earlier, later)
 
   match (earlier, later) {
     (some(:not_checked(_)), _) | (_, some(:not_checked(_))) => :not_checked
@@ -50,6 +133,9 @@ const telling_factor = 10
 
 // Returns 1 if `one` is the worse failure, -1 if `other` is, and 0 if neither is.
 fn compare_failures(one: Graded, other: Graded) -> Int {
+  claim (result == 1) == is_worse_failure(one, other)
+  claim (result == -1) == is_worse_failure(other, one)
+
   if (one.output is :unknown_name) != (other.output is :unknown_name) {
     return if one.output is :unknown_name { 1 } else { -1 }
   }
@@ -71,6 +157,12 @@ fn compare_failures(one: Graded, other: Graded) -> Int {
 
 // Returns none if the output is an error, or the arguments are invalid.
 fn distance(graded: Graded) -> Fraction? {
+  claim (result is none) == (graded.output is not :number(_) or graded.answer is :invalid)
+  claim if result is some(gap) and graded.output is :number(shown) {
+    gap.top() == grading.miss(top(graded.answer), bottom(graded.answer), shown)
+      and gap.bottom() == shown.bottom() * bottom(graded.answer)
+  }
+
   :number(shown) = graded.output else return none
   match graded.answer {
     :ways(whole) | :inverse(whole) => shown.value().sub(Fraction.whole(whole)).abs()

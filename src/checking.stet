@@ -83,6 +83,17 @@ pub fn check(call: Str, cell: Str, tolerance: Tolerance, budget: Budget) -> Find
 // A checked case with its exact answer, which is too large to keep for every row of a file.
 pub data Graded { checked: Checked, answer: Answer, output: Output }
 
+// Whether this holds the exact answer to `call` and the output in `cell`, with their grade.
+pub spec fn Graded.is_for(self, call: [u8], cell: Str, tolerance: Int) -> Bool {
+  opaque
+
+  any facts: Facts {
+    facts.answer == @answer
+      and facts.output == @output
+      and @checked.follows_from(facts, call, cell, tolerance)
+  }
+}
+
 pub type Examined = graded(Graded) | not_checked(reason: Text)
 
 pub fn Examined.finding(take self) -> Finding {
@@ -93,6 +104,10 @@ pub fn Examined.finding(take self) -> Finding {
 }
 
 pub fn examine(call: Str, cell: Str, tolerance: Tolerance, budget: Budget) -> Examined {
+  claim if result is :graded(graded) {
+    graded.is_for(call, cell, tolerance) and graded.checked.is_for(call, cell, tolerance)
+  }
+
   :graded(try_to_check(call, cell, tolerance, budget) catch e { return :not_checked("{e}") })
 }
 
@@ -109,7 +124,9 @@ BadOutput is Shown {
 }
 
 fn try_to_check(call: Str, cell: Str, tolerance: Tolerance, budget: Budget) -> Graded {
-  claim if succeeds { result.checked.is_for(call, cell, tolerance) }
+  claim if succeeds {
+    result.is_for(call, cell, tolerance) and result.checked.is_for(call, cell, tolerance)
+  }
 
   parsed = formula.parse(call, budget)
   output = grading.parse_output(cell, budget) else fail BadOutput { cell }
