@@ -251,6 +251,16 @@ fn finding_cells(finding: Finding) -> FindingCells {
   }
 }
 
+spec fn exit_code_for_changes(cases: [Compared]) -> Int {
+  if cases.any(case => case.change is :not_checked) {
+    2
+  } else if cases.any(case => case.change is :broken | :worse | :missing | :added_failing) {
+    1
+  } else {
+    0
+  }
+}
+
 pub fn compare(
   earlier: Release,
   later: Release,
@@ -258,7 +268,28 @@ pub fn compare(
   layout: Layout,
   budget: Budget,
 ) -> Outcome {
+  // The exit code and the output come from the cases that the two releases have.
+  spec compared = comparing.compare(earlier.rows, later.rows, tolerance, budget)
+  claim result.exit_code() == exit_code_for_changes(compared)
+  claim result.output == match layout {
+    :report => change_report.write(compared, tolerance)
+    :csv => change_report.to_csv(compared)
+  }
+
+  // A run never succeeds if a case that passed now fails, or if any case is gone.
+  claim if result.exit_code() == 0 {
+    comparing.loses_nothing(
+      earlier.rows,
+      comparing.calls_in(earlier.rows, budget),
+      later.rows,
+      comparing.calls_in(later.rows, budget),
+      tolerance,
+      budget,
+    )
+  }
+
   cases = comparing.compare(earlier.rows, later.rows, tolerance, budget)
+  proof comparing.loss_is_flagged(cases, earlier.rows, later.rows, tolerance, budget)
   Outcome {
     output: match layout {
       :report => change_report.write(cases, tolerance)
@@ -270,6 +301,8 @@ pub fn compare(
 }
 
 fn unchecked_rows(cases: [Compared], old_name: Str, new_name: Str) -> List<Text> {
+  claim result.is_empty() == cases.all(case => not case.has_unchecked_row())
+
   var problems = List<Text>()
   for case in cases {
     if case.earlier is some(row) and problem_in(row) is some(problem) {

@@ -1,10 +1,12 @@
 // Grades the rows of two releases, and finds how each case changed.
+part proofs/comparing
+
 import parallel
 import ./budget { Budget }
 import ./changes { Change }
 import ./checking { Examined }
 import ./grading { Tolerance }
-import ./pairing { Call }
+import ./pairing { Call, Pair }
 import ./report { Case }
 import ./sheet
 
@@ -20,6 +22,16 @@ pub NoCases is Shown {
 }
 
 pub fn Release.parse(name: Str, file: [u8]) -> Release {
+  claim if succeeds {
+    sheet.parse(file) returns given
+      and result.rows.size == given.rows.size > 0
+      and every at, row in result.rows {
+        row.line == given.rows[at].line
+          and given.holds(at, "formula", row.call)
+          and given.holds(at, "output", row.output)
+      }
+  }
+
   given = sheet.parse(file)
   (formulas, outputs) = (given.column("formula"), given.column("output"))
   if given.rows.is_empty() { fail NoCases {} }
@@ -34,7 +46,6 @@ pub fn Release.parse(name: Str, file: [u8]) -> Release {
 
 // A case's rows in the old file and the new one.
 pub data Compared { earlier: Case?, later: Case?, change: Change }
-  where earlier is not none or later is not none
 
 // The row whose formula, answer and line are shown.
 pub fn Compared.shown(self) -> read Case {
@@ -42,27 +53,111 @@ pub fn Compared.shown(self) -> read Case {
   @earlier else panic("a case has a row")
 }
 
+// Whether `case` is the row at this position, with just what `check` finds in it.
+spec fn is_row(
+  case: Case?,
+  rows: [Row],
+  position: Int?,
+  tolerance: Tolerance,
+  budget: Budget,
+) -> Bool {
+  at = position else return case is none
+  0 <= at < rows.size
+    and case is some(found)
+    and found.line == rows[at].line
+    and found.call == rows[at].call
+    and found.output == rows[at].output
+    and found.finding == checking.check(rows[at].call, rows[at].output, tolerance, budget)
+}
+
+// Whether this has the pair's two rows, and the change between them.
+pub spec fn Compared.is_for(
+  self,
+  pair: Pair,
+  olds: [Row],
+  news: [Row],
+  tolerance: Tolerance,
+  budget: Budget,
+) -> Bool {
+  opaque
+
+  is_row(@earlier, olds, pair.old_at, tolerance, budget)
+    and is_row(@later, news, pair.new_at, tolerance, budget)
+    and @change.is_between(
+      examine(olds, pair.old_at, tolerance, budget),
+      examine(news, pair.new_at, tolerance, budget),
+    )
+}
+
+pub spec fn is_comparison(
+  cases: [Compared],
+  olds: [Row],
+  news: [Row],
+  tolerance: Tolerance,
+  budget: Budget,
+) -> Bool {
+  (old_calls, new_calls) = (calls_in(olds, budget), calls_in(news, budget))
+  pairs = pairing.pair(old_calls, new_calls)
+  pairing.is_pairing(pairs, old_calls, new_calls)
+    and cases.size == pairs.size
+    and every at, case in cases { case.is_for(pairs[at], olds, news, tolerance, budget) }
+}
+
+// Whether this case is flagged, if it has a row that wasn't checked, has gone or has begun to fail.
+pub spec fn Compared.agrees_with_verdicts(self) -> Bool {
+  (@change is :not_checked) == @has_unchecked_row()
+    and (@is_flagged()
+      or (@later is some(now)
+        and (now.finding.is_pass() or (@earlier is some(was) and was.finding.is_failure()))))
+}
+
+spec fn Compared.is_flagged(self) -> Bool { @change is :not_checked or @change.is_regression }
+
+pub spec fn Compared.has_unchecked_row(self) -> Bool {
+  is_unchecked(@earlier) or is_unchecked(@later)
+}
+
+spec fn is_unchecked(row: Case?) -> Bool { row is some(case) and case.finding is :not_checked(_) }
+
 pub fn compare(olds: [Row], news: [Row], tolerance: Tolerance, budget: Budget) -> List<Compared> {
+  claim is_comparison(result, olds, news, tolerance, budget)
+  claim every case in result { case.agrees_with_verdicts() }
+
   // The rows are paired before they're graded, so that an exact answer is only held for as long as
   // its own case takes.
   pairs = pairing.pair(calls_in(olds, budget), calls_in(news, budget))
-  parallel.map(pairs, pair => {
-    was = pair.old_at.map(at => examine(olds[at], tolerance, budget))
-    now = pair.new_at.map(at => examine(news[at], tolerance, budget))
-    change = changes.between(was, now)
-    Compared {
-      earlier: case_for(olds, pair.old_at, was),
-      later: case_for(news, pair.new_at, now),
-      change,
-    }
-  })
+  parallel.map(pairs, pair => compare_pair(pair, olds, news, tolerance, budget))
 }
 
-fn calls_in(rows: [Row], budget: Budget) -> List<Call?> {
+pub fn calls_in(rows: [Row], budget: Budget) -> List<Call?> {
+  claim result.size == rows.size
+  claim every at, row in rows { result[at] == pairing.call_in(row.call, budget) }
+
   parallel.map(rows, row => pairing.call_in(row.call, budget))
 }
 
-fn examine(row: Row, tolerance: Tolerance, budget: Budget) -> Examined {
+fn compare_pair(
+  pair: Pair,
+  olds: [Row],
+  news: [Row],
+  tolerance: Tolerance,
+  budget: Budget,
+) -> Compared {
+  claim result.is_for(pair, olds, news, tolerance, budget)
+  claim result.agrees_with_verdicts()
+
+  was = examine(olds, pair.old_at, tolerance, budget)
+  now = examine(news, pair.new_at, tolerance, budget)
+  change = changes.between(was, now)
+  Compared {
+    earlier: case_for(olds, pair.old_at, was),
+    later: case_for(news, pair.new_at, now),
+    change,
+  }
+}
+
+fn examine(rows: [Row], at: Int?, tolerance: Tolerance, budget: Budget) -> Examined? {
+  row = rows[try at]
   checking.examine(row.call, row.output, tolerance, budget)
 }
 

@@ -63,6 +63,14 @@ fn read_all(file: cli.FileOrDash) -> List<u8> { io.reader_or_stdin(file.path()).
 
 // Returns none, and says why in `problems`, if the file can't be used.
 fn read_release(file: cli.FileOrDash, edit problems: List<Text>) -> Release? {
+  claim if result is none { not problems.is_empty() }
+  claim problems.size >= (old problems).size
+  claim if result is some(release) {
+    any read_all(named_file) returned contents {
+      named_file == file and Release.parse(_, contents) returned release
+    }
+  }
+
   Release.parse(file.text(), read_all(file)) catch e {
     reason = if e is io.Error(error) { "{error.reason}" } else { "{e}" }
     problems.push("{file.text()}: {reason}")
@@ -76,6 +84,22 @@ fn compare(
   wanted: Checking,
   allowed: Budget,
 ) -> Outcome {
+  // Unless it's refused, this compares these two files in this order, as the options say.
+  claim (result.exit_code() == 2 and result.output == "")
+    or any read_release(first, _) returned some(olds) {
+      any read_release(second, _) returned some(news) {
+        first == old_file
+          and second == new_file
+          and commands.compare(
+            olds,
+            news,
+            wanted.tolerance,
+            layout_for(wanted),
+            allowed,
+          ) returned result
+      }
+    }
+
   if old_file.file() is none and new_file.file() is none {
     return Outcome { output: "", problems: ["only one of the files can be -"] }
   }
@@ -108,7 +132,9 @@ spec fn is_outcome_of(outcome: Outcome, options: Options) -> Bool {
       named_file == file
         and commands.check(contents, wanted.tolerance, layout_for(wanted), allowed) returned outcome
     }
-    :compare(_, _, _) | :generate(_, _) => true
+    :compare(old_file, new_file, wanted) =>
+      compare(old_file, new_file, wanted, allowed) returned outcome
+    :generate(_, _) => true
   }
 }
 
