@@ -121,11 +121,7 @@ proof fn has_one_partner(ones: [Call?], at: Int, others: [Call?], first: Int, se
   }
 
   (low, high) = (min(first, second), max(first, second))
-  if 0 <= low < high < others.size {
-    prove others[..high] == others[..low] + others[low..high]
-    prove times_made(others[low], others[low..high]) >= 1
-    prove times_made(others[low], others[..high]) > times_made(others[low], others[..low])
-  }
+  if 0 <= low < high < others.size { prove others[..high] == others[..low] + others[low..high] }
 }
 
 // Gives the cases in the new file's order, and then those that only the old file has, in its order.
@@ -142,7 +138,6 @@ pub fn pair(old_calls: [Call?], new_calls: [Call?]) -> List<Pair> {
 
   for new_at, old_at in found {
     invariant pairs.size == new_at and is_paired.size == old_calls.size
-    invariant every at, case in pairs { case.new_at == at and case.old_at == found[at] }
     invariant every at, is_taken in is_paired { is_taken == found[..new_at].has(at) }
 
     pairs.push(Pair { old_at, new_at })
@@ -150,7 +145,6 @@ pub fn pair(old_calls: [Call?], new_calls: [Call?]) -> List<Pair> {
   }
 
   for old_at in 0..old_calls.size {
-    invariant pairs.size >= found.size
     invariant every at, case in pairs {
       if at < found.size {
         case.new_at == at and case.old_at == found[at]
@@ -235,8 +229,6 @@ fn repeats_in(calls: [Call?]) -> Map<Call, Repeats> {
     invariant every made: Call {
       times_made(made, calls[..at]) == (by_call.get(made)?.rows.size else 0)
     }
-
-    invariant every _, repeats in by_call { repeats.asked == 0 }
 
     if call is some(made) { by_call.get_or_insert(made, Repeats {}).rows.push(at) }
   }

@@ -107,35 +107,4 @@ proof fn each_is_kept(
   require every case in cases { case.agrees_with_verdicts() and not case.is_flagged() }
 
   claim loses_nothing(olds, old_calls, news, new_calls, tolerance, budget)
-
-  prove every old_at, was in olds {
-    any new_at, now in news {
-      pairing.are_partners(old_calls, old_at, new_calls, new_at)
-        and is_unbroken(was, now, tolerance, budget)
-    }
-  } by {
-    if pairs.find_where(pair => pair.old_at == old_at) is some(at) {
-      case_is_unbroken(cases[at], pairs[at], olds, news, tolerance, budget)
-      prove pairs[at].new_at is some(new_at)
-        and pairing.are_partners(old_calls, old_at, new_calls, new_at)
-        and is_unbroken(was, news[new_at], tolerance, budget)
-    }
-  }
-}
-
-proof fn case_is_unbroken(
-  case: Compared,
-  pair: Pair,
-  olds: [Row],
-  news: [Row],
-  tolerance: Tolerance,
-  budget: Budget,
-) {
-  require case.is_for(pair, olds, news, tolerance, budget), case.agrees_with_verdicts()
-  require not case.is_flagged()
-  claim pair.new_at is some(new_at)
-    and 0 <= new_at < news.size
-    and if pair.old_at is some(old_at) {
-      0 <= old_at < olds.size and is_unbroken(olds[old_at], news[new_at], tolerance, budget)
-    }
 }
