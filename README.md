@@ -1,6 +1,6 @@
 # answerkey
 
-Exact reference answers for a spreadsheet's counting and discrete probability functions. It reads decimals exactly, works in fractions and rounds once, to print. It also grades a product's outputs in correct digits, groups the failures by likely cause, and generates cases where rounding could change the result.
+Exact reference answers for a spreadsheet's counting and discrete probability functions. It reads decimals exactly, works in fractions and rounds once, to print. It also grades a product's outputs in correct digits, groups the failures by likely cause, shows what got worse between two releases, and generates cases where rounding could change the result.
 
 Build it with `stet release -o out/answerkey`, and put out/ on your PATH.
 
@@ -49,6 +49,59 @@ Give it a CSV file with `formula` and `output` columns. Export the outputs with 
 - A cause is a guess, and never changes a verdict. [src/causes.stet](src/causes.stet) lists them.
 
 The exit code is 0 if all is well, 1 if an output failed, 2 if any input couldn't be read or computed, and 3 if output was lost, or 141 if its reader went away.
+
+## Compare two releases
+
+A sound product fails some hard cases, so a new bug can hide among the known failures. `compare OLD NEW` grades two files as `check` does, and shows what changed. One of them may be `-`.
+
+    $ cat last.csv
+    formula,output
+    "BINOM.INV(10,0.5,0.171875)",3
+    "BINOM.DIST(1,3,0.5,FALSE)",0.37500001
+    FACT(171),#NUM!
+    "COMBIN(10,3)",120
+    $ cat next.csv
+    formula,output
+    FACT(171),#NUM!
+    "COMBIN(10,3)",120
+    "BINOM.INV(10,0.5,0.171875)",4
+    "BINOM.DIST(1,3,0.5,FALSE)",0.625
+    $ answerkey compare last.csv next.csv
+    4 cases: 1 broken, 1 worse, 1 still failing, 1 still passing. The tolerance is 12 correct digits.
+
+    Broken: 1 case
+    line  formula                     old  new  answer  cause
+       4  BINOM.INV(10,0.5,0.171875)  3    4    3       missed_tie
+
+    Worse: 1 case
+    line  formula                    old         new    answer  cause
+       5  BINOM.DIST(1,3,0.5,FALSE)  0.37500001  0.625  0.375   wrong_tail
+
+An old row and a new row are one case if they call the same function name with arguments of equal value, wherever they are in their files. So `=binom.inv(10; 1/2; 0.30)` pairs with `BINOM.INV(10,0.5,0.3)`, but not with `CRITBINOM(10,0.5,0.3)` or `BINOM.INV(10.5,0.5,0.3)`. Repeats pair in order, first with first. A row with no partner, or whose formula can't be read, is a case alone.
+
+| Change | Old | New |
+|-|-|-|
+| `broken` | passes | fails |
+| `worse` | fails | a worse failure |
+| `missing` | passes or fails | no row |
+| `added_failing` | no row | fails |
+| `fixed` | fails | passes |
+| `better` | a worse failure | fails |
+| `added_passing` | no row | passes |
+| `still_failing` | fails | fails, and neither is worse |
+| `still_passing` | passes | passes |
+
+A case with a row that couldn't be checked is `not_checked`, and standard error gives that row's file, line and reason. Of two failures, the first rule that applies says which is worse, if either is:
+1. If just one is `#NAME?`, that one.
+2. If either is an error, or the arguments are invalid, the one with fewer correct digits.
+3. For an inverse, the one that's further from the answer.
+4. Otherwise, one that's at least ten times as far from the exact answer as the other.
+
+The report counts every change, and lists the cases of the first six. `--csv` prints every case instead, with its `formula`, `old_line`, `new_line`, `old_output`, `new_output`, `answer`, `old_digits`, `new_digits`, `change` and `cause`. Cases come in NEW's order, followed by those that only OLD has, in its order. The formula, the answer and the report's line are the new row's, or the old one's if there's no new row. The cause is always the new row's. `--tolerance N` applies to both files.
+
+The exit code is 2 if any case isn't checked. Otherwise it's 1 if any is `broken`, `worse`, `missing` or `added_failing`, and else 0. If a file can't be read or has no cases, nothing is printed, and the code is 2. Lost output gives 3 or 141, as it does for `check`.
+
+Comparing takes about as long as checking both files, plus up to a fifth of a second for each 100,000 cases. Very long arguments add more, since they're put in lowest terms: about half a second for one that's written with 300,000 digits, and that grows with the square of its length.
 
 ## Generate hard cases
 
@@ -110,12 +163,14 @@ Proved:
 - **Verdicts.** The count of correct digits is exact, and a chance passes exactly when it's within the tolerance. 0 never passes for a chance above 0. An inverse passes only if it's exact. Any other whole number passes just as described above. Neither passes if it's off by one as it's written, but an output that stops short of its units digit can hide such an error. `#NAME?` never passes, and has 0 correct digits and the cause `unknown_function`.
 - **Rows.** Once a file has been split into cells, `check` grades each row's output against that row's formula, at the tolerance that was asked for. `check --csv` and `key` put the results in that row, and keep its other cells. `answer` gives each formula its own line.
 - **Exit codes.** `check` exits with 0 only if there are cases and each one passed, and with 1 only if all were checked and one failed. `answer` and `key` exit with 0 only if they answered everything. In each case the whole output was printed.
+- **Comparing.** Once the files have been split into cells, every row of either is in exactly one case, with just what `check` finds in it. Rows only pair if they have the same function and arguments of equal value. They always pair if those are the same in lowest terms, with repeats in order. The cases come in the order that's given above, and each has the change that the rules give it. Swapping the files gives the same cases, with `broken` and `fixed` swapped, and `worse` and `better`.
+- **A comparison's exit code.** Once both files have been accepted, it's the code that's described above. It's 0 only if every old row has a partner, which passes if the old row did. With 0 or 1, the whole output was printed.
 - **Jumps.** The targets around a jump are strictly below a count's cumulative chance, exactly on it and strictly above it.
 
 The claims compare the code with three definitions, which are the files to read if you doubt them: [src/notation.stet](src/notation.stet) for decimals, [src/textbook.stet](src/textbook.stet) for the distributions and [src/meaning.stet](src/meaning.stet) for the functions.
 
 Checked as the program runs:
-- Putting a fraction in lowest terms, as is done for `--fraction` and for a trial's chance, uses a library's gcd that isn't proved. The program panics if that doesn't divide both numbers, so it can't change a value.
+- Putting a fraction in lowest terms, as is done for `--fraction`, for a trial's chance and to pair rows, uses a library's gcd that isn't proved. The program panics if that doesn't divide both numbers, so it can't change a value.
 - `generate` only keeps a jump after finding that the answers on either side of it are one apart.
 
 Only tested:
@@ -123,8 +178,10 @@ Only tested:
 - reading a CSV file, splitting it into rows and cells, its line numbers, and writing it back;
 - the command line, and the table of each function's name and number of arguments;
 - the report's counts, tables and groups, though the grades that it's given are proved;
+- that equal arguments have the same lowest terms, and so pair. If they didn't, the old row would be `missing`, and the run would fail;
+- which files `compare` accepts, its messages, and how its report and its CSV show the cases;
 - a number's layout, such as when it has an exponent, and that a fraction has no common factor left;
 - the other causes, and `answer_from_doubles`;
 - writing generated cases out, and that each is hard in the way that its kind says. A generated formula's answer is proved like any other.
 
-Small distributions are compared with a list of every outcome. test/reference.py has a separate implementation in Python, for a grid of small formulas, generated cases for every function, evident cases with huge counts, and the report on 5,000 mixed rows at four tolerances.
+Small distributions are compared with a list of every outcome. test/reference.py has a separate implementation in Python, for a grid of small formulas, generated cases for every function, evident cases with huge counts, the report on 5,000 mixed rows at four tolerances, and a comparison of two mixed releases in both directions.
