@@ -1,13 +1,13 @@
 # Notes
 
 ## Open questions about the spec
-None.
+- Should `--doubles` pass a count or an inverse that's right for the stored arguments, but one away from the answer as typed? Its ticket would, but SPEC.md and rule 4 say that off by one always fails, and the ticket doesn't lift that. So for now it fails, and keeps its cause. For example, BINOM.INV(10,0.5,0.17187500000000000001) is 4, and an output of 3 fails as `input_rounding`. Storing usually moves an inverse by just one, so most such failures near a jump still have to be crossed off by hand.
 
 ## What must always hold
 1. A reference answer is the exact value of the formula as I typed it: 0.1 is one tenth.
 2. A printed answer is the exact answer, rounded once.
 3. An inverse is the smallest count whose cumulative chance reaches the target.
-4. A whole-number answer that's off by one fails, whatever the tolerance.
+4. A whole-number answer that's off by one fails, whatever the tolerance, and with `--doubles` too.
 5. An output never gets credit for more correct digits than it has, and one that's within the tolerance isn't failed, unless it has to be exact.
 6. A case that couldn't be checked never counts as a pass.
 7. The cases that are generated around a jump really are on either side of it.
@@ -17,6 +17,9 @@ None.
 11. `compare` never exits with 0 if a case that passed now fails or is gone.
 12. In `compare`, every row of either file is in exactly one case, with the grade that `check` gives it.
 13. Swapping `compare`'s files swaps `broken` with `fixed`, and `worse` with `better`.
+14. Without `--doubles`, only the answer as typed can pass an output.
+15. `--doubles` never fails an output that passes without it.
+16. `--doubles` never changes an answer or a count of correct digits.
 
 ## Other rules that a user would notice
 - A counting function's answer above 2^53, with an output that stops short of its units digit, is held to the tolerance, and still fails if it's off by one as written. So an output that's further off can pass: for COMBIN(378079,3), 9.00726562589208E+15 is one too high and fails, while 9.00726562589300E+15 passes. The owner accepts that, since to ask for more would fail sound products.
@@ -25,8 +28,10 @@ None.
 - Function names and column names ignore case, and a formula may begin with `=`. Arguments may be separated by semicolons, but a decimal comma is refused.
 - A negative count is invalid even if dropping its fraction would give 0. Any `cumulative` but 0 means TRUE.
 - An output is an error if it's `#` and a letter, begins with `Err:`, or is NaN or an infinity. A blank or unreadable output, such as `#####`, isn't checked, and the run exits with 2. So does a file with no cases.
-- An answer outside a double's range is still the answer, so an error fails, and so does 0 for a chance. Those failures have a group of their own.
-- If the answer is 0, only an output of 0 passes.
+- An answer outside a double's range is still the answer, so an error fails, and so does 0 for a chance. Those failures have a group of their own. `--doubles` rounds the arguments and never the answer, so it only passes them if the stored arguments are invalid, or have a chance of exactly 0.
+- If the answer is 0, only an output of 0 passes against it.
+- `--doubles` stores every argument, including a count and `cumulative`, before a count's fraction is dropped. One that's too near 0 for a double is stored as 0, even if it's negative.
+- A row whose answer as typed is over `--max-work` isn't checked, even if `--doubles` could pass it.
 - `key` and `check --csv` keep a file's other columns, replace any that have the names of their own, and drop blank rows.
 - A file is refused if two of its columns have exactly the same name, unless that's empty.
 - `check` shows a chance to 17 digits, or to three more than the output got right. So an output of 1 for a chance that's very near 1 can have an answer thousands of digits long.
