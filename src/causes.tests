@@ -1,7 +1,8 @@
-import ./checking
+import ./checking { Criteria }
 
 fn cause_of(call: Str, cell: Str) -> Text {
-  :checked(found) = checking.check(call, cell, 12, Budget {}) else return "not checked"
+  :checked(found) =
+    checking.check(call, cell, Criteria { tolerance: 12 }, Budget {}) else return "not checked"
   found.cause?.name else "pass"
 }
 
@@ -56,9 +57,12 @@ test cause_of {
 
 test "a cause that's too large to try doesn't cost a failure its verdict" {
   // As a double, 0.1 has a denominator of 56 bits in place of 4.
-  :checked(found) = checking.check("BINOM.DIST(0,70000,0.1,TRUE)", "0.5", 12, Budget {
-    digits: 1_000_000,
-  }) else panic("the answer itself is within the budget")
+  :checked(found) = checking.check(
+    "BINOM.DIST(0,70000,0.1,TRUE)",
+    "0.5",
+    Criteria { tolerance: 12 },
+    Budget { digits: 1_000_000 },
+  ) else panic("the answer itself is within the budget")
 
   expect found.cause == :unexplained
 }

@@ -2,11 +2,11 @@
 import csv
 import unicode { format_table }
 import ./changes { Change }
+import ./checking { Criteria }
 import ./comparing { Compared }
-import ./grading { Tolerance }
 import ./report { Case }
 
-pub fn write(cases: [Compared], tolerance: Tolerance) -> Text {
+pub fn write(cases: [Compared], criteria: Criteria) -> Text {
   var counts = List<Text>(), groups = List<Text>()
   for change in Change.all {
     count = cases.count(case => case.change == change)
@@ -17,7 +17,7 @@ pub fn write(cases: [Compared], tolerance: Tolerance) -> Text {
     }
   }
 
-  report.first_line(cases.size, counts.join(", "), tolerance) + groups.join("")
+  report.first_line(cases.size, counts.join(", "), criteria) + groups.join("")
 }
 
 fn listing(cases: [Compared], change: Change) -> Text {

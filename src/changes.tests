@@ -2,7 +2,11 @@ import ./budget { Budget }
 
 // "-" stands for no row.
 fn examined(call: Str, cell: Str) -> Examined? {
-  if cell == "-" { none } else { checking.examine(call, cell, 12, Budget {}) }
+  if cell == "-" {
+    none
+  } else {
+    checking.examine(call, cell, checking.Criteria { tolerance: 12 }, Budget {})
+  }
 }
 
 fn change(call: Str, old_output: Str, new_output: Str) -> Change {

@@ -14,6 +14,9 @@ pub const usual_digits = 17
 // A longer whole number is rounded where it has to fit in a table.
 const longest_brief_answer = 40
 
+// What it takes for an output to pass.
+pub data Criteria { tolerance: Tolerance }
+
 // The answer is kept as text, since the exact one may take megabytes.
 pub data Checked {
   function: Function,
@@ -27,17 +30,23 @@ pub data Checked {
 spec data Facts { formula: Formula, output: Output, answer: Answer, digits: Int }
 
 // Whether this has the exact answer to `call`, and the grade that `cell` earns against that answer.
-pub spec fn Checked.is_for(self, call: [u8], cell: Str, tolerance: Int) -> Bool {
+pub spec fn Checked.is_for(self, call: [u8], cell: Str, criteria: Criteria) -> Bool {
   opaque
 
-  any facts: Facts { @follows_from(facts, call, cell, tolerance) }
+  any facts: Facts { @follows_from(facts, call, cell, criteria) }
 }
 
-spec fn Checked.follows_from(self, facts: Facts, call: [u8], cell: Str, tolerance: Int) -> Bool {
+spec fn Checked.follows_from(
+  self,
+  facts: Facts,
+  call: [u8],
+  cell: Str,
+  criteria: Criteria,
+) -> Bool {
   facts.formula.is_written_as(call)
     and facts.output.is_written_as(cell)
     and meaning.is_answer(facts.answer, facts.formula)
-    and @grade.is_for(facts.answer, facts.output, tolerance)
+    and @grade.is_for(facts.answer, facts.output, criteria.tolerance)
     and not passes_wrong_inverse(@grade, facts.formula)
     and (not grading.says_unknown_name(cell) or @fails_as_unknown())
     and @function == facts.formula.function
@@ -67,8 +76,8 @@ pub fn Finding.is_pass(self) -> Bool { self is :checked(checked) and checked.gra
 
 pub fn Finding.is_failure(self) -> Bool { self is :checked(checked) and not checked.grade.passes }
 
-pub fn check(call: Str, cell: Str, tolerance: Tolerance, budget: Budget) -> Finding {
-  claim if result is :checked(checked) { checked.is_for(call, cell, tolerance) }
+pub fn check(call: Str, cell: Str, criteria: Criteria, budget: Budget) -> Finding {
+  claim if result is :checked(checked) { checked.is_for(call, cell, criteria) }
 
   // If a row can be read and its answer is evident, it gets a verdict.
   claim if formula.parse(call, budget) returns given
@@ -77,20 +86,20 @@ pub fn check(call: Str, cell: Str, tolerance: Tolerance, budget: Budget) -> Find
     result is :checked(_)
   }
 
-  examine(call, cell, tolerance, budget).finding()
+  examine(call, cell, criteria, budget).finding()
 }
 
 // A checked case with its exact answer, which is too large to keep for every row of a file.
 pub data Graded { checked: Checked, answer: Answer, output: Output }
 
 // Whether this holds the exact answer to `call` and the output in `cell`, with their grade.
-pub spec fn Graded.is_for(self, call: [u8], cell: Str, tolerance: Int) -> Bool {
+pub spec fn Graded.is_for(self, call: [u8], cell: Str, criteria: Criteria) -> Bool {
   opaque
 
   any facts: Facts {
     facts.answer == @answer
       and facts.output == @output
-      and @checked.follows_from(facts, call, cell, tolerance)
+      and @checked.follows_from(facts, call, cell, criteria)
   }
 }
 
@@ -103,12 +112,12 @@ pub fn Examined.finding(take self) -> Finding {
   }
 }
 
-pub fn examine(call: Str, cell: Str, tolerance: Tolerance, budget: Budget) -> Examined {
+pub fn examine(call: Str, cell: Str, criteria: Criteria, budget: Budget) -> Examined {
   claim if result is :graded(graded) {
-    graded.is_for(call, cell, tolerance) and graded.checked.is_for(call, cell, tolerance)
+    graded.is_for(call, cell, criteria) and graded.checked.is_for(call, cell, criteria)
   }
 
-  :graded(try_to_check(call, cell, tolerance, budget) catch e { return :not_checked("{e}") })
+  :graded(try_to_check(call, cell, criteria, budget) catch e { return :not_checked("{e}") })
 }
 
 data BadOutput { cell: Text }
@@ -123,16 +132,16 @@ BadOutput is Shown {
   }
 }
 
-fn try_to_check(call: Str, cell: Str, tolerance: Tolerance, budget: Budget) -> Graded {
+fn try_to_check(call: Str, cell: Str, criteria: Criteria, budget: Budget) -> Graded {
   claim if succeeds {
-    result.is_for(call, cell, tolerance) and result.checked.is_for(call, cell, tolerance)
+    result.is_for(call, cell, criteria) and result.checked.is_for(call, cell, criteria)
   }
 
   parsed = formula.parse(call, budget)
   output = grading.parse_output(cell, budget) else fail BadOutput { cell }
   asked = question.ask(parsed, budget)
   exact = asked.answer(budget)
-  grade = grading.grade(exact, output, tolerance)
+  grade = grading.grade(exact, output, criteria.tolerance)
   cause = if grade.passes {
     none
   } else {
@@ -142,7 +151,7 @@ fn try_to_check(call: Str, cell: Str, tolerance: Tolerance, budget: Budget) -> G
       answer: exact,
       output,
       accuracy: grade.accuracy,
-      tolerance,
+      tolerance: criteria.tolerance,
       budget,
     }.likely_cause()
   }
@@ -164,7 +173,7 @@ fn try_to_check(call: Str, cell: Str, tolerance: Tolerance, budget: Budget) -> G
   }
 
   spec facts = Facts { formula: parsed, output, answer: exact, digits }
-  prove checked.follows_from(facts, call, cell, tolerance)
+  prove checked.follows_from(facts, call, cell, criteria)
   Graded { checked, answer: exact, output }
 }
 

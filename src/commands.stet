@@ -2,10 +2,9 @@
 import parallel
 import ./budget { Budget }
 import ./change_report
-import ./checking { Finding }
+import ./checking { Criteria, Finding }
 import ./comparing { Compared, Release }
 import ./formula { Formula }
-import ./grading { Tolerance }
 import ./meaning
 import ./question { Answer }
 import ./report { Case }
@@ -144,14 +143,13 @@ fn answer_rows(take given: Sheet, style: Style, budget: Budget) -> Key {
 pub type Layout = report | csv
 
 // Whether there's a case for each row, in order, with that row's own formula, output and grade.
-spec fn are_graded(cases: [Case], given: Sheet, tolerance: Int) -> Bool {
+spec fn are_graded(cases: [Case], given: Sheet, criteria: Criteria) -> Bool {
   cases.size == given.rows.size and every at, case in cases {
     case.line == given.rows[at].line
       and given.holds(at, "formula", case.call)
       and given.holds(at, "output", case.output)
       and (case.finding is :not_checked(_)
-        or (case.finding is :checked(checked)
-          and checked.is_for(case.call, case.output, tolerance)))
+        or (case.finding is :checked(checked) and checked.is_for(case.call, case.output, criteria)))
   }
 }
 
@@ -165,37 +163,37 @@ spec fn exit_code_for(cases: [Case]) -> Int {
   }
 }
 
-pub fn check(file: [u8], tolerance: Tolerance, layout: Layout, budget: Budget) -> Outcome {
-  // Each row is graded against its own formula's answer, at this tolerance. The exit code and the
+pub fn check(file: [u8], criteria: Criteria, layout: Layout, budget: Budget) -> Outcome {
+  // Each row is graded against its own formula's answer, by these criteria. The exit code and the
   // output come from those grades.
   claim if succeeds {
     sheet.parse(file) returns given
-      and grade_rows(given, tolerance, budget) returns cases
-      and are_graded(cases, given, tolerance)
+      and grade_rows(given, criteria, budget) returns cases
+      and are_graded(cases, given, criteria)
       and result.exit_code() == exit_code_for(cases)
       and result.output == match layout {
-        :report => report.write(cases, tolerance)
+        :report => report.write(cases, criteria)
         :csv => with_findings(given, cases).to_csv()
       }
   }
 
   given = sheet.parse(file)
-  cases = grade_rows(given, tolerance, budget)
+  cases = grade_rows(given, criteria, budget)
   output = match layout {
-    :report => report.write(cases, tolerance)
+    :report => report.write(cases, criteria)
     :csv => with_findings(given, cases).to_csv()
   }
 
   conclude(cases, output)
 }
 
-fn grade_rows(given: Sheet, tolerance: Tolerance, budget: Budget) -> List<Case> {
-  claim if succeeds { are_graded(result, given, tolerance) }
+fn grade_rows(given: Sheet, criteria: Criteria, budget: Budget) -> List<Case> {
+  claim if succeeds { are_graded(result, given, criteria) }
 
   (formulas, outputs) = (given.column("formula"), given.column("output"))
   parallel.map(given.rows, row => {
     (call, output) = (row.cells[formulas], row.cells[outputs])
-    Case { line: row.line, call, output, finding: checking.check(call, output, tolerance, budget) }
+    Case { line: row.line, call, output, finding: checking.check(call, output, criteria, budget) }
   })
 }
 
@@ -264,15 +262,15 @@ spec fn exit_code_for_changes(cases: [Compared]) -> Int {
 pub fn compare(
   earlier: Release,
   later: Release,
-  tolerance: Tolerance,
+  criteria: Criteria,
   layout: Layout,
   budget: Budget,
 ) -> Outcome {
   // The exit code and the output come from the cases that the two releases have.
-  spec compared = comparing.compare(earlier.rows, later.rows, tolerance, budget)
+  spec compared = comparing.compare(earlier.rows, later.rows, criteria, budget)
   claim result.exit_code() == exit_code_for_changes(compared)
   claim result.output == match layout {
-    :report => change_report.write(compared, tolerance)
+    :report => change_report.write(compared, criteria)
     :csv => change_report.to_csv(compared)
   }
 
@@ -283,16 +281,16 @@ pub fn compare(
       comparing.calls_in(earlier.rows, budget),
       later.rows,
       comparing.calls_in(later.rows, budget),
-      tolerance,
+      criteria,
       budget,
     )
   }
 
-  cases = comparing.compare(earlier.rows, later.rows, tolerance, budget)
-  proof comparing.loss_is_flagged(cases, earlier.rows, later.rows, tolerance, budget)
+  cases = comparing.compare(earlier.rows, later.rows, criteria, budget)
+  proof comparing.loss_is_flagged(cases, earlier.rows, later.rows, criteria, budget)
   Outcome {
     output: match layout {
-      :report => change_report.write(cases, tolerance)
+      :report => change_report.write(cases, criteria)
       :csv => change_report.to_csv(cases)
     },
     problems: unchecked_rows(cases, earlier.name, later.name),

@@ -4,8 +4,7 @@ part proofs/comparing
 import parallel
 import ./budget { Budget }
 import ./changes { Change }
-import ./checking { Examined }
-import ./grading { Tolerance }
+import ./checking { Criteria, Examined }
 import ./pairing { Call, Pair }
 import ./report { Case }
 import ./sheet
@@ -58,7 +57,7 @@ spec fn is_row(
   case: Case?,
   rows: [Row],
   position: Int?,
-  tolerance: Tolerance,
+  criteria: Criteria,
   budget: Budget,
 ) -> Bool {
   at = position else return case is none
@@ -67,7 +66,7 @@ spec fn is_row(
     and found.line == rows[at].line
     and found.call == rows[at].call
     and found.output == rows[at].output
-    and found.finding == checking.check(rows[at].call, rows[at].output, tolerance, budget)
+    and found.finding == checking.check(rows[at].call, rows[at].output, criteria, budget)
 }
 
 // Whether this has the pair's two rows, and the change between them.
@@ -76,16 +75,16 @@ pub spec fn Compared.is_for(
   pair: Pair,
   olds: [Row],
   news: [Row],
-  tolerance: Tolerance,
+  criteria: Criteria,
   budget: Budget,
 ) -> Bool {
   opaque
 
-  is_row(@earlier, olds, pair.old_at, tolerance, budget)
-    and is_row(@later, news, pair.new_at, tolerance, budget)
+  is_row(@earlier, olds, pair.old_at, criteria, budget)
+    and is_row(@later, news, pair.new_at, criteria, budget)
     and @change.is_between(
-      examine(olds, pair.old_at, tolerance, budget),
-      examine(news, pair.new_at, tolerance, budget),
+      examine(olds, pair.old_at, criteria, budget),
+      examine(news, pair.new_at, criteria, budget),
     )
 }
 
@@ -93,14 +92,14 @@ pub spec fn is_comparison(
   cases: [Compared],
   olds: [Row],
   news: [Row],
-  tolerance: Tolerance,
+  criteria: Criteria,
   budget: Budget,
 ) -> Bool {
   (old_calls, new_calls) = (calls_in(olds, budget), calls_in(news, budget))
   pairs = pairing.pair(old_calls, new_calls)
   pairing.is_pairing(pairs, old_calls, new_calls)
     and cases.size == pairs.size
-    and every at, case in cases { case.is_for(pairs[at], olds, news, tolerance, budget) }
+    and every at, case in cases { case.is_for(pairs[at], olds, news, criteria, budget) }
 }
 
 // Whether this case is flagged, if it has a row that wasn't checked, has gone or has begun to fail.
@@ -119,14 +118,14 @@ pub spec fn Compared.has_unchecked_row(self) -> Bool {
 
 spec fn is_unchecked(row: Case?) -> Bool { row is some(case) and case.finding is :not_checked(_) }
 
-pub fn compare(olds: [Row], news: [Row], tolerance: Tolerance, budget: Budget) -> List<Compared> {
-  claim is_comparison(result, olds, news, tolerance, budget)
+pub fn compare(olds: [Row], news: [Row], criteria: Criteria, budget: Budget) -> List<Compared> {
+  claim is_comparison(result, olds, news, criteria, budget)
   claim every case in result { case.agrees_with_verdicts() }
 
   // The rows are paired before they're graded, so that an exact answer is only held for as long as
   // its own case takes.
   pairs = pairing.pair(calls_in(olds, budget), calls_in(news, budget))
-  parallel.map(pairs, pair => compare_pair(pair, olds, news, tolerance, budget))
+  parallel.map(pairs, pair => compare_pair(pair, olds, news, criteria, budget))
 }
 
 pub fn calls_in(rows: [Row], budget: Budget) -> List<Call?> {
@@ -140,14 +139,14 @@ fn compare_pair(
   pair: Pair,
   olds: [Row],
   news: [Row],
-  tolerance: Tolerance,
+  criteria: Criteria,
   budget: Budget,
 ) -> Compared {
-  claim result.is_for(pair, olds, news, tolerance, budget)
+  claim result.is_for(pair, olds, news, criteria, budget)
   claim result.agrees_with_verdicts()
 
-  was = examine(olds, pair.old_at, tolerance, budget)
-  now = examine(news, pair.new_at, tolerance, budget)
+  was = examine(olds, pair.old_at, criteria, budget)
+  now = examine(news, pair.new_at, criteria, budget)
   change = changes.between(was, now)
   Compared {
     earlier: case_for(olds, pair.old_at, was),
@@ -156,9 +155,9 @@ fn compare_pair(
   }
 }
 
-fn examine(rows: [Row], at: Int?, tolerance: Tolerance, budget: Budget) -> Examined? {
+fn examine(rows: [Row], at: Int?, criteria: Criteria, budget: Budget) -> Examined? {
   row = rows[try at]
-  checking.examine(row.call, row.output, tolerance, budget)
+  checking.examine(row.call, row.output, criteria, budget)
 }
 
 fn case_for(rows: [Row], at: Int?, take examined: Examined?) -> Case? {

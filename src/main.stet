@@ -3,7 +3,7 @@ import cli
 import io
 import system
 import ./budget { Budget, Millions }
-import ./checking
+import ./checking { Criteria }
 import ./commands { Outcome, Style }
 import ./comparing { Release }
 import ./formula { Function, Malformed }
@@ -55,6 +55,8 @@ fn Printing.style(self) -> Style {
   if @fraction { :fraction } else { :rounded(@digits) }
 }
 
+fn Checking.criteria(self) -> Criteria { Criteria { tolerance: @tolerance } }
+
 fn Checking.layout(self) -> commands.Layout {
   if @csv { :csv } else { :report }
 }
@@ -93,7 +95,7 @@ fn compare(
           and commands.compare(
             olds,
             news,
-            wanted.tolerance,
+            criteria_for(wanted),
             layout_for(wanted),
             allowed,
           ) returned result
@@ -108,7 +110,7 @@ fn compare(
   earlier = read_release(old_file, edit problems)
   later = read_release(new_file, edit problems)
   (some(olds), some(news)) = (earlier, later) else return Outcome { output: "", problems }
-  commands.compare(olds, news, wanted.tolerance, wanted.layout(), allowed)
+  commands.compare(olds, news, wanted.criteria(), wanted.layout(), allowed)
 }
 
 fn named(titles: [Text]) -> List<Function> {
@@ -130,7 +132,12 @@ spec fn is_outcome_of(outcome: Outcome, options: Options) -> Bool {
     }
     :check(file, wanted) => any read_all(named_file) returned contents {
       named_file == file
-        and commands.check(contents, wanted.tolerance, layout_for(wanted), allowed) returned outcome
+        and commands.check(
+          contents,
+          criteria_for(wanted),
+          layout_for(wanted),
+          allowed,
+        ) returned outcome
     }
     :compare(old_file, new_file, wanted) =>
       compare(old_file, new_file, wanted, allowed) returned outcome
@@ -141,6 +148,8 @@ spec fn is_outcome_of(outcome: Outcome, options: Options) -> Bool {
 spec fn style_for(printing: Printing) -> Style {
   if printing.fraction { :fraction } else { :rounded(printing.digits) }
 }
+
+spec fn criteria_for(wanted: Checking) -> Criteria { Criteria { tolerance: wanted.tolerance } }
 
 spec fn layout_for(wanted: Checking) -> commands.Layout {
   if wanted.csv { :csv } else { :report }
@@ -154,7 +163,7 @@ fn run(options: Options) -> Outcome {
     :answer(formulas, printing) => commands.answer(formulas, printing.style(), allowed)
     :key(file, printing) => commands.key(read_all(file), printing.style(), allowed)
     :check(file, wanted) =>
-      commands.check(read_all(file), wanted.tolerance, wanted.layout(), allowed)
+      commands.check(read_all(file), wanted.criteria(), wanted.layout(), allowed)
     :compare(old_file, new_file, wanted) => compare(old_file, new_file, wanted, allowed)
     :generate(titles, wanted) => {
       plan = Plan {

@@ -1,14 +1,14 @@
 // The report of a check, for people to read.
 import unicode { format_table }
 import ./causes { Cause }
-import ./checking { Checked, Finding }
+import ./checking { Checked, Criteria, Finding }
 import ./formula { Function }
-import ./grading { Accuracy, Tolerance }
+import ./grading { Accuracy }
 
 pub data Case { line: Int, call: Text, output: Text, finding: Finding }
 
-pub fn write(cases: [Case], tolerance: Tolerance) -> Text {
-  var sections: List<Text> = [summary(cases, tolerance)]
+pub fn write(cases: [Case], criteria: Criteria) -> Text {
+  var sections: List<Text> = [summary(cases, criteria)]
   checked = cases.filter_map(case => if case.finding is :checked(found) { found } else { none })
   if not checked.is_empty() { sections.push(by_function(checked)) }
   for cause in Cause.all {
@@ -22,17 +22,18 @@ pub fn write(cases: [Case], tolerance: Tolerance) -> Text {
   sections.join("\n")
 }
 
-fn summary(cases: [Case], tolerance: Tolerance) -> Text {
+fn summary(cases: [Case], criteria: Criteria) -> Text {
   passed = cases.count(case => case.finding.is_pass())
   failed = cases.count(case => case.finding.is_failure())
   left = cases.size - passed - failed
   unchecked = if left > 0 { ", {left.with_commas()} not checked" } else { "" }
   counts = "{passed.with_commas()} passed, {failed.with_commas()} failed{unchecked}"
-  first_line(cases.size, counts, tolerance)
+  first_line(cases.size, counts, criteria)
 }
 
-pub fn first_line(cases: Int, counts: Str, tolerance: Tolerance) -> Text {
-  "{cases.with_noun("case")}: {counts}. The tolerance is {tolerance.with_noun("correct digit")}.\n"
+pub fn first_line(cases: Int, counts: Str, criteria: Criteria) -> Text {
+  digits = criteria.tolerance.with_noun("correct digit")
+  "{cases.with_noun("case")}: {counts}. The tolerance is {digits}.\n"
 }
 
 fn by_function(checked: [Checked]) -> Text {

@@ -12,11 +12,11 @@ pub proof fn swapping_mirrors_cases(
   backward: [Compared],
   ones: [Row],
   others: [Row],
-  tolerance: Tolerance,
+  criteria: Criteria,
   budget: Budget,
 ) {
-  require is_comparison(forward, ones, others, tolerance, budget)
-  require is_comparison(backward, others, ones, tolerance, budget)
+  require is_comparison(forward, ones, others, criteria, budget)
+  require is_comparison(backward, others, ones, criteria, budget)
   claim every case in forward {
     any swapped in backward { swapped.mirrors(case) }
   }
@@ -31,13 +31,13 @@ pub proof fn swapping_mirrors_cases(
     if swapped_pairs.find_where(
       pair => pair.old_at == pairs[at].new_at and pair.new_at == pairs[at].old_at
     ) is some(back) {
-      prove case.is_for(pairs[at], ones, others, tolerance, budget)
-      prove backward[back].is_for(swapped_pairs[back], others, ones, tolerance, budget)
+      prove case.is_for(pairs[at], ones, others, criteria, budget)
+      prove backward[back].is_for(swapped_pairs[back], others, ones, criteria, budget)
       changes.swapping_mirrors(
         backward[back].change,
         case.change,
-        examine(others, pairs[at].new_at, tolerance, budget),
-        examine(ones, pairs[at].old_at, tolerance, budget),
+        examine(others, pairs[at].new_at, criteria, budget),
+        examine(ones, pairs[at].old_at, criteria, budget),
       )
       prove backward[back].mirrors(case)
     }
@@ -50,43 +50,43 @@ pub spec fn loses_nothing(
   old_calls: [Call?],
   news: [Row],
   new_calls: [Call?],
-  tolerance: Tolerance,
+  criteria: Criteria,
   budget: Budget,
 ) -> Bool {
   every old_at, was in olds {
     any new_at, now in news {
       pairing.are_partners(old_calls, old_at, new_calls, new_at)
-        and is_unbroken(was, now, tolerance, budget)
+        and is_unbroken(was, now, criteria, budget)
     }
   }
 }
 
 // Whether the new row passes, or the old one had failed already.
-spec fn is_unbroken(was: Row, now: Row, tolerance: Tolerance, budget: Budget) -> Bool {
+spec fn is_unbroken(was: Row, now: Row, criteria: Criteria, budget: Budget) -> Bool {
   opaque
 
-  checking.check(now.call, now.output, tolerance, budget).is_pass()
-    or checking.check(was.call, was.output, tolerance, budget).is_failure()
+  checking.check(now.call, now.output, criteria, budget).is_pass()
+    or checking.check(was.call, was.output, criteria, budget).is_failure()
 }
 
 pub proof fn loss_is_flagged(
   cases: [Compared],
   olds: [Row],
   news: [Row],
-  tolerance: Tolerance,
+  criteria: Criteria,
   budget: Budget,
 ) {
-  require is_comparison(cases, olds, news, tolerance, budget)
+  require is_comparison(cases, olds, news, criteria, budget)
   require every case in cases { case.agrees_with_verdicts() }
   claim if calls_in(olds, budget) returns old_calls and calls_in(news, budget) returns new_calls {
     cases.any(case => case.is_flagged())
-      or loses_nothing(olds, old_calls, news, new_calls, tolerance, budget)
+      or loses_nothing(olds, old_calls, news, new_calls, criteria, budget)
   }
 
   if cases.any(case => case.is_flagged()) { return }
   if calls_in(olds, budget) returns old_calls and calls_in(news, budget) returns new_calls {
     pairs = pairing.pair(old_calls, new_calls)
-    each_is_kept(cases, pairs, olds, old_calls, news, new_calls, tolerance, budget)
+    each_is_kept(cases, pairs, olds, old_calls, news, new_calls, criteria, budget)
   }
 }
 
@@ -97,14 +97,14 @@ proof fn each_is_kept(
   old_calls: [Call?],
   news: [Row],
   new_calls: [Call?],
-  tolerance: Tolerance,
+  criteria: Criteria,
   budget: Budget,
 ) {
   require pairing.is_pairing(pairs, old_calls, new_calls),
     cases.size == pairs.size,
     old_calls.size == olds.size
-  require every at, case in cases { case.is_for(pairs[at], olds, news, tolerance, budget) }
+  require every at, case in cases { case.is_for(pairs[at], olds, news, criteria, budget) }
   require every case in cases { case.agrees_with_verdicts() and not case.is_flagged() }
 
-  claim loses_nothing(olds, old_calls, news, new_calls, tolerance, budget)
+  claim loses_nothing(olds, old_calls, news, new_calls, criteria, budget)
 }
