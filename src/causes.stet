@@ -42,6 +42,7 @@ pub data Failure {
   formula: read Formula,
   question: read Question,
   answer: read Answer,
+  stored_answer: read Answer?,  // for the nearest doubles, if grading has already worked it out
   output: read Output,
   accuracy: Accuracy,
   tolerance: Tolerance,
@@ -83,8 +84,8 @@ fn Failure.fits(self, other: Answer) -> Bool {
 
 // Here and below, a guess that's too large to try is left out, so the case still gets its verdict.
 fn Failure.is_from_rounded_inputs(self) -> Bool {
-  other = doubles.answer_from_doubles(@formula, @budget) catch TooLarge(_) { return false }
-  other is some(answer) and @fits(answer)
+  if @stored_answer is some(known) { return @fits(known) }
+  doubles.affordable_answer(@formula, @budget) is some(answer) and @fits(answer)
 }
 
 fn Failure.fits_any(self, counts: Distribution, events: [Event]) -> Bool {

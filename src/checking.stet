@@ -1,6 +1,7 @@
 // Checks one case: a formula, and the output that the product gave for it.
 import ./budget { Budget }
 import ./causes { Cause, Failure }
+import ./doubles
 import ./formula { Formula, Function }
 import ./fraction { Fraction }
 import ./grading { Grade, Output, Tolerance }
@@ -14,8 +15,9 @@ pub const usual_digits = 17
 // A longer whole number is rounded where it has to fit in a table.
 const longest_brief_answer = 40
 
-// What it takes for an output to pass.
-pub data Criteria { tolerance: Tolerance }
+// What it takes for an output to pass. With `allows_doubles`, it may instead be right for the
+// arguments as a product stores them, which is as the nearest doubles.
+pub data Criteria { tolerance: Tolerance, allows_doubles: Bool = false }
 
 // The answer is kept as text, since the exact one may take megabytes.
 pub data Checked {
@@ -27,13 +29,19 @@ pub data Checked {
 } where (cause is none) == grade.passes
 
 // What a case says, and what it should have said.
-spec data Facts { formula: Formula, output: Output, answer: Answer, digits: Int }
+spec data Facts { formula: Formula, output: Output, answer: Answer, as_typed: Grade, digits: Int }
 
-// Whether this has the exact answer to `call`, and the grade that `cell` earns against that answer.
-pub spec fn Checked.is_for(self, call: [u8], cell: Str, criteria: Criteria) -> Bool {
+// Whether this has the exact answer to `call`, and the grade that `cell` earns.
+pub spec fn Checked.is_for(
+  self,
+  call: [u8],
+  cell: Str,
+  criteria: Criteria,
+  budget: Budget,
+) -> Bool {
   opaque
 
-  any facts: Facts { @follows_from(facts, call, cell, criteria) }
+  any facts: Facts { @follows_from(facts, call, cell, criteria, budget) }
 }
 
 spec fn Checked.follows_from(
@@ -42,17 +50,29 @@ spec fn Checked.follows_from(
   call: [u8],
   cell: Str,
   criteria: Criteria,
+  budget: Budget,
 ) -> Bool {
   facts.formula.is_written_as(call)
     and facts.output.is_written_as(cell)
     and meaning.is_answer(facts.answer, facts.formula)
-    and @grade.is_for(facts.answer, facts.output, criteria.tolerance)
-    and not passes_wrong_inverse(@grade, facts.formula)
+    and facts.as_typed.is_for(facts.answer, facts.output, criteria.tolerance)
+    and not passes_wrong_inverse(facts.as_typed, facts.formula)
+    and @grade.accuracy == facts.as_typed.accuracy
+    and @grade.passes == (facts.as_typed.passes or is_excused(facts, criteria, budget))
+    and not (@grade.passes and grading.is_one_away(facts.answer, facts.output))
     and (not grading.says_unknown_name(cell) or @fails_as_unknown())
     and @function == facts.formula.function
     and facts.digits >= 17
     and facts.answer.is_rounded_text(@answer, facts.digits)
     and (@brief_answer == @answer or is_shortened(@brief_answer, facts.answer, facts.digits))
+}
+
+// Whether the output passes by the stored arguments.
+spec fn is_excused(facts: Facts, criteria: Criteria, budget: Budget) -> Bool {
+  criteria.allows_doubles
+    and doubles.answer_from_doubles(facts.formula, budget) returns some(stored)
+    and grading.grade(stored, facts.output, criteria.tolerance).passes
+    and not grading.is_one_away(facts.answer, facts.output)
 }
 
 // This goes by the formula, so that it doesn't rest on which kind of answer the code says it has.
@@ -77,7 +97,7 @@ pub fn Finding.is_pass(self) -> Bool { self is :checked(checked) and checked.gra
 pub fn Finding.is_failure(self) -> Bool { self is :checked(checked) and not checked.grade.passes }
 
 pub fn check(call: Str, cell: Str, criteria: Criteria, budget: Budget) -> Finding {
-  claim if result is :checked(checked) { checked.is_for(call, cell, criteria) }
+  claim if result is :checked(checked) { checked.is_for(call, cell, criteria, budget) }
 
   // If a row can be read and its answer is evident, it gets a verdict.
   claim if formula.parse(call, budget) returns given
@@ -93,13 +113,13 @@ pub fn check(call: Str, cell: Str, criteria: Criteria, budget: Budget) -> Findin
 pub data Graded { checked: Checked, answer: Answer, output: Output }
 
 // Whether this holds the exact answer to `call` and the output in `cell`, with their grade.
-pub spec fn Graded.is_for(self, call: [u8], cell: Str, criteria: Criteria) -> Bool {
+pub spec fn Graded.is_for(self, call: [u8], cell: Str, criteria: Criteria, budget: Budget) -> Bool {
   opaque
 
   any facts: Facts {
     facts.answer == @answer
       and facts.output == @output
-      and @checked.follows_from(facts, call, cell, criteria)
+      and @checked.follows_from(facts, call, cell, criteria, budget)
   }
 }
 
@@ -114,7 +134,8 @@ pub fn Examined.finding(take self) -> Finding {
 
 pub fn examine(call: Str, cell: Str, criteria: Criteria, budget: Budget) -> Examined {
   claim if result is :graded(graded) {
-    graded.is_for(call, cell, criteria) and graded.checked.is_for(call, cell, criteria)
+    graded.is_for(call, cell, criteria, budget)
+      and graded.checked.is_for(call, cell, criteria, budget)
   }
 
   :graded(try_to_check(call, cell, criteria, budget) catch e { return :not_checked("{e}") })
@@ -134,14 +155,25 @@ BadOutput is Shown {
 
 fn try_to_check(call: Str, cell: Str, criteria: Criteria, budget: Budget) -> Graded {
   claim if succeeds {
-    result.is_for(call, cell, criteria) and result.checked.is_for(call, cell, criteria)
+    result.is_for(call, cell, criteria, budget)
+      and result.checked.is_for(call, cell, criteria, budget)
   }
 
   parsed = formula.parse(call, budget)
   output = grading.parse_output(cell, budget) else fail BadOutput { cell }
   asked = question.ask(parsed, budget)
   exact = asked.answer(budget)
-  grade = grading.grade(exact, output, criteria.tolerance)
+  as_typed = grading.grade(exact, output, criteria.tolerance)
+  stored_answer = if criteria.allows_doubles and not as_typed.passes {
+    doubles.affordable_answer(parsed, budget)
+  } else {
+    none
+  }
+
+  passes = as_typed.passes
+    or (stored_answer is some(stored)
+      and grading.passes_as_stored(exact, stored, output, criteria.tolerance))
+  grade = Grade { ..as_typed, passes }
   cause = if grade.passes {
     none
   } else {
@@ -149,6 +181,7 @@ fn try_to_check(call: Str, cell: Str, criteria: Criteria, budget: Budget) -> Gra
       formula: parsed,
       question: asked,
       answer: exact,
+      stored_answer,
       output,
       accuracy: grade.accuracy,
       tolerance: criteria.tolerance,
@@ -172,8 +205,8 @@ fn try_to_check(call: Str, cell: Str, criteria: Criteria, budget: Budget) -> Gra
     cause,
   }
 
-  spec facts = Facts { formula: parsed, output, answer: exact, digits }
-  prove checked.follows_from(facts, call, cell, criteria)
+  spec facts = Facts { formula: parsed, output, answer: exact, as_typed, digits }
+  prove checked.follows_from(facts, call, cell, criteria, budget)
   Graded { checked, answer: exact, output }
 }
 

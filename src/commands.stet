@@ -143,13 +143,14 @@ fn answer_rows(take given: Sheet, style: Style, budget: Budget) -> Key {
 pub type Layout = report | csv
 
 // Whether there's a case for each row, in order, with that row's own formula, output and grade.
-spec fn are_graded(cases: [Case], given: Sheet, criteria: Criteria) -> Bool {
+spec fn are_graded(cases: [Case], given: Sheet, criteria: Criteria, budget: Budget) -> Bool {
   cases.size == given.rows.size and every at, case in cases {
     case.line == given.rows[at].line
       and given.holds(at, "formula", case.call)
       and given.holds(at, "output", case.output)
       and (case.finding is :not_checked(_)
-        or (case.finding is :checked(checked) and checked.is_for(case.call, case.output, criteria)))
+        or (case.finding is :checked(checked)
+          and checked.is_for(case.call, case.output, criteria, budget)))
   }
 }
 
@@ -169,7 +170,7 @@ pub fn check(file: [u8], criteria: Criteria, layout: Layout, budget: Budget) -> 
   claim if succeeds {
     sheet.parse(file) returns given
       and grade_rows(given, criteria, budget) returns cases
-      and are_graded(cases, given, criteria)
+      and are_graded(cases, given, criteria, budget)
       and result.exit_code() == exit_code_for(cases)
       and result.output == match layout {
         :report => report.write(cases, criteria)
@@ -188,7 +189,7 @@ pub fn check(file: [u8], criteria: Criteria, layout: Layout, budget: Budget) -> 
 }
 
 fn grade_rows(given: Sheet, criteria: Criteria, budget: Budget) -> List<Case> {
-  claim if succeeds { are_graded(result, given, criteria) }
+  claim if succeeds { are_graded(result, given, criteria, budget) }
 
   (formulas, outputs) = (given.column("formula"), given.column("output"))
   parallel.map(given.rows, row => {

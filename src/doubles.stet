@@ -1,6 +1,6 @@
 // What a spreadsheet's numbers, which are 64-bit floats, can hold.
 import big { Integer }
-import ./budget { Budget }
+import ./budget { Budget, TooLarge }
 import ./formula { Formula }
 import ./fraction { Fraction }
 import ./question { Answer }
@@ -35,4 +35,10 @@ pub fn answer_from_doubles(given: Formula, budget: Budget) -> Answer? {
 
   if not is_changed { return none }
   question.evaluate(Formula { function: given.function, arguments }, budget)
+}
+
+// The same, but this also returns none if the answer is too large, so that a case which has its own
+// answer still gets a verdict.
+pub fn affordable_answer(given: Formula, budget: Budget) -> Answer? {
+  answer_from_doubles(given, budget) catch TooLarge(_) { none }
 }

@@ -127,6 +127,14 @@ pub spec fn Grade.is_for(self, answer: Answer, output: Output, tolerance: Int) -
   }
 }
 
+// Whether the answer is a whole number, and the output is one above or below it.
+pub spec fn is_one_away(answer: Answer, output: Output) -> Bool {
+  answer is :ways(whole) | :inverse(whole)
+    and output is :number(shown)
+    and (shown.top() == (whole.value() + 1) * shown.bottom()
+      or shown.top() == (whole.value() - 1) * shown.bottom())
+}
+
 // The limit is 2^53. It's written out, so that a slip in the code's constant can't move it.
 spec fn passes_for_ways(ways: Int, shown: Numeral, tolerance: Int) -> Bool {
   if ways > 9_007_199_254_740_992 and shown.exponent > 0 {
@@ -158,6 +166,23 @@ pub fn grade(answer: Answer, output: Output, tolerance: Tolerance) -> Grade {
     (:invalid, :error) => Grade { passes: true, accuracy: :exact }
     else => Grade { passes: false, accuracy: :digits(0) }
   }
+}
+
+// Whether the answer for the stored arguments passes the output. It can't excuse a whole number
+// that's one away from the answer as typed, since that always fails.
+pub fn passes_as_stored(
+  typed: Answer,
+  stored: Answer,
+  output: Output,
+  tolerance: Tolerance,
+) -> Bool {
+  if typed is :ways(whole) | :inverse(whole)
+      and output is :number(shown)
+      and is_off_by_one(whole, shown) {
+    return false
+  }
+
+  grade(stored, output, tolerance).passes
 }
 
 fn grade_loosely(exact: Fraction, shown: Numeral, tolerance: Tolerance) -> Grade {
