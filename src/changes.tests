@@ -59,3 +59,11 @@ test change {
   "BINOM.DIST(1,1,1/3,FALSE)", "0.33", "0.3"              => :worse
   "BINOM.DIST(1,1,1/3,FALSE)", "0.33", "0.300000000000000000000000000001" => :still_failing
 }
+
+test "where doubles are allowed, two failures are still ranked against the answer as typed" {
+  // The answer is 90 as typed, and 100 for the stored arguments.
+  call = "BINOM.INV(100,0.5,0.99999999999999999)"
+  criteria = checking.Criteria { tolerance: 12, allows_doubles: true }
+  was = checking.examine(call, "93", criteria, Budget {})
+  expect between(was, checking.examine(call, "98", criteria, Budget {})) == :worse
+}

@@ -37,6 +37,7 @@ data Printing {
 
 data Checking {
   tolerance: Tolerance = grading.default_tolerance,  // pass an output that has N correct digits
+  doubles: Bool,  // also pass an output that's right for the arguments stored as doubles
   csv: Bool,  // print every case as CSV, in place of the report
 }
 
@@ -55,7 +56,9 @@ fn Printing.style(self) -> Style {
   if @fraction { :fraction } else { :rounded(@digits) }
 }
 
-fn Checking.criteria(self) -> Criteria { Criteria { tolerance: @tolerance } }
+fn Checking.criteria(self) -> Criteria {
+  Criteria { tolerance: @tolerance, allows_doubles: @doubles }
+}
 
 fn Checking.layout(self) -> commands.Layout {
   if @csv { :csv } else { :report }
@@ -149,7 +152,9 @@ spec fn style_for(printing: Printing) -> Style {
   if printing.fraction { :fraction } else { :rounded(printing.digits) }
 }
 
-spec fn criteria_for(wanted: Checking) -> Criteria { Criteria { tolerance: wanted.tolerance } }
+spec fn criteria_for(wanted: Checking) -> Criteria {
+  Criteria { tolerance: wanted.tolerance, allows_doubles: wanted.doubles }
+}
 
 spec fn layout_for(wanted: Checking) -> commands.Layout {
   if wanted.csv { :csv } else { :report }

@@ -33,7 +33,13 @@ fn summary(cases: [Case], criteria: Criteria) -> Text {
 
 pub fn first_line(cases: Int, counts: Str, criteria: Criteria) -> Text {
   digits = criteria.tolerance.with_noun("correct digit")
-  "{cases.with_noun("case")}: {counts}. The tolerance is {digits}.\n"
+  arguments = if criteria.allows_doubles {
+    ", for the arguments as typed or as doubles"
+  } else {
+    ""
+  }
+
+  "{cases.with_noun("case")}: {counts}. The tolerance is {digits}{arguments}.\n"
 }
 
 fn by_function(checked: [Checked]) -> Text {
