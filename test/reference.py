@@ -333,3 +333,53 @@ for names in itertools.permutations(releases):
     assert [
         [re.split("  +", line.strip()) for line in group.splitlines()] for group in printed_groups
     ] == [group_of(change, groups[change]) for change in CHANGES[:6]]
+
+
+# With --doubles, the hard cases get outputs on and around both of their answers. Only the verdicts
+# and the causes of new passes may differ from those without it.
+def as_double(word):
+    return Fraction(float(Fraction(word)))
+
+
+def is_right(output, value, tolerance):
+    return output == value if isinstance(value, int) else digits_in(output, value) >= tolerance
+
+
+def outputs_around(value):
+    if isinstance(value, int):
+        return [str(value + step) for step in (-2, -1, 0, 1, 2)]
+    return [f"{float(value) * (1 + error):.16E}" for error in (0, 3e-14, -3e-12, 3e-8)]
+
+
+stored = {formula: answer(formula, read=as_double) for formula in exact}
+around = [(f, output) for f in exact for v in (exact[f], stored[f]) for output in outputs_around(v)]
+for tolerance in (7, 12, 15):
+    options = "--csv", "--tolerance", str(tolerance)
+    strict = run("check", "-", *options, input=to_csv(around), exit_code=1)
+    expected, kept_failing = [], 0
+    for row in strict:
+        typed, output = exact[row["formula"]], Fraction(row["output"])
+        is_excused = is_right(output, stored[row["formula"]], tolerance)
+        if is_excused and isinstance(typed, int) and abs(output - typed) == 1:
+            is_excused, kept_failing = False, kept_failing + 1
+        expected.append({**row, "verdict": "pass", "cause": ""} if is_excused else row)
+    assert expected != strict and kept_failing > 0
+    assert run("check", "-", "--doubles", *options, input=to_csv(around), exit_code=1) == expected
+
+# Finding the nearest double isn't proved. These formulas give back their argument, so of the three
+# doubles around it, just the nearest passes. The arguments are on and beside ties, at every scale.
+edges = [5e-324, 1e-323, 1.5e-323, 2.0**-1022, 0.5, 2.0**60, 2.0**1023]
+scattered = [math.ldexp(1 + rng.random(), rng.randrange(-1074, -1)) for _ in range(150)]
+scattered += [math.ldexp(1 + rng.random(), rng.randrange(60, 1023)) for _ in range(50)]
+rows, expected = [], []
+for double in edges + scattered:
+    below = math.nextafter(double, 0)
+    gap = Fraction(double) - Fraction(below)
+    for nudge in (0, gap / 3**20, -gap / 3**20, gap / 3**200, -gap / 3**200, gap / 7):
+        argument = Fraction(below) + gap / 2 + nudge
+        formula = f"BINOM.DIST(1,1,{argument},FALSE)" if double < 1 else f"COMBIN({argument},1)"
+        for output in (below, double, math.nextafter(double, math.inf)):
+            rows.append((formula, str(decimal.Decimal(output))))
+            expected.append("pass" if output == float(argument) else "fail")
+found = run("check", "-", "--doubles", "--csv", "--tolerance", "99", input=to_csv(rows), exit_code=1)
+assert [row["verdict"] for row in found] == expected

@@ -34,6 +34,18 @@ grep -q '^100,000 cases: 100,000 still passing\.' report
 timeout 60 "$PROGRAM" compare repeats.csv - < repeats.csv > report
 grep -q '^100,000 cases: 100,000 still failing\.' report
 
+# With --doubles, 100,000 rows each need a second answer.
+{ echo formula,output; yes '"BINOM.DIST(0,1,0.999999999,FALSE)",9.99999971718069E-10' | head -n 100000; } > stored.csv
+timeout 60 "$PROGRAM" check stored.csv --doubles > report
+grep -q '^100,000 cases: 100,000 passed' report
+timeout 60 "$PROGRAM" compare stored.csv stored.csv --doubles > report
+grep -q '^100,000 cases: 100,000 still passing\.' report
+
+# The answer for a million trials with a stored chance needs numbers of 16 million digits.
+printf 'formula,output\n"NEGBINOM.DIST(0,1E6,0.9999,FALSE)",3.70152078579339E-44\n' > long.csv
+"$PROGRAM" check long.csv --doubles --csv | grep -q ',10,pass,$'
+"$PROGRAM" --max-work 10 check long.csv --doubles --csv | grep -q ',10,fail,lost_precision$'
+
 # With a higher --max-work, a case that was refused is answered. 2^4,000,000 has 1,204,120 digits.
 [ "$("$PROGRAM" --max-work 2 answer 'PERMUTATIONA(2,4000000)' | wc -c)" -eq 1204121 ]
 
