@@ -42,7 +42,9 @@ pub data Failure {
   formula: read Formula,
   question: read Question,
   answer: read Answer,
-  stored_answer: read Answer?,  // for the nearest doubles, if grading has already worked it out
+  // If so, grading has already found `stored_answer`, or that there's none.
+  has_tried_doubles: Bool,
+  stored_answer: read Answer?,
   output: read Output,
   accuracy: Accuracy,
   tolerance: Tolerance,
@@ -84,7 +86,7 @@ fn Failure.fits(self, other: Answer) -> Bool {
 
 // Here and below, a guess that's too large to try is left out, so the case still gets its verdict.
 fn Failure.is_from_rounded_inputs(self) -> Bool {
-  if @stored_answer is some(known) { return @fits(known) }
+  if @has_tried_doubles { return @stored_answer is some(known) and @fits(known) }
   doubles.affordable_answer(@formula, @budget) is some(answer) and @fits(answer)
 }
 

@@ -181,6 +181,7 @@ fn try_to_check(call: Str, cell: Str, criteria: Criteria, budget: Budget) -> Gra
       formula: parsed,
       question: asked,
       answer: exact,
+      has_tried_doubles: criteria.allows_doubles,
       stored_answer,
       output,
       accuracy: grade.accuracy,
