@@ -42,7 +42,7 @@ pub data Failure {
   formula: read Formula,
   question: read Question,
   answer: read Answer,
-  // If so, grading has already found `stored_answer`, or that there's none.
+  // Whether grading has already looked for the stored arguments' answer, and what it found.
   has_tried_doubles: Bool,
   stored_answer: read Answer?,
   output: read Output,

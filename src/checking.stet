@@ -1,13 +1,15 @@
 // Checks one case: a formula, and the output that the product gave for it.
+part proofs/checking
+
 import ./budget { Budget }
 import ./causes { Cause, Failure }
 import ./doubles
 import ./formula { Formula, Function }
 import ./fraction { Fraction }
-import ./grading { Grade, Output, Tolerance }
+import ./grading { Accuracy, Grade, Output, Tolerance }
 import ./meaning
 import ./numeral
-import ./question { Answer }
+import ./question { Answer, Question }
 
 // Enough to tell any two doubles apart.
 pub const usual_digits = 17
@@ -163,6 +165,28 @@ fn try_to_check(call: Str, cell: Str, criteria: Criteria, budget: Budget) -> Gra
   output = grading.parse_output(cell, budget) else fail BadOutput { cell }
   asked = question.ask(parsed, budget)
   exact = asked.answer(budget)
+  checked = judge(parsed, asked, exact, output, criteria, budget)
+  spec as_typed = grading.grade(exact, output, criteria.tolerance)
+  spec facts = Facts {
+    formula: parsed,
+    output,
+    answer: exact,
+    as_typed,
+    digits: digits_to_show(as_typed.accuracy),
+  }
+
+  prove checked.follows_from(facts, call, cell, criteria, budget)
+  Graded { checked, answer: exact, output }
+}
+
+fn judge(
+  parsed: Formula,
+  asked: Question,
+  exact: Answer,
+  output: Output,
+  criteria: Criteria,
+  budget: Budget,
+) -> Checked {
   as_typed = grading.grade(exact, output, criteria.tolerance)
   stored_answer = if criteria.allows_doubles and not as_typed.passes {
     doubles.affordable_answer(parsed, budget)
@@ -190,25 +214,20 @@ fn try_to_check(call: Str, cell: Str, criteria: Criteria, budget: Budget) -> Gra
     }.likely_cause()
   }
 
-  // Show enough of the answer to see where the output leaves it.
-  digits = if grade.accuracy is :digits(correct) {
-    max(correct + 3, usual_digits)
-  } else {
-    usual_digits
-  }
-
+  digits = digits_to_show(grade.accuracy)
   answer = exact.rounded(digits)
-  checked = Checked {
+  Checked {
     function: parsed.function,
     answer,
     brief_answer: shortened(exact, answer, digits),
     grade,
     cause,
   }
+}
 
-  spec facts = Facts { formula: parsed, output, answer: exact, as_typed, digits }
-  prove checked.follows_from(facts, call, cell, criteria, budget)
-  Graded { checked, answer: exact, output }
+// Enough of the answer to see where the output leaves it.
+fn digits_to_show(accuracy: Accuracy) -> Int {
+  if accuracy is :digits(correct) { max(correct + 3, usual_digits) } else { usual_digits }
 }
 
 fn shortened(exact: Answer, in_full: Str, digits: Size) -> Text {

@@ -3,6 +3,7 @@ import big { Integer }
 import ./budget { Budget, TooLarge }
 import ./formula { Formula }
 import ./fraction { Fraction }
+import ./meaning
 import ./question { Answer }
 
 fn exact_value(double: F64) -> Fraction {
@@ -23,17 +24,41 @@ pub fn underflows(value: Fraction) -> Bool {
   value.sign() != 0 and value.abs().compare(exact_value(F64.smallest_normal())) < 0
 }
 
+spec fn as_stored(argument: Fraction) -> Fraction { nearest(argument) else argument }
+
+spec fn with_stored_arguments(given: Formula) -> Formula {
+  Formula {
+    function: given.function,
+    arguments: given.arguments.map(argument => as_stored(argument)),
+  }
+}
+
 // Returns what a product would answer if its only error were to store each argument as a double.
 // Returns none if that leaves the arguments as they are.
 pub fn answer_from_doubles(given: Formula, budget: Budget) -> Answer? {
+  claim if given.arguments.any(argument => overflows(argument)) {
+    succeeds and result is some(:invalid)
+  } else if given.arguments.all(argument => as_stored(argument).compare(argument) == 0) {
+    succeeds and result is none
+  } else if question.evaluate(with_stored_arguments(given), budget) returns answer {
+    succeeds and result == answer and meaning.is_answer(answer, with_stored_arguments(given))
+  } else {
+    fails
+  }
+
   var arguments = List<Fraction>(), is_changed = false
-  for argument in given.arguments {
+  for at, argument in given.arguments {
+    invariant arguments == given.arguments[..at].map(done => as_stored(done))
+    invariant not given.arguments[..at].any(done => overflows(done))
+    invariant is_changed != given.arguments[..at].all(done => as_stored(done).compare(done) == 0)
+
     stored = nearest(argument) else return :invalid
     if stored.compare(argument) != 0 { is_changed = true }
     arguments.push(stored)
   }
 
   if not is_changed { return none }
+  prove Formula { function: given.function, arguments } == with_stored_arguments(given)
   question.evaluate(Formula { function: given.function, arguments }, budget)
 }
 

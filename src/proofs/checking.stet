@@ -1,0 +1,55 @@
+// Allowing doubles can turn a failure into a pass, and changes nothing else about a row.
+part of checking
+
+pub proof fn doubles_only_add_passes(call: Str, cell: Str, tolerance: Tolerance, budget: Budget) {
+  claim if check(call, cell, Criteria { tolerance, allows_doubles: false }, budget) returns strict
+      and check(call, cell, Criteria { tolerance, allows_doubles: true }, budget) returns lenient {
+    match (strict, lenient) {
+      (:checked(was), :checked(now)) => differs_only_by_passing(was, now)
+      (:not_checked(_), :not_checked(_)) => true
+      else => false
+    }
+  }
+
+  if formula.parse(call, budget) returns parsed
+      and grading.parse_output(cell, budget) returns some(output)
+      and question.ask(parsed, budget) returns asked
+      and asked.answer(budget) returns exact {
+    judging_only_adds_passes(parsed, asked, exact, output, tolerance, budget)
+  }
+}
+
+proof fn judging_only_adds_passes(
+  parsed: Formula,
+  asked: Question,
+  exact: Answer,
+  output: Output,
+  tolerance: Tolerance,
+  budget: Budget,
+) {
+  claim if judge(
+    parsed,
+    asked,
+    exact,
+    output,
+    Criteria { tolerance, allows_doubles: false },
+    budget,
+  ) returns was
+      and judge(
+        parsed,
+        asked,
+        exact,
+        output,
+        Criteria { tolerance, allows_doubles: true },
+        budget,
+      ) returns now {
+    differs_only_by_passing(was, now)
+  }
+}
+
+spec fn differs_only_by_passing(was: Checked, now: Checked) -> Bool {
+  now.answer == was.answer
+    and now.brief_answer == was.brief_answer
+    and now.grade.accuracy == was.grade.accuracy
+    and (now.grade.passes or (not was.grade.passes and now.cause == was.cause))
+}
