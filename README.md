@@ -50,6 +50,25 @@ Give it a CSV file with `formula` and `output` columns. Export the outputs with 
 
 The exit code is 0 if all is well, 1 if an output failed, 2 if any input couldn't be read or computed, and 3 if output was lost, or 141 if its reader went away.
 
+## Allow for arguments that are stored as doubles
+
+Most products store each argument as a double before any function sees it, and no change to the function can win back the digits that are lost there. Give `check` or `compare` the option `--doubles` when you're judging such a product's functions. Leave it off to see how far its outputs are from what the user typed, or if it stores decimals.
+
+    $ cat stored.csv
+    formula,output
+    "BINOM.DIST(0,1,0.999999999,FALSE)",9.99999971718069E-10
+    $ answerkey check stored.csv --doubles
+    1 case: 1 passed, 0 failed. The tolerance is 12 correct digits, for the arguments as typed or as doubles.
+
+    function    checked  failed  fewest digits
+    BINOM.DIST        1       0              7
+
+With it, an output also passes if it would pass, by the rules above and at the same tolerance, against the exact answer for the stored arguments.
+- Each argument is stored as the nearest double, with a tie to even. A ratio is stored as one value. If an argument is too large for a double, the stored arguments are invalid.
+- The answer and the correct digits that are shown are still those of the formula as typed, so a pass may have few digits, or none. A pass has no cause, and a failure keeps the one that it had.
+- **A count or an inverse that's one away from the answer as typed still fails,** even if it's right for the stored arguments. That's usual for an inverse near a jump. Its cause is `input_rounding`.
+- If the answer for the stored arguments is over `--max-work`, the row is graded as it is without the option. A stored chance such as 0.3 has about 16 digits, so that limit comes sooner than it does for the formula as typed.
+
 ## Compare two releases
 
 A sound product fails some hard cases, so a new bug can hide among the known failures. `compare OLD NEW` grades two files as `check` does, and shows what changed. One of them may be `-`.
@@ -97,7 +116,7 @@ A case with a row that couldn't be checked is `not_checked`, and standard error 
 3. For an inverse, the one that's further from the answer.
 4. Otherwise, one that's at least ten times as far from the exact answer as the other.
 
-The report counts every change, and lists the cases of the first six. `--csv` prints every case instead, with its `formula`, `old_line`, `new_line`, `old_output`, `new_output`, `answer`, `old_digits`, `new_digits`, `change` and `cause`. Cases come in NEW's order, followed by those that only OLD has, in its order. The formula, the answer and the report's line are the new row's, or the old one's if there's no new row. The cause is always the new row's. `--tolerance N` applies to both files.
+The report counts every change, and lists the cases of the first six. `--csv` prints every case instead, with its `formula`, `old_line`, `new_line`, `old_output`, `new_output`, `answer`, `old_digits`, `new_digits`, `change` and `cause`. Cases come in NEW's order, followed by those that only OLD has, in its order. The formula, the answer and the report's line are the new row's, or the old one's if there's no new row. The cause is always the new row's. `--tolerance N` and `--doubles` apply to both files. Two failures are always ranked against the answer as typed.
 
 The exit code is 2 if any case isn't checked. Otherwise it's 1 if any is `broken`, `worse`, `missing` or `added_failing`, and else 0. If a file can't be read or has no cases, nothing is printed, and the code is 2. Lost output gives 3 or 141, as it does for `check`.
 
@@ -117,7 +136,7 @@ Fill in the empty `output` column from your product, and check the file. The `ki
 | `near_certain` | Trials whose chance is so near 1 that a double blurs it |
 | `within_2_53`, `past_2_53`, `near_overflow` | A count at the end of a double's exact whole numbers, or of its range |
 
-`answer_from_doubles` is filled in where merely storing the arguments as doubles changes the answer enough to fail. A product that works in doubles can be expected to fail those cases.
+`answer_from_doubles` is filled in where merely storing the arguments as doubles changes the answer enough to fail. A product that works in doubles can be expected to fail those cases. `--doubles` passes them, unless they're off by one.
 
 ## Functions
 
@@ -160,8 +179,9 @@ Proved:
 - **Inverses.** An inverse is the smallest count whose cumulative chance reaches the target. That's the same cumulative chance that the program gives for the count.
 - **Evident answers.** Once its formula has been read, a case with an evident answer is never refused as too large, and `check` gives it a verdict if its output can be read. Its answer meets the same definitions as any other.
 - **Printing.** A chance's text spells the exact answer rounded once, with a tie to even, to the digits that were asked for. With `--fraction` it's equal to the answer. `answer` and `key` print a whole number in full.
-- **Verdicts.** The count of correct digits is exact, and a chance passes exactly when it's within the tolerance. 0 never passes for a chance above 0. An inverse passes only if it's exact. Any other whole number passes just as described above. Neither passes if it's off by one as it's written, but an output that stops short of its units digit can hide such an error. `#NAME?` never passes, and has 0 correct digits and the cause `unknown_function`.
-- **Rows.** Once a file has been split into cells, `check` grades each row's output against that row's formula, at the tolerance that was asked for. `check --csv` and `key` put the results in that row, and keep its other cells. `answer` gives each formula its own line.
+- **Verdicts.** The count of correct digits is exact. Without `--doubles`, a chance passes exactly when it's within the tolerance. 0 never passes for a chance above 0. An inverse passes only if it's exact. Any other whole number passes just as described above. Neither passes if it's off by one as it's written, but an output that stops short of its units digit can hide such an error. `#NAME?` never passes, and has 0 correct digits and the cause `unknown_function`.
+- **`--doubles`.** It never fails an output that passes without it. It doesn't change which rows are checked, an answer, a count of correct digits, or the cause of a row that still fails. Where storing changes an argument, it passes just the further outputs that are described above, by the stored arguments' exact answer. `#NAME?` still never passes, and nor does a count or an inverse that's off by one. Finding the nearest double is only tested.
+- **Rows.** Once a file has been split into cells, `check` grades each row's output against that row's formula, at the tolerance that was asked for, and with `--doubles` just if that was. `check --csv` and `key` put the results in that row, and keep its other cells. `answer` gives each formula its own line.
 - **Exit codes.** `check` exits with 0 only if there are cases and each one passed, and with 1 only if all were checked and one failed. `answer` and `key` exit with 0 only if they answered everything. In each case the whole output was printed.
 - **Comparing.** Once the files have been split into cells, every row of either is in exactly one case, with just what `check` finds in it. Rows only pair if they have the same function and arguments of equal value. They always pair if those are the same in lowest terms, with repeats in order. The cases come in the order that's given above, and each has the change that the rules give it. Swapping the files gives the same cases, with `broken` and `fixed` swapped, and `worse` and `better`.
 - **A comparison's exit code.** Once both files have been accepted, it's the code that's described above. It's 0 only if every old row has a partner, which passes if the old row did. With 0 or 1, the whole output was printed.
@@ -181,7 +201,8 @@ Only tested:
 - that equal arguments have the same lowest terms, and so pair. If they didn't, the old row would be `missing`, and the run would fail;
 - which files `compare` accepts, its messages, and how its report and its CSV show the cases;
 - a number's layout, such as when it has an exponent, and that a fraction has no common factor left;
+- which double is nearest to an argument, and whether it's too large for one, since a library that isn't proved works those out;
 - the other causes, and `answer_from_doubles`;
 - writing generated cases out, and that each is hard in the way that its kind says. A generated formula's answer is proved like any other.
 
-Small distributions are compared with a list of every outcome. test/reference.py has a separate implementation in Python, for a grid of small formulas, generated cases for every function, evident cases with huge counts, the report on 5,000 mixed rows at four tolerances, and a comparison of two mixed releases in both directions.
+Small distributions are compared with a list of every outcome. test/reference.py has a separate implementation in Python, for a grid of small formulas, generated cases for every function, evident cases with huge counts, the report on 5,000 mixed rows at four tolerances, `--doubles` on generated cases and around ties between doubles of every size, and a comparison of two mixed releases in both directions.
