@@ -179,13 +179,15 @@ Proved:
 - **Inverses.** An inverse is the smallest count whose cumulative chance reaches the target. That's the same cumulative chance that the program gives for the count.
 - **Evident answers.** Once its formula has been read, a case with an evident answer is never refused as too large, and `check` gives it a verdict if its output can be read. Its answer meets the same definitions as any other.
 - **Printing.** A chance's text spells the exact answer rounded once, with a tie to even, to the digits that were asked for. With `--fraction` it's equal to the answer. `answer` and `key` print a whole number in full.
-- **Verdicts.** The count of correct digits is exact. Without `--doubles`, a chance passes exactly when it's within the tolerance. 0 never passes for a chance above 0. An inverse passes only if it's exact. Any other whole number passes just as described above. Neither passes if it's off by one as it's written, but an output that stops short of its units digit can hide such an error. `#NAME?` never passes, and has 0 correct digits and the cause `unknown_function`.
-- **`--doubles`.** It never fails an output that passes without it. It doesn't change which rows are checked, an answer, a count of correct digits, or the cause of a row that still fails. Where storing changes an argument, it passes just the further outputs that are described above, by the stored arguments' exact answer. `#NAME?` still never passes, and nor does a count or an inverse that's off by one. Finding the nearest double is only tested.
-- **Rows.** Once a file has been split into cells, `check` grades each row's output against that row's formula, at the tolerance that was asked for, and with `--doubles` just if that was. `check --csv` and `key` put the results in that row, and keep its other cells. `answer` gives each formula its own line.
+- **Correct digits.** An output's count of correct digits is exact.
+- **Verdicts without `--doubles`.** A chance passes exactly when it's within the tolerance, so 0 never passes for a chance above 0. An inverse passes just if it's exact. So does a count of ways, but for the exception above 2^53 that's given under "Check a product".
+- **Verdicts with `--doubles`.** Every output that passes without it still passes. The only others that pass are those that are right for the stored arguments' exact answer, as described above. So 0 may pass for a tiny chance, and an inverse may pass though it's far from the answer as typed. The option doesn't change which rows are checked, an answer, a count of correct digits, or the cause of a row that still fails. Finding the nearest double is only tested.
+- **What always fails,** with or without `--doubles`. A count or an inverse fails if it's written as one above or below the answer as typed. An output that stops short of its units digit can hide such an error. `#NAME?` fails, with 0 correct digits and the cause `unknown_function`.
+- **Rows.** Once a file has been split into cells, `check` grades each row's output against that row's formula, with the `--tolerance` and `--doubles` that were given. `key` puts the answer in that row, and `check --csv` the answer, the correct digits and the verdict. Both keep its other cells. `answer` gives each formula its own line.
 - **Exit codes.** `check` exits with 0 only if there are cases and each one passed, and with 1 only if all were checked and one failed. `answer` and `key` exit with 0 only if they answered everything. In each case the whole output was printed.
 - **Comparing.** Once the files have been split into cells, every row of either is in exactly one case, with just what `check` finds in it. Rows only pair if they have the same function and arguments of equal value. They always pair if those are the same in lowest terms, with repeats in order. The cases come in the order that's given above, and each has the change that the rules give it. Swapping the files gives the same cases, with `broken` and `fixed` swapped, and `worse` and `better`.
 - **A comparison's exit code.** Once both files have been accepted, it's the code that's described above. It's 0 only if every old row has a partner, which passes if the old row did. With 0 or 1, the whole output was printed.
-- **Jumps.** The targets around a jump are strictly below a count's cumulative chance, exactly on it and strictly above it.
+- **Jumps.** Of the targets that `generate` picks for a jump, one is strictly below a count's cumulative chance, and one is strictly above it. If there's a third, it's exactly on it. Writing them into formulas, with their kinds, is only tested.
 
 The claims compare the code with three definitions, which are the files to read if you doubt them: [src/notation.stet](src/notation.stet) for decimals, [src/textbook.stet](src/textbook.stet) for the distributions and [src/meaning.stet](src/meaning.stet) for the functions.
 
@@ -202,7 +204,7 @@ Only tested:
 - which files `compare` accepts, its messages, and how its report and its CSV show the cases;
 - a number's layout, such as when it has an exponent, and that a fraction has no common factor left;
 - which double is nearest to an argument, and whether it's too large for one, since a library that isn't proved works those out;
-- the other causes, and `answer_from_doubles`;
+- every cause but `unknown_function`, filling in the `cause` column, and `answer_from_doubles`;
 - writing generated cases out, and that each is hard in the way that its kind says. A generated formula's answer is proved like any other.
 
 Small distributions are compared with a list of every outcome. test/reference.py has a separate implementation in Python, for a grid of small formulas, generated cases for every function, evident cases with huge counts, the report on 5,000 mixed rows at four tolerances, `--doubles` on generated cases and around ties between doubles of every size, and a comparison of two mixed releases in both directions.
