@@ -1,5 +1,55 @@
 # Reviews
 
+## 2027-01-09, a second look
+
+This looked where the review below didn't. Again no wrong answer or verdict was found. There are four more bugs: two in the causes, one of speed and one in reading a file. That review's bugs and gaps still stand, since the code hasn't changed.
+
+### Bugs, worst first
+
+**1. A real loss of precision is blamed on the doubles.**
+
+    printf 'formula,output\n"BINOM.DIST(0,1,0.999999999999994,FALSE)",5.99520012345678E-15\n' |
+      answerkey check - --doubles
+
+- Right: a failure that's put down to the function, such as `lost_precision`. The answer for the stored arguments is 5.99520433297585E-15, so the output has only 6 correct digits of that one too. That's why `--doubles` fails it.
+- Seen: it's listed under "Inputs rounded to doubles", with "The output is right for the doubles that are nearest to the arguments." It has the same cause without the option.
+- README.md calls a cause a guess, but this one contradicts the same run's verdict. It's also the group that the team crosses off by hand, so a bug that could be mended is dismissed. Take the 15 `near_certain` cases of a plain `generate`, and a product that's off from the stored arguments' answer by one part in 10^8. All 15 fail, and 9 get this cause.
+
+**2. A product that ignores `cumulative` is told that it has the wrong tail.**
+
+    printf 'formula,output\n"BINOM.DIST(52,100,0.3,FALSE)",0.999998648851139\n' | answerkey check -
+
+- Right: `cumulative_flag`. The output is BINOM.DIST(52,100,0.3,TRUE) in all its 15 digits. 1 minus the answer is 0.999997789667342, which matches in only 6.
+- Seen: "Wrong tail", with "The output is 1 minus the answer."
+- Over every k from 0 to 100, that one fault is reported as 51 `cumulative_flag` and 49 `wrong_tail`. From k = 65 the output is within the tolerance of both, so either is fair. For k = 52 to 64 it isn't.
+
+**3. `--fraction` takes minutes for a million trials of a rare event.**
+
+    answerkey answer --fraction 'BINOM.DIST(1,1000000,1E-6,FALSE)'
+
+- Right: about half a minute at most, which is what README.md gives for a million trials. The answer is 999999^999999 / 10^5999994, which Python's `decimal` writes out in 0.3 s.
+- Seen: 182 s in a release build. Without `--fraction` it takes 0.1 s, and with a chance of 0.3 it takes 4 s. README.md doesn't say that the chance's digits matter.
+
+**4. A line of spaces makes the whole file unreadable.** This one is minor.
+
+    printf 'formula,output\nFACT(3),6\n \nFACT(4),24\n' | answerkey check -
+
+- Right: two passes. NOTES.md says that blank rows are dropped, and an empty line is, as is a row of blank cells.
+- Seen: nothing is checked, and the exit code is 2. The message gives line 3, but adds that "a formula with commas needs quotes around it".
+
+### Known gaps, for the owner to decide
+
+- **An infinity or NaN passes for invalid arguments,** as NOTES.md says. So `inf` for FACT(-1) is an exact pass, though it suggests that the product never checked its argument. A finite number there fails as `accepted_invalid`.
+- **An output of 0 is never called the wrong tail.** A product with its tails swapped gives 0 for BINOM.DIST(10,10,0.5,TRUE), which is 1, and that's `early_underflow`. It could be either.
+
+### What was tried
+
+- The causes, on about 2,000 generated cases, for eight products simulated in doubles. One used logarithms, and the others each had a fault: plain powers, `>` for `>=`, a count off by one, a tail taken from 1, swapped tails, a flipped flag, or 10-digit outputs. Also sweeps over every count. Apart from bugs 1 and 2, the causes were fair guesses.
+- `compare` on about 58,000 cases, against a separate model of the pairing and the ranking that took `check`'s grades as given. They had many repeats, odd spellings of equal arguments, errors and unreadable outputs, at four tolerances, with and without `--doubles`. Every pair, change and count agreed.
+- 40,000 rows with mangled formulas and outputs, through `check`, `key` and `compare`. None panicked.
+- Times for inverses, draws, ranges and `--fraction` at a million trials, and for a few cases at ten million. A failing row can take ten times as long as its answer: 6 s for BINOM.INV at a million trials. One for a range at ten million took 52 s. An inverse that's over `--max-work` is refused after about 10 s. A file of a million small rows takes 2 s and 1 GB.
+- Wrong, repeated and misplaced options, a folder for a file, closed standard streams, stray quotes and short rows. `generate` gives the same cases on one core as on four, and README.md's examples print what it shows.
+
 ## 2027-01-09, after `--doubles`
 
 No wrong answer, verdict or exit code was found. There are three bugs, none of which changes a pass or a failure.
