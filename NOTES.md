@@ -1,13 +1,13 @@
 # Notes
 
 ## Open questions about the spec
-- Should `--doubles` pass a count or an inverse that's right for the stored arguments, but one away from the answer as typed? Its ticket would, but SPEC.md and rule 4 say that off by one always fails, and the ticket doesn't lift that. So for now it fails, and keeps its cause. For example, BINOM.INV(10,0.5,0.17187500000000000001) is 4, and an output of 3 fails as `input_rounding`. Storing usually moves an inverse by just one, so most such failures near a jump still have to be crossed off by hand.
+None.
 
 ## What must always hold
 1. A reference answer is the exact value of the formula as I typed it: 0.1 is one tenth.
 2. A printed answer is the exact answer, rounded once.
 3. An inverse is the smallest count whose cumulative chance reaches the target.
-4. A whole-number answer that's off by one fails, whatever the tolerance, and with `--doubles` too.
+4. A whole number that's one away from the answer as typed fails, whatever the tolerance, and with `--doubles` too.
 5. An output never gets credit for more correct digits than it has, and one that's within the tolerance isn't failed, unless it has to be exact.
 6. A case that couldn't be checked never counts as a pass.
 7. The cases that are generated around a jump really are on either side of it.
