@@ -722,7 +722,7 @@ test "--doubles holds the stored arguments' answer to the same tolerance" with s
   expected = """
     formula,output,answer,correct_digits,verdict,cause
     "BINOM.DIST(30,31,0.9999999995,TRUE)",1.55000011662257E-08,1.5499999883750001E-8,7,pass,
-    "BINOM.DIST(30,31,0.9999999995,TRUE)",1.55000011662255E-08,1.5499999883750001E-8,7,fail,input_rounding
+    "BINOM.DIST(30,31,0.9999999995,TRUE)",1.55000011662255E-08,1.5499999883750001E-8,7,fail,lost_precision
 
     """
   with_tool(() => {
@@ -812,5 +812,59 @@ test "a pass by the stored arguments doesn't fail a comparison" with scenarios {
   with_releases(olds, news, () => {
     expect run_command("compare old.csv - --doubles --csv", input: news)
       == CommandResult { stdout: expected }
+  })
+}
+
+test "an output that's only near the stored arguments' answer has lost precision" with scenarios {
+  input = """
+    formula,output
+    "BINOM.DIST(0,1,0.999999999999994,FALSE)",5.99520012345678E-15
+    "BINOM.DIST(0,1,0.999999999,FALSE)",9.999999719E-10
+    "BINOM.INV(3,0.8,0.488)",3
+    """
+  expected = """
+    3 cases: 0 passed, 3 failed. The tolerance is 12 correct digits, for the arguments as typed or as doubles.
+
+    function    checked  failed  fewest digits
+    BINOM.DIST        2       2              3
+    BINOM.INV         1       1              0
+
+    Lost precision: 2 failures
+    The first digits are right, so rounding errors probably built up.
+    line  formula                                  output                answer  digits
+       2  BINOM.DIST(0,1,0.999999999999994,FALSE)  5.99520012345678E-15  6E-15        3
+       3  BINOM.DIST(0,1,0.999999999,FALSE)        9.999999719E-10       1E-9         7
+
+    Inputs rounded to doubles: 1 failure
+    The output is right for the doubles that are nearest to the arguments.
+    line  formula                 output  answer  digits
+       4  BINOM.INV(3,0.8,0.488)  3       2            0
+
+    """
+  with_tool(() => {
+    expect run_command("check - --doubles", input: input)
+      == CommandResult { exit_code: 1, stdout: expected }
+  })
+}
+
+test "the doubles get the blame just within the tolerance of their answer" with scenarios {
+  input = """
+    formula,output
+    "BINOM.DIST(0,1,0.999999999999994,FALSE)",5.99520012345678E-15
+    "BINOM.DIST(0,1,0.999999999999994,FALSE)",5.99520433297585E-15
+    "BINOM.DIST(0,1,0.999999999,FALSE)",9.99999971719E-10
+    "BINOM.DIST(0,1,0.999999999,FALSE)",9.9999997172E-10
+    """
+  expected = """
+    formula,output,answer,correct_digits,verdict,cause
+    "BINOM.DIST(0,1,0.999999999999994,FALSE)",5.99520012345678E-15,6E-15,3,fail,lost_precision
+    "BINOM.DIST(0,1,0.999999999999994,FALSE)",5.99520433297585E-15,6E-15,3,fail,input_rounding
+    "BINOM.DIST(0,1,0.999999999,FALSE)",9.99999971719E-10,1E-9,7,fail,input_rounding
+    "BINOM.DIST(0,1,0.999999999,FALSE)",9.9999997172E-10,1E-9,7,fail,lost_precision
+
+    """
+  with_tool(() => {
+    expect run_command("check - --csv", input: input)
+      == CommandResult { exit_code: 1, stdout: expected }
   })
 }
