@@ -63,6 +63,7 @@ spec fn Checked.follows_from(
     and @grade.passes == (facts.as_typed.passes or is_excused(facts, criteria, budget))
     and not (@grade.passes and grading.is_one_away(facts.answer, facts.output))
     and (not grading.says_unknown_name(cell) or @fails_as_unknown())
+    and (@cause != :input_rounding or is_right_as_stored(facts, criteria.tolerance, budget))
     and @function == facts.formula.function
     and facts.digits >= 17
     and facts.answer.is_rounded_text(@answer, facts.digits)
@@ -72,9 +73,13 @@ spec fn Checked.follows_from(
 // Whether the output passes by the stored arguments.
 spec fn is_excused(facts: Facts, criteria: Criteria, budget: Budget) -> Bool {
   criteria.allows_doubles
-    and doubles.answer_from_doubles(facts.formula, budget) returns some(stored)
-    and grading.grade(stored, facts.output, criteria.tolerance).passes
+    and is_right_as_stored(facts, criteria.tolerance, budget)
     and not grading.is_one_away(facts.answer, facts.output)
+}
+
+spec fn is_right_as_stored(facts: Facts, tolerance: Tolerance, budget: Budget) -> Bool {
+  doubles.answer_from_doubles(facts.formula, budget) returns some(stored)
+    and grading.grade(stored, facts.output, tolerance).passes
 }
 
 // This goes by the formula, so that it doesn't rest on which kind of answer the code says it has.
