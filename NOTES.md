@@ -20,6 +20,7 @@ None.
 14. Without `--doubles`, only the answer as typed can pass an output.
 15. `--doubles` never fails an output that passes without it.
 16. `--doubles` never changes an answer or a count of correct digits.
+17. A failure is only blamed on the doubles if its output is right for the stored arguments.
 
 ## Other rules that a user would notice
 - A counting function's answer above 2^53, with an output that stops short of its units digit, is held to the tolerance, and still fails if it's off by one as written. So an output that's further off can pass: for COMBIN(378079,3), 9.00726562589208E+15 is one too high and fails, while 9.00726562589300E+15 passes. The owner accepts that, since to ask for more would fail sound products.
@@ -37,6 +38,7 @@ None.
 - `check` shows a chance to 17 digits, or to three more than the output got right. So an output of 1 for a chance that's very near 1 can have an answer thousands of digits long.
 - `--digits` counts against `--max-work` only for a chance that isn't 0 or 1.
 - `answer` prints an empty line for a formula that it can't answer.
+- An output that's only near the stored arguments' answer has `lost_precision`, however few correct digits it has as typed. Near means at least 6 digits of that answer, and 2 more than of its own.
 - A cause that would take more than `--max-work` to try isn't tried, so such a failure may get a vaguer one. That holds where the answer is evident too.
 - `generate` repeats its cases for the same seed and size, gives no formula twice, and prints nothing if one of them, or its `answer_from_doubles`, is over `--max-work`.
 - `compare` takes TRUE and FALSE as 1 and 0, so TRUE pairs with 1 but not with 2. An argument that's left out doesn't pair with one that's written.

@@ -47,6 +47,7 @@ Give it a CSV file with `formula` and `output` columns. Export the outputs with 
 - `#NAME?` means that the product never ran the function, so it always fails, with 0 correct digits, as an unknown function. Only that spelling is known, in either case and with any spaces around it. A translation such as `#NOM?` counts as any other error, and so passes for invalid arguments.
 - `--csv` prints every case, with its `answer`, `correct_digits`, `verdict` and `cause`.
 - A cause is a guess, and never changes a verdict. [src/causes.stet](src/causes.stet) lists them.
+- A failure only gets the cause `input_rounding` if its output would pass against the answer for the arguments stored as doubles, at the same tolerance.
 
 The exit code is 0 if all is well, 1 if an output failed, 2 if any input couldn't be read or computed, and 3 if output was lost, or 141 if its reader went away.
 
@@ -183,6 +184,7 @@ Proved:
 - **Verdicts without `--doubles`.** A chance passes exactly when it's within the tolerance, so 0 never passes for a chance above 0. An inverse passes just if it's exact. So does a count of ways, but for the exception above 2^53 that's given under "Check a product".
 - **Verdicts with `--doubles`.** Every output that passes without it still passes. The only others that pass are those that are right for the stored arguments' exact answer, as described above. So 0 may pass for a tiny chance, and an inverse may pass though it's far from the answer as typed. The option doesn't change which rows are checked, an answer, a count of correct digits, or the cause of a row that still fails. Finding the nearest double is only tested.
 - **What always fails,** with or without `--doubles`. A count or an inverse fails if it's written as one above or below the answer as typed. An output that stops short of its units digit can hide such an error. `#NAME?` fails, with 0 correct digits and the cause `unknown_function`.
+- **Blaming the doubles.** With or without `--doubles`, a failure only gets the cause `input_rounding` if its output would pass against the stored arguments' exact answer. That such a failure does get it is only tested.
 - **Rows.** Once a file has been split into cells, `check` grades each row's output against that row's formula, with the `--tolerance` and `--doubles` that were given. `key` puts the answer in that row, and `check --csv` the answer, the correct digits and the verdict. Both keep its other cells. `answer` gives each formula its own line.
 - **Exit codes.** `check` exits with 0 only if there are cases and each one passed, and with 1 only if all were checked and one failed. `answer` and `key` exit with 0 only if they answered everything. In each case the whole output was printed.
 - **Comparing.** Once the files have been split into cells, every row of either is in exactly one case, with just what `check` finds in it. Rows only pair if they have the same function and arguments of equal value. They always pair if those are the same in lowest terms, with repeats in order. The cases come in the order that's given above, and each has the change that the rules give it. Swapping the files gives the same cases, with `broken` and `fixed` swapped, and `worse` and `better`.
@@ -204,7 +206,7 @@ Only tested:
 - which files `compare` accepts, its messages, and how its report and its CSV show the cases;
 - a number's layout, such as when it has an exponent, and that a fraction has no common factor left;
 - which double is nearest to an argument, and whether it's too large for one, since a library that isn't proved works those out;
-- every cause but `unknown_function`, filling in the `cause` column, and `answer_from_doubles`;
+- the causes, but for what's said above of `unknown_function` and `input_rounding`, filling in the `cause` column, and `answer_from_doubles`;
 - writing generated cases out, and that each is hard in the way that its kind says. A generated formula's answer is proved like any other.
 
 Small distributions are compared with a list of every outcome. test/reference.py has a separate implementation in Python, for a grid of small formulas, generated cases for every function, evident cases with huge counts, the report on 5,000 mixed rows at four tolerances, `--doubles` on generated cases and around ties between doubles of every size, and a comparison of two mixed releases in both directions.

@@ -56,7 +56,12 @@ pub fn Failure.likely_cause(self) -> Cause {
 
   if @output is :unknown_name { return :unknown_function }
   if @is_beyond_doubles() { return :beyond_doubles }
-  if @is_from_rounded_inputs() { return :input_rounding }
+  match @fit_to_stored_answer() {
+    :within_tolerance => return :input_rounding
+    :rough => return :lost_precision  // Storing the arguments explains only some of the error.
+    :poor => {}
+  }
+
   :number(shown) = @output else return :needless_error
   match (@question, @answer) {
     (:chance(counts, event), :chance(chance)) => @chance_cause(counts, event, chance, shown)
@@ -76,18 +81,24 @@ fn Failure.is_beyond_doubles(self) -> Bool {
   }
 }
 
-// Whether the output is a convincingly better answer to some other question.
-fn Failure.fits(self, other: Answer) -> Bool {
+// How well the output answers some other question. A rough fit wouldn't pass for that answer, but
+// is convincingly nearer to it than to its own.
+type Fit = within_tolerance | rough | poor
+
+fn Failure.fit(self, other: Answer) -> Fit {
   grade = grading.grade(other, @output, @tolerance)
-  if other is not :chance(_) { return grade.passes }
+  if grade.passes { return :within_tolerance }
+  if other is not :chance(_) { return :poor }
   own_digits = if @accuracy is :digits(digits) { digits } else { panic("an exact output passes") }
-  grade.passes or grade.accuracy.is_at_least(max(own_digits + 2, convincing_digits))
+  if grade.accuracy.is_at_least(max(own_digits + 2, convincing_digits)) { :rough } else { :poor }
 }
 
+fn Failure.fits(self, other: Answer) -> Bool { @fit(other) is not :poor }
+
 // Here and below, a guess that's too large to try is left out, so the case still gets its verdict.
-fn Failure.is_from_rounded_inputs(self) -> Bool {
-  if @has_tried_doubles { return @stored_answer is some(known) and @fits(known) }
-  doubles.affordable_answer(@formula, @budget) is some(answer) and @fits(answer)
+fn Failure.fit_to_stored_answer(self) -> Fit {
+  if @has_tried_doubles { return @fit(@stored_answer else return :poor) }
+  @fit(doubles.affordable_answer(@formula, @budget) else return :poor)
 }
 
 fn Failure.fits_any(self, counts: Distribution, events: [Event]) -> Bool {
