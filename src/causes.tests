@@ -26,6 +26,13 @@ test cause_of {
   "BINOM.DIST(0,1,0.999999999999999,FALSE)", "9.99200722162641E-16" => "input_rounding"
   "NEGBINOM.INV(1,0.5,0.99999999999999999999)", "#NUM!" => "input_rounding"
 
+  // These fit both 1 minus the answer and the cumulative chance.
+  "BINOM.DIST(52,100,0.3,FALSE)", "0.999998648851139"   => "cumulative_flag"
+  "BINOM.DIST(64,100,0.3,FALSE)", "0.999999999999449"   => "cumulative_flag"
+  "BINOM.DIST(65,100,0.3,FALSE)", "0.999999999999876"   => "wrong_tail"
+  "BINOM.DIST(52,100,0.3,FALSE)", "0.999997789667342"   => "wrong_tail"
+  "BINOM.DIST(52,100,0.3,FALSE)", "0.9999986488"        => "wrong_tail"
+
   "BINOM.INV(10,0.5,0.171875)", "4"                     => "missed_tie"
   "BINOM.INV(10,0.5,0.171875000000001)", "3"            => "near_jump"
   "BINOM.INV(10,0.5,0.171874999999999)", "4"            => "near_jump"
