@@ -74,6 +74,37 @@ test "a cause that's too large to try doesn't cost a failure its verdict" {
   expect found.cause == :unexplained
 }
 
+fn chance_of(call: Str) -> Fraction {
+  :chance(chance) =
+    question.evaluate(formula.parse(call, Budget {}), Budget {}) else panic("the call is a chance")
+  chance
+}
+
+// In the tails, several of these values are close to each other. Doubles hold the chances exactly.
+test "an output gets the first mix-up whose value it's within the tolerance of" {
+  (start, law) = each(("BINOM.DIST(", "40,0.25"), ("NEGBINOM.DIST(", "30,0.875"))
+  (flag, tolerance) = (each(0, 1), each(4, 9, 12))
+  for k in 1..40 {
+    call = "{start}{k},{law},{flag})"
+    mix_ups = [
+      ("wrong_tail", chance_of(call).complement()),
+      ("cumulative_flag", chance_of("{start}{k},{law},{1 - flag})")),
+      ("boundary", chance_of("{start}{k - 1},{law},{flag})")),
+      ("boundary", chance_of("{start}{k + 1},{law},{flag})")),
+    ]
+
+    for (_, given) in mix_ups {
+      shown = numeral.round(given, 15)
+      :checked(found) = checking.check(call, "{shown}", Criteria { tolerance }, Budget {})
+        else panic("the row can be checked")
+      if found.grade.passes { continue }
+      first =
+        mix_ups.first_where(((_, value)) => grading.measure(value, shown).is_at_least(tolerance))
+      expect (call, found.cause?.name) == (call, first?.0)
+    }
+  }
+}
+
 data Guess { significand: Int, exponent: i8 }
 
 test "any wrong number gets a cause" (guess: Guess) {
