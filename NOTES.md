@@ -38,7 +38,7 @@ None.
 - `check` shows a chance to 17 digits, or to three more than the output got right. So an output of 1 for a chance that's very near 1 can have an answer thousands of digits long.
 - `--digits` counts against `--max-work` only for a chance that isn't 0 or 1.
 - `answer` prints an empty line for a formula that it can't answer.
-- An output that's only near the stored arguments' answer has `lost_precision`, however few correct digits it has as typed. Near means at least 6 digits of that answer, and 2 more than of its own.
+- An output fits a chance roughly if it has at least 6 correct digits of it, and 2 more than of its own answer. One that only fits the stored arguments' answer roughly has `lost_precision`, however few correct digits it has as typed, and even if another cause fits too.
 - A cause that would take more than `--max-work` to try isn't tried, so such a failure may get a vaguer one. That holds where the answer is evident too.
 - `generate` repeats its cases for the same seed and size, gives no formula twice, and prints nothing if one of them, or its `answer_from_doubles`, is over `--max-work`.
 - `compare` takes TRUE and FALSE as 1 and 0, so TRUE pairs with 1 but not with 2. An argument that's left out doesn't pair with one that's written.

@@ -47,6 +47,7 @@ Give it a CSV file with `formula` and `output` columns. Export the outputs with 
 - `#NAME?` means that the product never ran the function, so it always fails, with 0 correct digits, as an unknown function. Only that spelling is known, in either case and with any spaces around it. A translation such as `#NOM?` counts as any other error, and so passes for invalid arguments.
 - `--csv` prints every case, with its `answer`, `correct_digits`, `verdict` and `cause`.
 - A cause is a guess, and never changes a verdict. [src/causes.stet](src/causes.stet) lists them.
+- An output at or near 0 or 1 can fit several causes. If one other than 0 fits more than one of `wrong_tail`, `cumulative_flag` and `boundary`, it gets the first of those whose value it's within the tolerance of, or else the first that it fits roughly. An output of 0 is never called the wrong tail.
 - A failure only gets the cause `input_rounding` if its output would pass against the answer for the arguments stored as doubles, at the same tolerance.
 
 The exit code is 0 if all is well, 1 if an output failed, 2 if any input couldn't be read or computed, and 3 if output was lost, or 141 if its reader went away.

@@ -93,18 +93,14 @@ fn Failure.fit(self, other: Answer) -> Fit {
   if grade.accuracy.is_at_least(max(own_digits + 2, convincing_digits)) { :rough } else { :poor }
 }
 
-fn Failure.fits(self, other: Answer) -> Bool { @fit(other) is not :poor }
-
 // Here and below, a guess that's too large to try is left out, so the case still gets its verdict.
 fn Failure.fit_to_stored_answer(self) -> Fit {
   if @has_tried_doubles { return @fit(@stored_answer else return :poor) }
   @fit(doubles.affordable_answer(@formula, @budget) else return :poor)
 }
 
-fn Failure.fits_any(self, counts: Distribution, events: [Event]) -> Bool {
-  events.any(event => @fits(:chance(counts.chance(event, @budget) catch TooLarge(_) {
-    return false
-  })))
+fn Failure.fit_to_event(self, counts: Distribution, event: Event) -> Fit {
+  @fit(:chance(counts.chance(event, @budget) catch TooLarge(_) { return :poor }))
 }
 
 fn Failure.chance_cause(
@@ -117,25 +113,46 @@ fn Failure.chance_cause(
   // For a tiny chance, rounding is a likelier source of 0 than a different question is.
   if shown.significand.is_zero() {
     if chance.leading_place() >= -double_digits {
-      return if @fits_any(counts, neighbors(event)) { :boundary } else { :early_underflow }
+      is_boundary = neighbors(event).any(next => @fit_to_event(counts, next) is not :poor)
+      return if is_boundary { :boundary } else { :early_underflow }
     }
 
     return if event is :more_than(_) | :between(_, _) { :cancellation } else { :early_underflow }
   }
 
-  if @fits(:chance(chance.complement())) { return :wrong_tail }
-  if @fits_any(counts, with_other_flag(event)) { return :cumulative_flag }
-  if @fits_any(counts, neighbors(event)) { return :boundary }
+  if @mix_up(counts, event, chance) is some(cause) { return cause }
   if looks_subtracted(chance, shown) { return :cancellation }
   if is_cut_short(chance, shown) { return :short_output }
   @by_accuracy()
 }
 
-fn with_other_flag(event: Event) -> List<Event> {
+// An output can fit several of these causes. It gets the first that it's within the tolerance of,
+// or else the first that it fits roughly.
+fn Failure.mix_up(self, counts: Distribution, event: Event, chance: Fraction) -> Cause? {
+  tail = @fit(:chance(chance.complement()))
+  if tail is :within_tolerance { return :wrong_tail }
+  flag = with_other_flag(event).map(other => @fit_to_event(counts, other)) else :poor
+  if flag is :within_tolerance { return :cumulative_flag }
+
+  rough: Cause? = match (tail, flag) {
+    (:rough, _) => :wrong_tail
+    (_, :rough) => :cumulative_flag
+    else => none
+  }
+
+  for next in neighbors(event) {
+    fit = @fit_to_event(counts, next)
+    if fit is :within_tolerance or (fit is :rough and rough is none) { return :boundary }
+  }
+
+  rough
+}
+
+fn with_other_flag(event: Event) -> Event? {
   match event {
-    :exactly(count) => [:at_most(count)]
-    :at_most(count) => [:exactly(count)]
-    :more_than(_) | :between(_, _) => []
+    :exactly(count) => :at_most(count)
+    :at_most(count) => :exactly(count)
+    :more_than(_) | :between(_, _) => none
   }
 }
 

@@ -33,6 +33,11 @@ test cause_of {
   "BINOM.DIST(52,100,0.3,FALSE)", "0.999997789667342"   => "wrong_tail"
   "BINOM.DIST(52,100,0.3,FALSE)", "0.9999986488"        => "wrong_tail"
 
+  // These fit just one cause, and only roughly.
+  "BINOM.DIST(3,10,0.5,TRUE)", "0.82812501"             => "wrong_tail"
+  "BINOM.DIST(3,10,0.5,TRUE)", "0.11718751"             => "cumulative_flag"
+  "BINOM.DIST(3,10,0.5,TRUE)", "0.05468751"             => "boundary"
+
   "BINOM.INV(10,0.5,0.171875)", "4"                     => "missed_tie"
   "BINOM.INV(10,0.5,0.171875000000001)", "3"            => "near_jump"
   "BINOM.INV(10,0.5,0.171874999999999)", "4"            => "near_jump"
