@@ -868,3 +868,34 @@ test "the doubles get the blame just within the tolerance of their answer" with 
       == CommandResult { exit_code: 1, stdout: expected }
   })
 }
+
+test "a line of spaces is an empty line, and still counts in line numbers" with scenarios {
+  input = " \nformula,output\nFACT(3),6\n \nFACT(4),24\n\t \r\nFACT(5),121\n  "
+  expected = """
+    3 cases: 2 passed, 1 failed. The tolerance is 12 correct digits.
+
+    function  checked  failed  fewest digits
+    FACT            3       1              2
+
+    Off by one: 1 failure
+    A whole number is one too high or too low.
+    line  formula  output  answer  digits
+       7  FACT(5)  121     120          2
+
+    """
+  with_releases(input, input, () => {
+    expect run_command("check -", input: input) == CommandResult { exit_code: 1, stdout: expected }
+    expect run_command("compare old.csv new.csv") == CommandResult {
+      stdout: "3 cases: 1 still failing, 2 still passing. The tolerance is 12 correct digits.\n",
+    }
+  })
+}
+
+test "a line of spaces is kept inside a quoted cell" with scenarios {
+  with_tool(() => {
+    expect run_command("key -", input: "formula,note\nFACT(3),\"first\n \nthird\"\n \nFACT(4),\n")
+      == CommandResult {
+        stdout: "formula,note,answer\nFACT(3),\"first\n \nthird\",6\nFACT(4),,24\n",
+      }
+  })
+}
