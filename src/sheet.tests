@@ -3,6 +3,7 @@ table Piece | text: Str {
   letter    | "a"
   accent    | "é"
   space     | " "
+  tab       | "\t"
   comma     | ","
   quote     | "\""
   equals    | "="
@@ -15,19 +16,40 @@ type Cell = List<Piece>
 
 fn quoted(cell: Str) -> Text { "\"{cell.replace("\"", "\"\"")}\"" }
 
-test "each row keeps its cells and its line" (rows: List<(Cell, Cell)>, ends_in_cr_lf: Bool) {
+table Blank | text: Str {
+  empty     | ""
+  space     | " "
+  tab       | "\t"
+  mixed     | "  \t "
+}
+
+type Gap = List<Blank>
+
+fn lines_of(gap: Gap, ending: Str) -> Text { gap.map(blank => "{blank.text}{ending}").join("") }
+
+// Blank lines may come before the header and after each row, and the last may have no line ending.
+test "each row keeps its cells and its line" (
+  top: Gap,
+  rows: List<(Cell, Cell, Gap)>,
+  last: Blank,
+  ends_in_cr_lf: Bool,
+  has_mark: Bool,
+) {
   ending = if ends_in_cr_lf { "\r\n" } else { "\n" }
-  var file = "formula,output{ending}", expected = List<Row>()
-  for (first, second) in rows {
+  mark = if has_mark { "\u{feff}" } else { "" }
+  var file = "{mark}{lines_of(top, ending)}formula,output{ending}", expected = List<Row>()
+  for (first, second, gap) in rows {
     cells: List<Text> = [first, second].map(cell => cell.map(piece => piece.text).join(""))
     if not cells.all(cell => cell.is_blank()) {
       expected.push(Row { line: file.count("\n") + 1, cells })
     }
 
-    file.add("{quoted(cells[0])},{quoted(cells[1])}{ending}")
+    file.add("{quoted(cells[0])},{quoted(cells[1])}{ending}{lines_of(gap, ending)}")
   }
 
+  file.add(last.text)
   given = parse(file)
+  expect given.names == ["formula", "output"]
   expect given.rows == expected
   written = parse(given.to_csv())
   expect written.names == given.names
@@ -41,5 +63,10 @@ fn refusal(file: Str) -> Text {
 
 test "a damaged row stops the whole file, so that no case goes missing" {
   row = each("FACT(3)", "FACT(3),6,6", "\"FACT(3),6", "FACT(3),6\"", "FACT(3),6\rFACT(4),24")
+  expect refusal("formula,output\nFACT(2),2\n{row}\nFACT(1),1\n").contains("on line 3")
+}
+
+test "a row of the wrong length is refused if it has anything but spaces and tabs" {
+  row = each(" x", "\" \"", "\"\"", "\u{a0}", "\u{c}", " \r ", " , , ")
   expect refusal("formula,output\nFACT(2),2\n{row}\nFACT(1),1\n").contains("on line 3")
 }
