@@ -34,6 +34,7 @@ None.
 - `--doubles` stores every argument, including a count and `cumulative`, before a count's fraction is dropped. One that's too near 0 for a double is stored as 0, even if it's negative.
 - A row whose answer as typed is over `--max-work` isn't checked, even if `--doubles` could pass it.
 - `key` and `check --csv` keep a file's other columns, replace any that have the names of their own, and drop blank rows.
+- A line of only spaces and tabs is skipped as an empty one is, before the header too, and counts in line numbers. It's kept inside a quoted cell. Any other row with the wrong number of cells gets the file refused.
 - A file is refused if two of its columns have exactly the same name, unless that's empty.
 - `check` shows a chance to 17 digits, or to three more than the output got right. So an output of 1 for a chance that's very near 1 can have an answer thousands of digits long.
 - `--digits` counts against `--max-work` only for a chance that isn't 0 or 1.

@@ -23,7 +23,24 @@ pub Unusable is Shown {
 
 pub fn parse(bytes: [u8]) -> Sheet {
   text = bytes.utf8() else fail Unusable.not_utf8
-  read_rows(text) catch e { fail Unusable.not_csv(e) }
+  read_rows(with_blank_lines_emptied(text)) catch e { fail Unusable.not_csv(e) }
+}
+
+const byte_order_mark = "\u{feff}"
+
+// The reader only skips a line that's empty, so this empties each that has just spaces and tabs,
+// unless an odd number of quotes before it puts it inside a cell.
+fn with_blank_lines_emptied(text: Str) -> Text {
+  var emptied: Text = if text.starts_with(byte_order_mark) { byte_order_mark } else { "" }
+  var quotes = 0
+  for at, line in text.trim_prefix(byte_order_mark).split('\n').list() {
+    if at > 0 { emptied.push('\n') }
+    is_blank = quotes % 2 == 0 and line.trim_suffix("\r").bytes.all(byte => byte is ' ' | '\t')
+    emptied.add(if is_blank { line.trim_chars(ascii_set(" \t")) } else { line })
+    quotes += line.count("\"")
+  }
+
+  emptied
 }
 
 fn read_rows(text: Str) -> Sheet {
