@@ -899,3 +899,64 @@ test "a line of spaces is kept inside a quoted cell" with scenarios {
       }
   })
 }
+
+test "compare shortens the long chance of a row that passes" with scenarios {
+  olds = """
+    formula,output
+    "COMBIN(10,3)",#NUM!
+    "BINOM.DIST(199,200,0.3,TRUE)",#NUM!
+    FACT(70),#NUM!
+    "BINOM.DIST(1,3,0.5,FALSE)",#NUM!
+    """
+  news = """
+    formula,output
+    "COMBIN(10,3)",120
+    "BINOM.DIST(199,200,0.3,TRUE)",1
+    FACT(70),11978571669969891796072783721689098736458938142546425857555362864628009582789845319680000000000000000
+    "BINOM.DIST(1,3,0.5,FALSE)",0.375
+    """
+  expected = """
+    4 cases: 4 fixed. The tolerance is 12 correct digits.
+
+    Fixed: 4 cases
+    line  formula                       old    new    answer                   cause
+       2  COMBIN(10,3)                  #NUM!  120    120                      -
+       3  BINOM.DIST(199,200,0.3,TRUE)  #NUM!  1      1                        -
+       4  FACT(70)                      #NUM!  11978571669969891796072783721689098736458938142546425857555362864628009582789845319680000000000000000  1.1978571669969892E+100  -
+       5  BINOM.DIST(1,3,0.5,FALSE)     #NUM!  0.375  0.375                    -
+
+    """
+  with_releases(olds, news, () => {
+    expect run_command("compare old.csv new.csv") == CommandResult { stdout: expected }
+    expect run_command("compare old.csv new.csv --csv").stdout
+      .contains(",#NUM!,1,0.{"9".repeat(104)}734,0,104,fixed,")
+  })
+}
+
+test "a very long cell only pushes its own line along" with scenarios {
+  input = """
+    formula,output
+    "COMBIN(10,3)",7
+    "BINOM.DIST(1,3,0.500000000000000000000000000000000000000000000000000000000,FALSE)",0.9
+    FACT(5),60
+    """
+  expected = """
+    3 cases: 0 passed, 3 failed. The tolerance is 12 correct digits.
+
+    function    checked  failed  fewest digits
+    FACT              1       1              0
+    COMBIN            1       1              0
+    BINOM.DIST        1       1              0
+
+    Unexplained: 3 failures
+    The output is far off, in no way that's recognized.
+    line  formula       output  answer  digits
+       2  COMBIN(10,3)  7       120          0
+       3  BINOM.DIST(1,3,0.500000000000000000000000000000000000000000000000000000000,FALSE)  0.9     0.375        0
+       4  FACT(5)       60      120          0
+
+    """
+  with_tool(() => {
+    expect run_command("check -", input: input) == CommandResult { exit_code: 1, stdout: expected }
+  })
+}

@@ -34,6 +34,14 @@ grep -q '^100,000 cases: 100,000 still passing\.' report
 timeout 60 "$PROGRAM" compare repeats.csv - < repeats.csv > report
 grep -q '^100,000 cases: 100,000 still failing\.' report
 
+# One answer of half a million digits doesn't lengthen the report's other lines.
+{ echo formula,output; seq 5000 | sed 's/.*/"COMBIN(&,1)",#NUM!/'
+  echo '"BINOM.DIST(999999,1000000,0.3,TRUE)",#NUM!'; } > errors.csv
+{ head -n 5001 rising.csv; echo '"BINOM.DIST(999999,1000000,0.3,TRUE)",1'; } > fixed.csv
+"$PROGRAM" compare errors.csv fixed.csv | head -c 1000000 > report
+[ "$(wc -c < report)" -lt 400000 ]
+grep -q '^5002  BINOM.DIST(999999,1000000,0.3,TRUE)  #NUM!  1     1       -$' report
+
 # With --doubles, 100,000 rows each need a second answer.
 { echo formula,output; yes '"BINOM.DIST(0,1,0.999999999,FALSE)",9.99999971718069E-10' | head -n 100000; } > stored.csv
 timeout 60 "$PROGRAM" check stored.csv --doubles > report
