@@ -67,7 +67,15 @@ spec fn Checked.follows_from(
     and @function == facts.formula.function
     and facts.digits >= 17
     and facts.answer.is_rounded_text(@answer, facts.digits)
-    and (@brief_answer == @answer or is_shortened(@brief_answer, facts.answer, facts.digits))
+    and @has_brief_answer(facts)
+}
+
+spec fn Checked.has_brief_answer(self, facts: Facts) -> Bool {
+  if facts.answer is :chance(chance) and @grade.passes and @answer.size > 40 {
+    numeral.is_rounded_text(@brief_answer, chance, 17)
+  } else {
+    @brief_answer == @answer or is_shortened(@brief_answer, facts.answer, facts.digits)
+  }
 }
 
 // Whether the output passes by the stored arguments.
