@@ -21,6 +21,7 @@ None.
 15. `--doubles` never fails an output that passes without it.
 16. `--doubles` never changes an answer or a count of correct digits.
 17. A failure is only blamed on the doubles if its output is right for the stored arguments.
+18. A very long cell never makes another row's line longer.
 
 ## Other rules that a user would notice
 - A counting function's answer above 2^53, with an output that stops short of its units digit, is held to the tolerance, and still fails if it's off by one as written. So an output that's further off can pass: for COMBIN(378079,3), 9.00726562589208E+15 is one too high and fails, while 9.00726562589300E+15 passes. The owner accepts that, since to ask for more would fail sound products.

@@ -45,6 +45,7 @@ Give it a CSV file with `formula` and `output` columns. Export the outputs with 
 - An inverse has to be exact, and so does a counting function's answer. The one exception is a counting function's answer above 2^53 whose output stops short of its units digit, as COMBIN's does above. That's held to the tolerance, and still fails if it's off by one.
 - Where the arguments are invalid, the answer is `#NUM!`, and any error but `#NAME?` passes.
 - `#NAME?` means that the product never ran the function, so it always fails, with 0 correct digits, as an unknown function. Only that spelling is known, in either case and with any spaces around it. A translation such as `#NOM?` counts as any other error, and so passes for invalid arguments.
+- In the report's lists, and in `compare`'s, a cell of more than 80 characters doesn't widen its column. It's printed in full, and pushes only the rest of its own line along.
 - `--csv` prints every case, with its `answer`, `correct_digits`, `verdict` and `cause`.
 - A cause is a guess, and never changes a verdict. [src/causes.stet](src/causes.stet) lists them.
 - An output at or near 0 or 1 can fit several causes. If one other than 0 fits more than one of `wrong_tail`, `cumulative_flag` and `boundary`, it gets the first of those whose value it's within the tolerance of, or else the first that it fits roughly. An output of 0 is never called the wrong tail.

@@ -1,8 +1,8 @@
 // What a comparison prints.
 import csv
-import unicode { format_table }
 import ./changes { Change }
 import ./checking { Criteria }
+import ./columns
 import ./comparing { Compared }
 import ./report { Case }
 
@@ -36,7 +36,7 @@ fn listing(cases: [Compared], change: Change) -> Text {
     ])
   }
 
-  format_table(rows, [:right, :left, :left, :left, :left, :left])
+  columns.line_up(rows, [:right, :left, :left, :left, :left, :left])
 }
 
 pub fn to_csv(cases: [Compared]) -> Text {

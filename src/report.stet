@@ -2,6 +2,7 @@
 import unicode { format_table }
 import ./causes { Cause }
 import ./checking { Checked, Criteria, Finding }
+import ./columns
 import ./formula { Function }
 import ./grading { Accuracy }
 
@@ -73,5 +74,5 @@ fn listing(failures: [Case]) -> Text {
     ])
   }
 
-  format_table(rows, [:right, :left, :left, :left, :right])
+  columns.line_up(rows, [:right, :left, :left, :left, :right])
 }
