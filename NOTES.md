@@ -37,7 +37,7 @@ None.
 - `key` and `check --csv` keep a file's other columns, replace any that have the names of their own, and drop blank rows.
 - A line of only spaces and tabs is skipped as an empty one is, before the header too, and counts in line numbers. It's kept inside a quoted cell. Any other row with the wrong number of cells gets the file refused.
 - A file is refused if two of its columns have exactly the same name, unless that's empty.
-- `check` shows a chance to 17 digits, or to three more than the output got right. So an output of 1 for a chance that's very near 1 can have an answer thousands of digits long.
+- `check` shows a chance to 17 digits, or to three more than the output got right. So an output of 1 for a chance that's very near 1 can have an answer thousands of digits long. Only `compare`'s report shortens it, and only for a row that passes, even if that's by `--doubles`.
 - `--digits` counts against `--max-work` only for a chance that isn't 0 or 1.
 - `answer` prints an empty line for a formula that it can't answer.
 - An output fits a chance roughly if it has at least 6 correct digits of it, and 2 more than of its own answer. One that only fits the stored arguments' answer roughly has `lost_precision`, however few correct digits it has as typed, and even if another cause fits too.

@@ -119,7 +119,7 @@ A case with a row that couldn't be checked is `not_checked`, and standard error 
 3. For an inverse, the one that's further from the answer.
 4. Otherwise, one that's at least ten times as far from the exact answer as the other.
 
-The report counts every change, and lists the cases of the first six. `--csv` prints every case instead, with its `formula`, `old_line`, `new_line`, `old_output`, `new_output`, `answer`, `old_digits`, `new_digits`, `change` and `cause`. Cases come in NEW's order, followed by those that only OLD has, in its order. The formula, the answer and the report's line are the new row's, or the old one's if there's no new row. The cause is always the new row's. `--tolerance N` and `--doubles` apply to both files. Two failures are always ranked against the answer as typed.
+The report counts every change, and lists the cases of the first six. If the row that's shown passes, and its answer is a chance of more than 40 characters, the report rounds the exact answer to 17 digits. `--csv` prints every case instead, with its `formula`, `old_line`, `new_line`, `old_output`, `new_output`, `answer`, `old_digits`, `new_digits`, `change` and `cause`. Cases come in NEW's order, followed by those that only OLD has, in its order. The formula, the answer and the report's line are the new row's, or the old one's if there's no new row. The cause is always the new row's. `--tolerance N` and `--doubles` apply to both files. Two failures are always ranked against the answer as typed.
 
 The exit code is 2 if any case isn't checked. Otherwise it's 1 if any is `broken`, `worse`, `missing` or `added_failing`, and else 0. If a file can't be read or has no cases, nothing is printed, and the code is 2. Lost output gives 3 or 141, as it does for `check`.
 

@@ -53,6 +53,11 @@ pub data Failure {
 
 pub fn Failure.likely_cause(self) -> Cause {
   claim (result is :unknown_function) == (@output is :unknown_name)
+  claim if result is :input_rounding {
+    (if @has_tried_doubles { @stored_answer } else { doubles.affordable_answer(@formula, @budget) })
+        is some(stored)
+      and grading.grade(stored, @output, @tolerance).passes
+  }
 
   if @output is :unknown_name { return :unknown_function }
   if @is_beyond_doubles() { return :beyond_doubles }

@@ -14,7 +14,7 @@ import ./question { Answer, Question }
 // Enough to tell any two doubles apart.
 pub const usual_digits = 17
 
-// A longer whole number is rounded where it has to fit in a table.
+// A longer answer may be rounded where it has to fit in a table.
 const longest_brief_answer = 40
 
 // What it takes for an output to pass. With `allows_doubles`, it may instead be right for the
@@ -63,31 +63,39 @@ spec fn Checked.follows_from(
     and @grade.passes == (facts.as_typed.passes or is_excused(facts, criteria, budget))
     and not (@grade.passes and grading.is_one_away(facts.answer, facts.output))
     and (not grading.says_unknown_name(cell) or @fails_as_unknown())
-    and (@cause != :input_rounding or is_right_as_stored(facts, criteria.tolerance, budget))
+    and (@cause != :input_rounding
+      or is_right_as_stored(facts.formula, facts.output, criteria.tolerance, budget))
     and @function == facts.formula.function
     and facts.digits >= 17
     and facts.answer.is_rounded_text(@answer, facts.digits)
-    and @has_brief_answer(facts)
+    and is_brief(@brief_answer, facts.answer, @answer, facts.digits, @grade.passes)
 }
 
-spec fn Checked.has_brief_answer(self, facts: Facts) -> Bool {
-  if facts.answer is :chance(chance) and @grade.passes and @answer.size > 40 {
-    numeral.is_rounded_text(@brief_answer, chance, 17)
+spec fn is_brief(text: [u8], answer: Answer, in_full: [u8], digits: Int, passes: Bool) -> Bool {
+  opaque
+
+  if answer is :chance(chance) and passes and in_full.size > 40 {
+    numeral.is_rounded_text(text, chance, 17)
   } else {
-    @brief_answer == @answer or is_shortened(@brief_answer, facts.answer, facts.digits)
+    text == in_full or is_shortened(text, answer, digits)
   }
 }
 
 // Whether the output passes by the stored arguments.
 spec fn is_excused(facts: Facts, criteria: Criteria, budget: Budget) -> Bool {
   criteria.allows_doubles
-    and is_right_as_stored(facts, criteria.tolerance, budget)
+    and is_right_as_stored(facts.formula, facts.output, criteria.tolerance, budget)
     and not grading.is_one_away(facts.answer, facts.output)
 }
 
-spec fn is_right_as_stored(facts: Facts, tolerance: Tolerance, budget: Budget) -> Bool {
-  doubles.answer_from_doubles(facts.formula, budget) returns some(stored)
-    and grading.grade(stored, facts.output, tolerance).passes
+spec fn is_right_as_stored(
+  given: Formula,
+  output: Output,
+  tolerance: Tolerance,
+  budget: Budget,
+) -> Bool {
+  doubles.answer_from_doubles(given, budget) returns some(stored)
+    and grading.grade(stored, output, tolerance).passes
 }
 
 // This goes by the formula, so that it doesn't rest on which kind of answer the code says it has.
@@ -232,7 +240,7 @@ fn judge(
   Checked {
     function: parsed.function,
     answer,
-    brief_answer: shortened(exact, answer, digits),
+    brief_answer: shortened(exact, answer, digits, passes),
     grade,
     cause,
   }
@@ -243,7 +251,14 @@ fn digits_to_show(accuracy: Accuracy) -> Int {
   if accuracy is :digits(correct) { max(correct + 3, usual_digits) } else { usual_digits }
 }
 
-fn shortened(exact: Answer, in_full: Str, digits: Size) -> Text {
+// A chance that fails is left long, to show where the output went wrong.
+fn shortened(exact: Answer, in_full: Str, digits: Size, passes: Bool) -> Text {
+  claim is_brief(result, exact, in_full, digits, passes)
+
+  if exact is :chance(_) and passes and in_full.size > longest_brief_answer {
+    return exact.rounded(usual_digits)
+  }
+
   if exact is :ways(whole) | :inverse(whole) and in_full.size > max(longest_brief_answer, digits) {
     return numeral.rounded_text(Fraction.whole(whole), digits)
   }

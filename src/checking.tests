@@ -55,3 +55,16 @@ test "only an answer that's within the budget can pass an output" {
   // The stored arguments are invalid, but there's no answer as typed.
   expect with_doubles("FACT(1E400)", "#NUM!") == "not checked"
 }
+
+fn brief_answer(chance: Str, cell: Str, tolerance: Tolerance) -> Text {
+  :checked(found) = check("BINOM.DIST(1,1,{chance},FALSE)", cell, Criteria { tolerance }, Budget {})
+    else return "not checked"
+  found.brief_answer
+}
+
+test "a chance is shortened if it passes and has more than 40 characters" {
+  (at_limit, over_limit) = ("0.{"3".repeat(38)}", "0.{"3".repeat(39)}")
+  expect brief_answer("1/3", "0.{"3".repeat(35)}", 12) == at_limit
+  expect brief_answer("1/3", "0.{"3".repeat(36)}", 12) == "0.33333333333333333"
+  expect brief_answer("1/3", "0.{"3".repeat(36)}", 50) == over_limit
+}
