@@ -960,3 +960,21 @@ test "a very long cell only pushes its own line along" with scenarios {
     expect run_command("check -", input: input) == CommandResult { exit_code: 1, stdout: expected }
   })
 }
+
+test "a small inverse with a huge output gets its cause at once" with scenarios {
+  answers = [6, 8, 11, 13, 15, 18, 20, 22, 25, 27, 29, 32]
+  var rows = List.filled_by(answers.size, at => {
+    ("\"NEGBINOM.INV({at + 3},0.3,0.5)\",3000000", "{answers[at]},0,fail,unexplained")
+  })
+
+  rows.push((`"NEGBINOM.INV(3,0.3,0.999999999999)",3000000`, "94,0,fail,near_jump"))
+  rows.push((`"NEGBINOM.INV(3,0.3,0.999999998)",3000000`, "71,0,fail,unexplained"))
+  rows.push((`"NEGBINOM.INV(3,0.3,0.5)",7`, "6,0,fail,off_by_one"))
+  input = "formula,output\n" + rows.map(((given, _)) => "{given}\n").join("")
+  expected = "formula,output,answer,correct_digits,verdict,cause\n"
+    + rows.map(((given, found)) => "{given},{found}\n").join("")
+  with_tool(() => {
+    expect run_command("check - --csv", input: input)
+      == CommandResult { exit_code: 1, stdout: expected }
+  })
+}

@@ -61,6 +61,10 @@ printf 'formula,output\n"NEGBINOM.DIST(0,1E6,0.9999,FALSE)",3.70152078579339E-44
 printf 'formula,output\n"BINOM.INV(5E9,0.3,0)",1\n' \
   | timeout 10 "$PROGRAM" --max-work 1000000 check - --csv | grep -q ',0,0,fail,off_by_one$'
 
+# A product whose search runs on to its cap is checked in a moment.
+"$PROGRAM" generate NEGBINOM.INV | sed '2,$s/$/1000000/' > capped.csv
+timeout 10 "$PROGRAM" check capped.csv | grep -q '^[0-9]* cases: 0 passed, [0-9]* failed\.'
+
 # Output that's lost mustn't look like a pass.
 if [ -w /dev/full ]; then
   code=0
