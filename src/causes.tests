@@ -1,4 +1,5 @@
 import ./checking { Criteria }
+import ./helpers { integer, ratio }
 
 fn cause_of(call: Str, cell: Str) -> Text {
   :checked(found) =
@@ -108,6 +109,39 @@ test "an output gets the first mix-up whose value it's within the tolerance of" 
       expect (call, found.cause?.name) == (call, first?.0)
     }
   }
+}
+
+// The targets are near 1, or around a jump, or a billionth of themselves below one.
+test "an inverse is near a jump just if the last one before its output is near the target" {
+  (family, law) = each(("BINOM", "45,0.25"), ("NEGBINOM", "2,0.5"), ("HYPGEOM", "60,70,100"))
+  jumps = List.filled_by(45, count => chance_of("{family}.DIST({count},{law},TRUE)"))
+  around = each(Fraction.from_int(1), jumps[31], jumps[36], jumps[40])
+  target =
+    around.mul(ratio(1_000_000_000_000, 1_000_000_000_000 + each(0, 1, 999, 1000, 1001, 5000)))
+  call = "{family}.INV({law},{target})"
+  :inverse(count) = question.evaluate(formula.parse(call, Budget {}), Budget {}) else return
+  for output in 1..=45 {
+    if integer(output).compare(count.add_int(1)) <= 0 { continue }
+    cause = cause_of(call, "{output}")
+    is_near = jumps[output - 1].sub(target).shifted(9).compare(target) <= 0
+    expect cause == "input_rounding" or cause == if is_near { "near_jump" } else { "unexplained" }
+  }
+}
+
+test "the cause of an inverse that's far too high needs no more work than a few answers do" {
+  (call, cause) = each(
+    ("NEGBINOM.INV(3,0.3,0.999999999999)", Cause.near_jump),
+    ("NEGBINOM.INV(3,0.3,0.9999999990000001)", Cause.near_jump),
+    ("NEGBINOM.INV(3,0.3,0.999999999)", Cause.unexplained),
+    ("BINOM.INV(2000,0.001,0.9999999999)", Cause.near_jump),
+  )
+  :checked(found) = checking.check(
+    call,
+    "2000",
+    Criteria { tolerance: 12 },
+    Budget { digits: 7000 },
+  ) else panic("the answer is within the budget")
+  expect found.cause == cause
 }
 
 data Guess { significand: Int, exponent: i8 }
