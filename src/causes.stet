@@ -226,10 +226,19 @@ fn Failure.inverse_cause(
   // Only a jump at 0 is near a target of 0, so no other needs working out.
   if target.sign() == 0 and not counts.is_evident(:at_most(before_jump)) { return otherwise }
 
+  // A billionth of the target is near.
+  slack = target.shifted(-9)
+  if is_high and not is_next {
+    if not counts.is_possible(given) { return otherwise }
+    limit = target.add(slack)
+    is_near = counts.stays_within(before_jump, limit, count, @budget) catch TooLarge(_) { false }
+    return if is_near { :near_jump } else { otherwise }
+  }
+
   jump = counts.cumulative(before_jump, @budget) catch TooLarge(_) { return otherwise }
   gap = jump.sub(target).abs()
   if gap.sign() == 0 and is_next { return :missed_tie }
-  if gap.shifted(9).compare(target) <= 0 and counts.is_possible(given) { return :near_jump }
+  if gap.compare(slack) <= 0 and counts.is_possible(given) { return :near_jump }
   otherwise
 }
 

@@ -45,6 +45,10 @@ pub fn Fraction.compare(self, other: Fraction) -> Int {
   @numerator.mul(other.denominator).compare(other.numerator.mul(@denominator))
 }
 
+pub fn Fraction.add(self, other: Fraction) -> Fraction {
+  @sub(Fraction(other.numerator.neg(), other.denominator))
+}
+
 pub fn Fraction.sub(self, other: Fraction) -> Fraction {
   claim result.top() == @top() * other.bottom() - other.top() * @bottom()
   claim result.bottom() == @bottom() * other.bottom()
