@@ -41,6 +41,7 @@ None.
 - `--digits` counts against `--max-work` only for a chance that isn't 0 or 1.
 - `answer` prints an empty line for a formula that it can't answer.
 - An output fits a chance roughly if it has at least 6 correct digits of it, and 2 more than of its own answer. One that only fits the stored arguments' answer roughly has `lost_precision`, however few correct digits it has as typed, and even if another cause fits too.
+- An inverse that's far too high is checked in a few times its answer's time. It can take longer if storing changes its count of trials or successes, or if its target matches 1/(1 + 1E-9) to well over 18 digits, since the jumps that are near such a target go on much further.
 - A cause that would take more than `--max-work` to try isn't tried, so such a failure may get a vaguer one. That holds where the answer is evident too.
 - `generate` repeats its cases for the same seed and size, gives no formula twice, and prints nothing if one of them, or its `answer_from_doubles`, is over `--max-work`.
 - `compare` takes TRUE and FALSE as 1 and 0, so TRUE pairs with 1 but not with 2. An argument that's left out doesn't pair with one that's written.

@@ -170,6 +170,8 @@ Some answers are evident, and come at once, however large the counts and whateve
 
 If the output for such a case is wrong, guessing its cause can take as much work as `--max-work` allows. An argument that's itself too long to hold, such as 1E999999999, is refused.
 
+Checking an inverse whose output is far too high takes two or three times as long as finding its answer. Other failures can take ten times as long, mostly to find the answer for the stored arguments.
+
 A million trials take about a second, and ten million about ten. Any other case that needs numbers of more than roughly 50 million digits is reported and left out, unless you raise `--max-work`. That goes by the numbers on the way, however short the answer is: chances are built up from the lowest count, so at ten million trials the limit is a count of about six million. `--fraction` takes about half a minute for a million trials, and its time grows with the square of their number.
 
 ## What's proved, and what's only tested
@@ -181,10 +183,10 @@ Proved:
 - **Answers.** Each function gives the exact value of its textbook definition: a count of ways, one count's chance, a cumulative chance, a right tail or a range. The answer is `#NUM!` just for the invalid arguments that are listed above.
 - **Inverses.** An inverse is the smallest count whose cumulative chance reaches the target. That's the same cumulative chance that the program gives for the count.
 - **Evident answers.** Once its formula has been read, a case with an evident answer is never refused as too large, and `check` gives it a verdict if its output can be read. Its answer meets the same definitions as any other.
-- **Printing.** A chance's text spells the exact answer rounded once, with a tie to even, to the digits that were asked for. With `--fraction` it's equal to the answer. `answer` and `key` print a whole number in full.
+- **Printing.** A chance's text spells the exact answer rounded once, with a tie to even, to the digits that were asked for. With `--fraction` it's equal to the answer. `answer` and `key` print a whole number in full. A passing row's long chance is shortened by rounding the exact answer once, to 17 digits. That `compare`'s report shows that text is only tested.
 - **Correct digits.** An output's count of correct digits is exact.
 - **Verdicts without `--doubles`.** A chance passes exactly when it's within the tolerance, so 0 never passes for a chance above 0. An inverse passes just if it's exact. So does a count of ways, but for the exception above 2^53 that's given under "Check a product".
-- **Verdicts with `--doubles`.** Every output that passes without it still passes. The only others that pass are those that are right for the stored arguments' exact answer, as described above. So 0 may pass for a tiny chance, and an inverse may pass though it's far from the answer as typed. The option doesn't change which rows are checked, an answer, a count of correct digits, or the cause of a row that still fails. Finding the nearest double is only tested.
+- **Verdicts with `--doubles`.** Every output that passes without it still passes. The only others that pass are those that are right for the stored arguments' exact answer, as described above, and skipping that answer for an inverse that's far too high never loses a pass. So 0 may pass for a tiny chance, and an inverse may pass though it's far from the answer as typed. The option doesn't change which rows are checked, an answer, a count of correct digits, or the cause of a row that still fails. Finding the nearest double is only tested.
 - **What always fails,** with or without `--doubles`. A count or an inverse fails if it's written as one above or below the answer as typed. An output that stops short of its units digit can hide such an error. `#NAME?` fails, with 0 correct digits and the cause `unknown_function`.
 - **Blaming the doubles.** With or without `--doubles`, a failure only gets the cause `input_rounding` if its output would pass against the stored arguments' exact answer. That such a failure does get it is only tested.
 - **Rows.** Once a file has been split into cells, `check` grades each row's output against that row's formula, with the `--tolerance` and `--doubles` that were given. `key` puts the answer in that row, and `check --csv` the answer, the correct digits and the verdict. Both keep its other cells. `answer` gives each formula its own line.
@@ -200,7 +202,7 @@ Checked as the program runs:
 - `generate` only keeps a jump after finding that the answers on either side of it are one apart.
 
 Only tested:
-- that formulas can be read, that evident answers come at once, that other valid cases are accepted, and where `--max-work` stops, which is compared with the lengths of the numbers that are really made;
+- that formulas can be read, that evident answers come at once, how long an inverse takes to check, that other valid cases are accepted, and where `--max-work` stops, which is compared with the lengths of the numbers that are really made;
 - reading a CSV file, splitting it into rows and cells, its line numbers, and writing it back;
 - the command line, and the table of each function's name and number of arguments;
 - the report's counts, tables and groups, though the grades that it's given are proved;

@@ -54,8 +54,7 @@ pub data Failure {
 pub fn Failure.likely_cause(self) -> Cause {
   claim (result is :unknown_function) == (@output is :unknown_name)
   claim if result is :input_rounding {
-    (if @has_tried_doubles { @stored_answer } else { doubles.affordable_answer(@formula, @budget) })
-        is some(stored)
+    (if @has_tried_doubles { @stored_answer } else { @try_doubles() }) is some(stored)
       and grading.grade(stored, @output, @tolerance).passes
   }
 
@@ -101,7 +100,11 @@ fn Failure.fit(self, other: Answer) -> Fit {
 // Here and below, a guess that's too large to try is left out, so the case still gets its verdict.
 fn Failure.fit_to_stored_answer(self) -> Fit {
   if @has_tried_doubles { return @fit(@stored_answer else return :poor) }
-  @fit(doubles.affordable_answer(@formula, @budget) else return :poor)
+  @fit(@try_doubles() else return :poor)
+}
+
+fn Failure.try_doubles(self) -> Answer? {
+  doubles.answer_to_try(@formula, @question, @answer, @output, @budget)
 }
 
 fn Failure.fit_to_event(self, counts: Distribution, event: Event) -> Fit {

@@ -60,11 +60,13 @@ spec fn Checked.follows_from(
     and facts.as_typed.is_for(facts.answer, facts.output, criteria.tolerance)
     and not passes_wrong_inverse(facts.as_typed, facts.formula)
     and @grade.accuracy == facts.as_typed.accuracy
-    and @grade.passes == (facts.as_typed.passes or is_excused(facts, criteria, budget))
+    and is_verdict(
+      @grade.passes, facts.formula, facts.answer, facts.output, facts.as_typed, criteria, budget,
+    )
     and not (@grade.passes and grading.is_one_away(facts.answer, facts.output))
     and (not grading.says_unknown_name(cell) or @fails_as_unknown())
     and (@cause != :input_rounding
-      or is_right_as_stored(facts.formula, facts.output, criteria.tolerance, budget))
+      or doubles.is_right(facts.formula, facts.output, criteria.tolerance, budget))
     and @function == facts.formula.function
     and facts.digits >= 17
     and facts.answer.is_rounded_text(@answer, facts.digits)
@@ -81,21 +83,23 @@ spec fn is_brief(text: [u8], answer: Answer, in_full: [u8], digits: Int, passes:
   }
 }
 
-// Whether the output passes by the stored arguments.
-spec fn is_excused(facts: Facts, criteria: Criteria, budget: Budget) -> Bool {
-  criteria.allows_doubles
-    and is_right_as_stored(facts.formula, facts.output, criteria.tolerance, budget)
-    and not grading.is_one_away(facts.answer, facts.output)
-}
-
-spec fn is_right_as_stored(
+// An output passes just if it does as typed, or if it may pass by the stored arguments and does.
+spec fn is_verdict(
+  passes: Bool,
   given: Formula,
+  answer: Answer,
   output: Output,
-  tolerance: Tolerance,
+  as_typed: Grade,
+  criteria: Criteria,
   budget: Budget,
 ) -> Bool {
-  doubles.answer_from_doubles(given, budget) returns some(stored)
-    and grading.grade(stored, output, tolerance).passes
+  if as_typed.passes or not criteria.allows_doubles or grading.is_one_away(answer, output) {
+    passes == as_typed.passes
+  } else if passes {
+    doubles.is_right(given, output, criteria.tolerance, budget)
+  } else {
+    doubles.is_wrong(given, output, criteria.tolerance, budget)
+  }
 }
 
 // This goes by the formula, so that it doesn't rest on which kind of answer the code says it has.
@@ -208,9 +212,25 @@ fn judge(
   criteria: Criteria,
   budget: Budget,
 ) -> Checked {
+  claim if result.cause == :input_rounding {
+    doubles.is_right(parsed, output, criteria.tolerance, budget)
+  }
+
+  claim if asked.meaning() == meaning.of(parsed) {
+    is_verdict(
+      result.grade.passes,
+      parsed,
+      exact,
+      output,
+      grading.grade(exact, output, criteria.tolerance),
+      criteria,
+      budget,
+    )
+  }
+
   as_typed = grading.grade(exact, output, criteria.tolerance)
   stored_answer = if criteria.allows_doubles and not as_typed.passes {
-    doubles.affordable_answer(parsed, budget)
+    doubles.answer_to_try(parsed, asked, exact, output, budget)
   } else {
     none
   }

@@ -68,3 +68,15 @@ test "a chance is shortened if it passes and has more than 40 characters" {
   expect brief_answer("1/3", "0.{"3".repeat(36)}", 12) == "0.33333333333333333"
   expect brief_answer("1/3", "0.{"3".repeat(36)}", 50) == over_limit
 }
+
+// Storing moves these targets so far that the answer is several counts higher.
+test "an inverse that's well above the answer as typed may still be right as stored" {
+  call = each("NEGBINOM.INV(1,0.1,0.99999999999999984)", "NEGBINOM.INV(3,0.1,0.99999999999999984)")
+  parsed = formula.parse(call, Budget {})
+  :inverse(typed) = question.evaluate(parsed, Budget {}) else panic("the call is valid")
+  some(:inverse(stored)) = doubles.answer_from_doubles(parsed, Budget {}) else panic("so is this")
+  expect stored.compare(typed.add_int(1)) > 0
+  expect with_doubles(call, "{stored}") == "pass"
+  expect verdict(call, "{stored}", Criteria { tolerance: 12 }) == "input_rounding"
+  expect with_doubles(call, "{stored.add_int(each(1, 1000))}") == "near_jump"
+}

@@ -1,10 +1,14 @@
 // What a spreadsheet's numbers, which are 64-bit floats, can hold.
 import big { Integer }
 import ./budget { Budget, TooLarge }
+import ./distribution { Distribution }
+import ./drift
 import ./formula { Formula }
 import ./fraction { Fraction }
+import ./grading { Output, Tolerance }
 import ./meaning
-import ./question { Answer }
+import ./numeral { Numeral }
+import ./question { Answer, Question }
 
 fn exact_value(double: F64) -> Fraction {
   (mantissa, exponent) = double.frexp()
@@ -62,8 +66,120 @@ pub fn answer_from_doubles(given: Formula, budget: Budget) -> Answer? {
   question.evaluate(Formula { function: given.function, arguments }, budget)
 }
 
-// The same, but this also returns none if the answer is too large, so that a case which has its own
-// answer still gets a verdict.
-pub fn affordable_answer(given: Formula, budget: Budget) -> Answer? {
+// Whether the output would pass against the answer for the stored arguments.
+pub spec fn is_right(given: Formula, output: Output, tolerance: Tolerance, budget: Budget) -> Bool {
+  opaque
+
+  answer_from_doubles(given, budget) returns some(stored)
+    and grading.grade(stored, output, tolerance).passes
+}
+
+// The opposite, in a form that can be proved without working that answer out.
+pub spec fn is_wrong(given: Formula, output: Output, tolerance: Tolerance, budget: Budget) -> Bool {
+  opaque
+
+  if answer_from_doubles(given, budget) returns some(stored) {
+    if grading.grade(stored, output, tolerance) returns grade { not grade.passes }
+  }
+}
+
+// This is `answer_from_doubles`, except that it also returns none if the answer plainly can't pass
+// the output, or if it's too large, so that a case which has its own answer still gets a verdict.
+pub fn answer_to_try(
+  given: Formula,
+  asked: Question,
+  exact: Answer,
+  output: Output,
+  budget: Budget,
+) -> Answer? {
+  claim every tolerance: Tolerance {
+    if result is some(stored) {
+      if grading.grade(stored, output, tolerance) returns grade {
+        if grade.passes {
+          is_right(given, output, tolerance, budget)
+        } else {
+          is_wrong(given, output, tolerance, budget)
+        }
+      }
+    } else {
+      asked.meaning() != meaning.of(given) or is_wrong(given, output, tolerance, budget)
+    }
+  }
+
+  if (asked, exact, output) is (:inverse(counts, _), :inverse(count), :number(shown))
+      and is_too_high(given, counts, count, shown.value().to_whole(:down), budget) {
+    prove every tolerance: Tolerance {
+      asked.meaning() != meaning.of(given) or is_wrong(given, output, tolerance, budget)
+    } by {
+      if asked.meaning() == meaning.of(given) {
+        prove meaning.of(given) is :inverse(law, _) and law == counts.law
+        too_high_is_wrong(given, output, shown.value().to_whole(:down), tolerance, budget)
+      }
+    }
+
+    return none
+  }
+
   answer_from_doubles(given, budget) catch TooLarge(_) { none }
+}
+
+// Returns true if a quick look at the chances as typed shows that the inverse for the stored
+// arguments is below `output`. That only saves time where storing lengthens a trial's chance, and
+// the stored inverse isn't evident.
+fn is_too_high(
+  given: Formula,
+  counts: Distribution,
+  count: Integer,
+  output: Integer,
+  budget: Budget,
+) -> Bool {
+  claim if result and meaning.of(given) is :inverse(law, _) and law == counts.law {
+    is_stored_inverse_below(given, output.value(), budget)
+  }
+
+  if given.function is not :binom_inv | :critbinom | :negbinom_inv { return false }
+  if count.negative or output.compare(count) <= 0 { return false }
+  (size, chance) = (given.arguments[0].to_whole(:down), given.arguments[1])
+  [some(stored_size), some(stored_chance), some(stored_target)] =
+    given.arguments.map(argument => nearest(argument)) else return false
+  if stored_size.to_whole(:down) != size or size.sign() <= 0 { return false }
+  if stored_chance.compare(chance) == 0 or stored_target.is_0_or_1() { return false }
+
+  ceiling = counts.step_toward(count, output.sub_int(1))
+  spec model = drift.Trials { waits: given.function is :negbinom_inv, size: size.value() }
+  trials = if given.function is :negbinom_inv { size.add(ceiling) } else { size }
+  if not drift.is_slight(chance, stored_chance, trials) { return false }
+  cumulative = counts.cumulative(ceiling, budget) catch TooLarge(_) { return false }
+  if not drift.is_well_past(cumulative, stored_target) { return false }
+  proof if meaning.of(given) is :inverse(law, _) and law == counts.law {
+    prove law == model.law(chance)
+    drift.still_reaches(model, ceiling.value(), chance, stored_chance, cumulative, stored_target)
+    rounded = with_stored_arguments(given)
+    prove rounded.arguments[0] == stored_size
+      and rounded.arguments[1] == stored_chance
+      and rounded.arguments[2] == stored_target
+    prove meaning.count(stored_size) == model.size
+    prove meaning.of(rounded) is :invalid
+      or meaning.of(rounded) == :inverse(model.law(stored_chance), stored_target)
+  }
+
+  true
+}
+
+spec fn is_stored_inverse_below(given: Formula, bound: Int, budget: Budget) -> Bool {
+  if answer_from_doubles(given, budget) returns some(stored) {
+    stored is :invalid or (stored is :inverse(count) and count.value() < bound)
+  }
+}
+
+proof fn too_high_is_wrong(
+  given: Formula,
+  output: Output,
+  whole: Integer,
+  tolerance: Tolerance,
+  budget: Budget,
+) {
+  require output is :number(shown) and whole.value() * shown.bottom() <= shown.top()
+  require is_stored_inverse_below(given, whole.value(), budget)
+  claim is_wrong(given, output, tolerance, budget)
 }

@@ -176,6 +176,8 @@ pub fn passes_as_stored(
   output: Output,
   tolerance: Tolerance,
 ) -> Bool {
+  claim result == (grade(stored, output, tolerance).passes and not is_one_away(typed, output))
+
   if typed is :ways(whole) | :inverse(whole)
       and output is :number(shown)
       and is_off_by_one(whole, shown) {

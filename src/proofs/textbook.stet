@@ -11,7 +11,7 @@ pub proof fn pascal_sign(n: Int, k: Int) {
   }
 }
 
-proof fn only_0_is_possible(law: Law, k: Int) {
+pub proof fn only_0_is_possible(law: Law, k: Int) {
   require k >= 0
   require law is :binomial(0, _, _) | :negative_binomial(0, _, _) | :hypergeometric(_, 0, _)
   decreases k
@@ -25,7 +25,7 @@ proof fn only_0_is_possible(law: Law, k: Int) {
 }
 
 // The first trial either fails or succeeds.
-proof fn by_first_trial(trials: Int, top: Int, bottom: Int, k: Int) {
+pub proof fn by_first_trial(trials: Int, top: Int, bottom: Int, k: Int) {
   require trials > 0
   decreases k + 1
 
@@ -53,7 +53,7 @@ proof fn by_first_marked(draws: Int, marked: Int, population: Int, k: Int) {
 }
 
 // The first trial is either one of the failures or one of the successes.
-proof fn by_first_wait(successes: Int, top: Int, bottom: Int, k: Int) {
+pub proof fn by_first_wait(successes: Int, top: Int, bottom: Int, k: Int) {
   require successes > 0
   decreases k + 1
 
