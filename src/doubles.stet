@@ -155,9 +155,6 @@ fn is_too_high(
     prove law == model.law(chance)
     drift.still_reaches(model, ceiling.value(), chance, stored_chance, cumulative, stored_target)
     rounded = with_stored_arguments(given)
-    prove rounded.arguments[0] == stored_size
-      and rounded.arguments[1] == stored_chance
-      and rounded.arguments[2] == stored_target
     prove meaning.count(stored_size) == model.size
     prove meaning.of(rounded) is :invalid
       or meaning.of(rounded) == :inverse(model.law(stored_chance), stored_target)

@@ -34,7 +34,6 @@ proof fn small_change_keeps(change: Fraction, now: Fraction, was: Fraction, part
   if is_below_both_sides(change, was) {
     rest = was.bottom() - was.top()
     prove change.top() * was.bottom() < rest * now.bottom() * was.bottom()
-    prove change.top() < rest * now.bottom()
     prove change.top() < was.top() * now.bottom()
   }
 }
@@ -66,6 +65,7 @@ proof fn both_tails_keep(trials: Trials, k: Int, now: Fraction, was: Fraction, p
   claim keeps(ways, all, was_ways, was_all, trials.needed(k), parts)
   claim keeps(all - ways, all, was_all - was_ways, was_all, trials.needed(k), parts)
 
+  // With no count that low, or no trials left, the trial's chance doesn't matter.
   if k < 0 {
     prove ways == 0 and was_ways == 0
   } else if trials.size == 0 {
@@ -185,10 +185,6 @@ proof fn losses_add(a: Int, was_a: Int, b: Int, was_b: Int, lost: Int, parts: In
   require 1 <= lost <= parts, was_a >= 0, was_b >= 0
   require a * parts >= (parts - 1) * was_a, b * parts >= (parts - lost + 1) * was_b
   claim a * b * parts >= (parts - lost) * was_a * was_b
-
-  prove (a * parts) * (b * parts) >= ((parts - 1) * was_a) * ((parts - lost + 1) * was_b)
-  prove (parts - 1) * (parts - lost + 1) * (was_a * was_b)
-    >= parts * (parts - lost) * (was_a * was_b)
 }
 
 // A cumulative chance that's well past a target still reaches it after a slight change.
@@ -206,13 +202,11 @@ pub proof fn still_reaches(
   require is_past_by_margin(cumulative.top(), cumulative.bottom(), target)
   claim trials.law(stored).reaches(k, target)
 
+  // Each trial loses one part in margin * n, so all of them lose at most one in margin, either way.
   n = trials.needed(k)
   both_tails_keep(trials, k, stored, typed, margin * n)
   both_tails_keep(trials, k, typed, stored, margin * n)
   (ways, all) = (trials.law(typed).ways_up_to(k), trials.law(typed).outcomes(k))
-  (stored_ways, stored_all) = (trials.law(stored).ways_up_to(k), trials.law(stored).outcomes(k))
-  prove keeps(stored_ways, stored_all, ways, all, 1, margin)
-  prove keeps(all - ways, all, stored_all - stored_ways, stored_all, 1, margin)
   prove is_past_by_margin(ways, all, target)
 }
 
