@@ -172,7 +172,7 @@ If the output for such a case is wrong, guessing its cause can take as much work
 
 Checking an inverse whose output is far too high takes two or three times as long as finding its answer. Other failures can take ten times as long, mostly to find the answer for the stored arguments.
 
-A million trials take about a second, and ten million about ten. Any other case that needs numbers of more than roughly 50 million digits is reported and left out, unless you raise `--max-work`. That goes by the numbers on the way, however short the answer is: chances are built up from the lowest count, so at ten million trials the limit is a count of about six million. `--fraction` takes about half a minute for a million trials, and its time grows with the square of their number.
+A million trials take about a second, and ten million about ten. Any other case that needs numbers of more than roughly 50 million digits is reported and left out, unless you raise `--max-work`. That goes by the numbers on the way, however short the answer is: chances are built up from the lowest count, so at ten million trials the limit is a count of about six million. `--fraction` takes about half a minute for a million trials, or minutes if the chance has many digits, and its time grows with the square of their number.
 
 ## What's proved, and what's only tested
 

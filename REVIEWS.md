@@ -1,5 +1,7 @@
 # Reviews
 
+Of the bugs below, two are still open: `--fraction` is slow for a rare event, and an error that begins with a letter outside ASCII isn't read. The owner has settled that `--doubles` fails an inverse that's one away.
+
 ## 2027-01-09, a second look
 
 This looked where the review below didn't. Again no wrong answer or verdict was found. There are four more bugs: two in the causes, one of speed and one in reading a file. That review's bugs and gaps still stand, since the code hasn't changed.
