@@ -1,8 +1,9 @@
 // These tests run the real main on a simulated machine.
 import server/scenarios { CommandResult, run_command, start_command }
 
-fn with_tool(scene: fn()) {
-  scenarios.run(main, autostart: false, files: [("cases.csv", "formula\nFACT(4)\n")], scene)
+// Runs `scene` on a machine that has the tool and these files.
+fn with_tool(files: [(Str, [u8])] = [], scene: fn()) {
+  scenarios.run(main, autostart: false, files: files, scene)
 }
 
 fn refused(message: Str) -> CommandResult {
@@ -134,7 +135,7 @@ test "a huge case with an evident answer is graded like any other" with scenario
 }
 
 test "key adds a column of answers, and keeps the other columns" with scenarios {
-  with_tool(() => {
+  with_tool([("cases.csv", "formula\nFACT(4)\n")], () => {
     expect run_command("key cases.csv") == CommandResult { stdout: "formula,answer\nFACT(4),24\n" }
     input = "\u{feff}id,Answer, Formula\r\na,old,\"COMBIN(5,2)\"\r\n,,\r\nb,old,SUM(1)\r\n"
     expect run_command("key -", input: input) == CommandResult {
@@ -261,7 +262,7 @@ test "unknown functions come first in the report" with scenarios {
 }
 
 test "a case that can't be checked isn't a pass" with scenarios {
-  with_tool(() => {
+  with_tool([("cases.csv", "formula\nFACT(4)\n")], () => {
     input = "formula,output\nFACT(3),6\nFACT(3),7\nFACT(3),\nFACT(3),six\n"
     expect run_command("check - --csv", input: input) == CommandResult {
       exit_code: 2,
@@ -332,15 +333,11 @@ test "a file that can't be used is refused" with scenarios {
 }
 
 test "a reader that goes away ends the tool with 141" with scenarios {
-  with_tool(() => {
+  with_tool([("cases.csv", "formula\nFACT(4)\n")], () => {
     process = start_command("key cases.csv")
     process.close_output()
     expect process.wait_for_exit(1m) == 141
   })
-}
-
-fn with_releases(olds: Str, news: Str, scene: fn()) {
-  scenarios.run(main, autostart: false, files: [("old.csv", olds), ("new.csv", news)], scene)
 }
 
 test "compare counts each change, and lists the first six" with scenarios {
@@ -396,7 +393,7 @@ test "compare counts each change, and lists the first six" with scenarios {
        7  BINOM.DIST.RANGE(100,0.3,90,100)  0    4.47748211E-36  4.4774821149017187E-36  short_output
 
     """
-  with_releases(olds, news, () => {
+  with_tool([("old.csv", olds), ("new.csv", news)], () => {
     expect run_command("compare old.csv new.csv")
       == CommandResult { exit_code: 1, stdout: expected }
   })
@@ -420,7 +417,7 @@ test "known failures don't fail a comparison" with scenarios {
     4 cases: 1 added passing, 2 still failing, 1 still passing. The tolerance is 12 correct digits.
 
     """
-  with_releases(olds, news, () => {
+  with_tool([("old.csv", olds), ("new.csv", news)], () => {
     expect run_command("compare old.csv -", input: news) == CommandResult { stdout: expected }
   })
 }
@@ -444,7 +441,7 @@ test "compare grades both files at the tolerance" with scenarios {
        3  COMBIN(40,20)  137846528820  137846528821  137846528820  off_by_one
 
     """
-  with_releases(olds, news, () => {
+  with_tool([("old.csv", olds), ("new.csv", news)], () => {
     expect run_command("compare old.csv new.csv --tolerance 3")
       == CommandResult { exit_code: 1, stdout: expected }
   })
@@ -453,7 +450,7 @@ test "compare grades both files at the tolerance" with scenarios {
 test "compare names the file, line and reason of each row that it can't check" with scenarios {
   olds = "formula,output\nFACT(3),6\nFACT(1E15),1\nFACT(4),24\n"
   news = "formula,output\nFACT(1E15),1\n,\nFACT(3),\nFACT(4),24\n"
-  with_releases(olds, news, () => {
+  with_tool([("old.csv", olds), ("new.csv", news)], () => {
     expect run_command("compare old.csv -", input: news) == CommandResult {
       exit_code: 2,
       stdout: "3 cases: 1 still passing, 2 not checked. The tolerance is 12 correct digits.\n",
@@ -468,7 +465,7 @@ test "compare names the file, line and reason of each row that it can't check" w
 }
 
 test "compare prints nothing if a file can't be used, and names it" with scenarios {
-  with_releases("formula,output\n", "formula,output\nFACT(3),6\n", () => {
+  with_tool([("old.csv", "formula,output\n"), ("new.csv", "formula,output\nFACT(3),6\n")], () => {
     expect run_command("compare old.csv new.csv") == refused("old.csv: the file has no cases")
     expect run_command("compare new.csv old.csv") == refused("old.csv: the file has no cases")
     expect run_command("compare new.csv gone") == refused("gone: no such file or folder")
@@ -519,7 +516,7 @@ test "compare pairs rows by value, and repeats in order" with scenarios {
     "BINOM.DIST(1,2,0.1,FALSE)",8,,0.18,,0.18,exact,,missing,
 
     """
-  with_releases(olds, news, () => {
+  with_tool([("old.csv", olds), ("new.csv", news)], () => {
     expect run_command("compare old.csv new.csv --csv")
       == CommandResult { exit_code: 1, stdout: expected }
   })
@@ -563,7 +560,7 @@ test "a wrong number is worse if it's enough further from the answer" with scena
     "COMBIN(378079,3)",10,10,9.00726562589300E+15,9.00726562589208E+15,9007265625892079,12,15,broken,short_output
 
     """
-  with_releases(olds, news, () => {
+  with_tool([("old.csv", olds), ("new.csv", news)], () => {
     expect run_command("compare old.csv new.csv --csv")
       == CommandResult { exit_code: 1, stdout: expected }
   })
@@ -604,7 +601,7 @@ test "an error is worse by its correct digits, and #NAME? is worst" with scenari
     FACT(9),9,9,#NAME?,#name?,362880,0,0,still_failing,unknown_function
 
     """
-  with_releases(olds, news, () => {
+  with_tool([("old.csv", olds), ("new.csv", news)], () => {
     expect run_command("compare - new.csv --csv", input: olds)
       == CommandResult { exit_code: 1, stdout: expected }
   })
@@ -634,7 +631,7 @@ test "a case with a row that isn't checked still shows its other row" with scena
     FACT(x),4,,1,,,,,not_checked,
 
     """
-  with_releases(olds, news, () => {
+  with_tool([("old.csv", olds), ("new.csv", news)], () => {
     expect run_command("compare old.csv new.csv --csv") == CommandResult {
       exit_code: 2,
       stdout: expected,
@@ -681,7 +678,7 @@ test "--doubles passes the outputs that only failed because of their stored argu
        4  NEGBINOM.DIST(1,37,0.99999994,FALSE)  2.21999507043682E-06  2.2199950716053227E-6       9
 
     """
-  scenarios.run(main, autostart: false, files: [("cases.csv", input)], () => {
+  with_tool([("cases.csv", input)], () => {
     expect run_command("check cases.csv --doubles") == CommandResult { stdout: allowed }
     expect run_command("check cases.csv") == CommandResult { exit_code: 1, stdout: strict }
   })
@@ -784,7 +781,7 @@ test "compare --doubles applies to both files" with scenarios {
        4  NEGBINOM.DIST(1,37,0.99999994,FALSE)  2.22E-06  2.21999507043682E-06  2.2199950716053227E-6  -
 
     """
-  with_releases(olds, news, () => {
+  with_tool([("old.csv", olds), ("new.csv", news)], () => {
     expect run_command("compare old.csv new.csv --doubles")
       == CommandResult { exit_code: 1, stdout: expected }
   })
@@ -809,7 +806,7 @@ test "a pass by the stored arguments doesn't fail a comparison" with scenarios {
     "NEGBINOM.DIST(1,37,0.99999994,FALSE)",,4,,2.21999507043682E-06,2.2199950716053227E-6,,9,added_passing,
 
     """
-  with_releases(olds, news, () => {
+  with_tool([("old.csv", olds), ("new.csv", news)], () => {
     expect run_command("compare old.csv - --doubles --csv", input: news)
       == CommandResult { stdout: expected }
   })
@@ -883,7 +880,7 @@ test "a line of spaces is an empty line, and still counts in line numbers" with 
        7  FACT(5)  121     120          2
 
     """
-  with_releases(input, input, () => {
+  with_tool([("old.csv", input), ("new.csv", input)], () => {
     expect run_command("check -", input: input) == CommandResult { exit_code: 1, stdout: expected }
     expect run_command("compare old.csv new.csv") == CommandResult {
       stdout: "3 cases: 1 still failing, 2 still passing. The tolerance is 12 correct digits.\n",
@@ -926,7 +923,7 @@ test "compare shortens the long chance of a row that passes" with scenarios {
        5  BINOM.DIST(1,3,0.5,FALSE)     #NUM!  0.375  0.375                    -
 
     """
-  with_releases(olds, news, () => {
+  with_tool([("old.csv", olds), ("new.csv", news)], () => {
     expect run_command("compare old.csv new.csv") == CommandResult { stdout: expected }
     expect run_command("compare old.csv new.csv --csv").stdout
       .contains(",#NUM!,1,0.{"9".repeat(104)}734,0,104,fixed,")
