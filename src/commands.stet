@@ -1,12 +1,10 @@
 // What each command prints, given its input. Nothing here reads or writes a file.
 import parallel
+import ./answering { Answered, Style }
 import ./budget { Budget }
 import ./change_report
 import ./checking { Criteria, Finding }
 import ./comparing { Compared, Release }
-import ./formula { Formula }
-import ./meaning
-import ./question { Answer }
 import ./report { Case }
 import ./sheet { Sheet }
 
@@ -17,63 +15,12 @@ pub fn Outcome.exit_code(self) -> u8 {
   if not @problems.is_empty() { 2 } else if @has_failures { 1 } else { 0 }
 }
 
-pub type Style = rounded(digits: Int) | fraction
-
-spec data Solved { formula: Formula, answer: Answer }
-
-// Whether `text` is the exact answer to `call`, printed in this style.
-pub spec fn is_answer_text(text: [u8], call: [u8], style: Style) -> Bool {
-  opaque
-
-  any solved: Solved { solved.explains(text, call, style) }
-}
-
-spec fn Solved.explains(self, text: [u8], call: [u8], style: Style) -> Bool {
-  @formula.is_written_as(call) and meaning.is_answer(@answer, @formula) and match style {
-    :rounded(digits) => @answer.is_rounded_text(text, digits)
-    :fraction => @answer.is_exact_text(text)
-  }
-}
-
-// The cell is empty if there's a problem.
-data Answered { cell: Text = "", problem: Text? = none }
-
-spec fn Answered.is_for(self, call: [u8], style: Style) -> Bool {
-  if @problem is none { is_answer_text(@cell, call, style) } else { @cell == "" }
-}
-
-// A run succeeds only if every formula was answered.
-spec fn exit_code_for_answers(answers: [Answered]) -> Int {
-  if answers.all(answered => answered.problem is none) { 0 } else { 2 }
-}
-
-fn answer_one(text: Str, style: Style, budget: Budget) -> Answered {
-  claim result.is_for(text, style)
-
-  Answered {
-    cell: printed_answer(text, style, budget) catch e { return Answered { problem: "{e}" } },
-  }
-}
-
-fn printed_answer(text: Str, style: Style, budget: Budget) -> Text {
-  claim if succeeds { is_answer_text(result, text, style) }
-  claim if formula.parse(text, budget) returns given and meaning.of(given).is_evident() { succeeds }
-
-  parsed = formula.parse(text, budget)
-  exact = question.evaluate(parsed, budget)
-  proof meaning.evident_chance_is_0_or_1(meaning.of(parsed), exact)
-  match style {
-    :rounded(digits) => exact.rounded_within(digits, budget)
-    :fraction => exact.exact()
-  }
-}
-
 // Gives a line for each formula, which is empty if it has no answer, so that the lines stay in
 // step.
 pub fn answer(formulas: [Text], style: Style, budget: Budget) -> Outcome {
   claim any answers: List<Answered> { result.lists(answers, formulas, style) }
 
-  answers = formulas.map(call => answer_one(call, style, budget))
+  answers = formulas.map(call => answering.answer_one(call, style, budget))
   var output = "", problems = List<Text>()
   for at, answered in answers {
     invariant output == answers[..at].flat_map(done => done.cell.bytes + "\n")
@@ -92,7 +39,7 @@ spec fn Outcome.lists(self, answers: [Answered], formulas: [Text], style: Style)
   answers.size == formulas.size
     and (every at, call in formulas { answers[at].is_for(call, style) })
     and @output == answers.flat_map(answered => answered.cell.bytes + "\n")
-    and @exit_code() == exit_code_for_answers(answers)
+    and @exit_code() == answering.exit_code_for_answers(answers)
 }
 
 // The file with its answers, and what went wrong with each.
@@ -115,7 +62,7 @@ pub fn key(file: [u8], style: Style, budget: Budget) -> Outcome {
       and answer_rows(given, style, budget) returns made
       and made.is_for(given, style)
       and result.output == made.filled.to_csv()
-      and result.exit_code() == exit_code_for_answers(made.answers)
+      and result.exit_code() == answering.exit_code_for_answers(made.answers)
   }
 
   given = sheet.parse(file)
@@ -134,7 +81,8 @@ fn answer_rows(take given: Sheet, style: Style, budget: Budget) -> Key {
   claim if succeeds { result.is_for(given, style) }
 
   formulas = given.column("formula")
-  answers = parallel.map(given.rows, row => answer_one(row.cells[formulas], style, budget))
+  answers =
+    parallel.map(given.rows, row => answering.answer_one(row.cells[formulas], style, budget))
   var filled = given
   filled.set_column("answer", answers.map(answered => answered.cell))
   Key { filled, answers }

@@ -2,9 +2,9 @@
 import csv
 import parallel
 import random
+import ./answering
 import ./budget { Budget }
 import ./checking { usual_digits }
-import ./commands
 import ./doubles
 import ./formula { Formula, Function }
 import ./grading
@@ -74,7 +74,7 @@ fn hard_cases(function: Function, round: Int, plan: Plan, budget: Budget) -> Lis
 // The last cell is for the product's output.
 fn cells(case: HardCase, budget: Budget) -> List<Text> {
   claim if succeeds {
-    result.size == 5 and commands.is_answer_text(result[2], result[0], :rounded(17))
+    result.size == 5 and answering.is_answer_text(result[2], result[0], :rounded(17))
   }
 
   parsed = sampling.parse_own(case.call, budget)

@@ -1,3 +1,5 @@
+import ./commands
+
 test "every function's generated answers pass as outputs" {
   set_time_limit(120s)
   plan = Plan { functions: [each(Function.all)], rounds: 1, scale: 100, seed: 1 }

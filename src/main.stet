@@ -2,9 +2,10 @@
 import cli
 import io
 import system
+import ./answering { Style }
 import ./budget { Budget, Millions }
 import ./checking { Criteria }
-import ./commands { Outcome, Style }
+import ./commands { Outcome }
 import ./comparing { Release }
 import ./formula { Function, Malformed }
 import ./generating { Plan }
