@@ -1,10 +1,10 @@
 // What a comparison prints.
 import csv
 import ./changes { Change }
+import ./check_report { Case }
 import ./checking { Criteria }
 import ./columns
 import ./comparing { Compared }
-import ./report { Case }
 
 pub fn write(cases: [Compared], criteria: Criteria) -> Text {
   var counts = List<Text>(), groups = List<Text>()
@@ -17,7 +17,7 @@ pub fn write(cases: [Compared], criteria: Criteria) -> Text {
     }
   }
 
-  report.first_line(cases.size, counts.join(", "), criteria) + groups.join("")
+  check_report.first_line(cases.size, counts.join(", "), criteria) + groups.join("")
 }
 
 fn listing(cases: [Compared], change: Change) -> Text {

@@ -3,9 +3,9 @@ import parallel
 import ./answering { Answered, Style }
 import ./budget { Budget }
 import ./change_report
-import ./checking { Criteria, Finding }
+import ./check_report { Case }
+import ./checking { Criteria }
 import ./comparing { Compared, Release }
-import ./report { Case }
 import ./sheet { Sheet }
 
 // `problems` has a message for each case that couldn't be read or computed.
@@ -121,16 +121,16 @@ pub fn check(file: [u8], criteria: Criteria, layout: Layout, budget: Budget) -> 
       and are_graded(cases, given, criteria, budget)
       and result.exit_code() == exit_code_for(cases)
       and result.output == match layout {
-        :report => report.write(cases, criteria)
-        :csv => with_findings(given, cases).to_csv()
+        :report => check_report.write(cases, criteria)
+        :csv => check_report.with_findings(given, cases).to_csv()
       }
   }
 
   given = sheet.parse(file)
   cases = grade_rows(given, criteria, budget)
   output = match layout {
-    :report => report.write(cases, criteria)
-    :csv => with_findings(given, cases).to_csv()
+    :report => check_report.write(cases, criteria)
+    :csv => check_report.with_findings(given, cases).to_csv()
   }
 
   conclude(cases, output)
@@ -158,44 +158,6 @@ fn conclude(cases: [Case], take output: Text) -> Outcome {
 
 fn problem_in(case: Case) -> Text? {
   if case.finding is :not_checked(reason) { "line {case.line}: {reason}" } else { none }
-}
-
-fn with_findings(take given: Sheet, cases: [Case]) -> Sheet {
-  require cases.size == given.rows.size
-  claim result.keeps(given, ["answer", "correct_digits", "verdict", "cause"])
-  claim every at, case in cases { shows_finding(result, at, case.finding) }
-
-  found = cases.map(case => finding_cells(case.finding))
-  var filled = given
-  filled.set_column("answer", found.map(cells => cells.answer))
-  filled.set_column("correct_digits", found.map(cells => cells.correct_digits))
-  filled.set_column("verdict", found.map(cells => cells.verdict))
-  filled.set_column("cause", found.map(cells => cells.cause))
-  filled
-}
-
-spec fn shows_finding(filled: Sheet, at: Int, finding: Finding) -> Bool {
-  :checked(found) = finding
-    else return filled.holds(at, "answer", "")
-      and filled.holds(at, "correct_digits", "")
-      and filled.holds(at, "verdict", "not checked")
-
-  digits = if found.grade.accuracy is :digits(count) { signed_decimal(count) } else { "exact" }
-  filled.holds(at, "answer", found.answer)
-    and filled.holds(at, "correct_digits", digits)
-    and filled.holds(at, "verdict", if found.grade.passes { "pass" } else { "fail" })
-}
-
-data FindingCells { answer: Text = "", correct_digits: Text = "", verdict: Text, cause: Text = "" }
-
-fn finding_cells(finding: Finding) -> FindingCells {
-  :checked(found) = finding else return FindingCells { verdict: "not checked" }
-  FindingCells {
-    answer: found.answer,
-    correct_digits: "{found.grade.accuracy}",
-    verdict: if found.grade.passes { "pass" } else { "fail" },
-    cause: found.cause?.name else "",
-  }
 }
 
 spec fn exit_code_for_changes(cases: [Compared]) -> Int {

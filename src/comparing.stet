@@ -4,9 +4,9 @@ part proofs/comparing
 import parallel
 import ./budget { Budget }
 import ./changes { Change }
+import ./check_report { Case }
 import ./checking { Criteria, Examined }
 import ./pairing { Call, Pair }
-import ./report { Case }
 import ./sheet
 
 pub data Row { line: Int, call: Text, output: Text }

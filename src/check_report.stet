@@ -1,10 +1,11 @@
-// The report of a check, for people to read.
+// What a check prints: a report for people to read, or the file with its findings added.
 import unicode { format_table }
 import ./causes { Cause }
 import ./checking { Checked, Criteria, Finding }
 import ./columns
 import ./formula { Function }
 import ./grading { Accuracy }
+import ./sheet { Sheet }
 
 pub data Case { line: Int, call: Text, output: Text, finding: Finding }
 
@@ -75,4 +76,42 @@ fn listing(failures: [Case]) -> Text {
   }
 
   columns.line_up(rows, [:right, :left, :left, :left, :right])
+}
+
+pub fn with_findings(take given: Sheet, cases: [Case]) -> Sheet {
+  require cases.size == given.rows.size
+  claim result.keeps(given, ["answer", "correct_digits", "verdict", "cause"])
+  claim every at, case in cases { shows_finding(result, at, case.finding) }
+
+  found = cases.map(case => finding_cells(case.finding))
+  var filled = given
+  filled.set_column("answer", found.map(cells => cells.answer))
+  filled.set_column("correct_digits", found.map(cells => cells.correct_digits))
+  filled.set_column("verdict", found.map(cells => cells.verdict))
+  filled.set_column("cause", found.map(cells => cells.cause))
+  filled
+}
+
+spec fn shows_finding(filled: Sheet, at: Int, finding: Finding) -> Bool {
+  :checked(found) = finding
+    else return filled.holds(at, "answer", "")
+      and filled.holds(at, "correct_digits", "")
+      and filled.holds(at, "verdict", "not checked")
+
+  digits = if found.grade.accuracy is :digits(count) { signed_decimal(count) } else { "exact" }
+  filled.holds(at, "answer", found.answer)
+    and filled.holds(at, "correct_digits", digits)
+    and filled.holds(at, "verdict", if found.grade.passes { "pass" } else { "fail" })
+}
+
+data FindingCells { answer: Text = "", correct_digits: Text = "", verdict: Text, cause: Text = "" }
+
+fn finding_cells(finding: Finding) -> FindingCells {
+  :checked(found) = finding else return FindingCells { verdict: "not checked" }
+  FindingCells {
+    answer: found.answer,
+    correct_digits: "{found.grade.accuracy}",
+    verdict: if found.grade.passes { "pass" } else { "fail" },
+    cause: found.cause?.name else "",
+  }
 }
