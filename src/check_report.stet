@@ -9,6 +9,10 @@ import ./sheet { Sheet }
 
 pub data Case { line: Int, call: Text, output: Text, finding: Finding }
 
+pub fn Case.problem(self) -> Text? {
+  if @finding is :not_checked(reason) { "line {@line}: {reason}" } else { none }
+}
+
 pub fn write(cases: [Case], criteria: Criteria) -> Text {
   var sections: List<Text> = [summary(cases, criteria)]
   checked = cases.filter_map(case => if case.finding is :checked(found) { found } else { none })

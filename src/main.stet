@@ -5,10 +5,14 @@ import system
 import ./answering { Style }
 import ./budget { Budget, Millions }
 import ./checking { Criteria }
-import ./commands { Outcome }
+import ./commands/answer
+import ./commands/check
+import ./commands/compare
+import ./commands/generate { Plan }
+import ./commands/key
+import ./commands/outcome { Layout, Outcome }
 import ./comparing { Release }
 import ./formula { Function, Malformed }
-import ./generating { Plan }
 import ./grading { Tolerance }
 import ./sampling { Scale }
 
@@ -61,7 +65,7 @@ fn Checking.criteria(self) -> Criteria {
   Criteria { tolerance: @tolerance, allows_doubles: @doubles }
 }
 
-fn Checking.layout(self) -> commands.Layout {
+fn Checking.layout(self) -> Layout {
   if @csv { :csv } else { :report }
 }
 
@@ -84,7 +88,7 @@ fn read_release(file: cli.FileOrDash, edit problems: List<Text>) -> Release? {
   }
 }
 
-fn compare(
+fn compare_files(
   old_file: cli.FileOrDash,
   new_file: cli.FileOrDash,
   wanted: Checking,
@@ -96,7 +100,7 @@ fn compare(
       any read_release(second, _) returned some(news) {
         first == old_file
           and second == new_file
-          and commands.compare(
+          and compare.run(
             olds,
             news,
             criteria_for(wanted),
@@ -114,7 +118,7 @@ fn compare(
   earlier = read_release(old_file, edit problems)
   later = read_release(new_file, edit problems)
   (some(olds), some(news)) = (earlier, later) else return Outcome { output: "", problems }
-  commands.compare(olds, news, wanted.criteria(), wanted.layout(), allowed)
+  compare.run(olds, news, wanted.criteria(), wanted.layout(), allowed)
 }
 
 fn named(titles: [Text]) -> List<Function> {
@@ -130,21 +134,16 @@ spec fn is_outcome_of(outcome: Outcome, options: Options) -> Bool {
   allowed = Budget { digits: options.max_work * 1_000_000 }
   match options.command {
     :answer(formulas, printing) =>
-      commands.answer(formulas, style_for(printing), allowed) returned outcome
+      answer.run(formulas, style_for(printing), allowed) returned outcome
     :key(file, printing) => any read_all(named_file) returned contents {
-      named_file == file and commands.key(contents, style_for(printing), allowed) returned outcome
+      named_file == file and key.run(contents, style_for(printing), allowed) returned outcome
     }
     :check(file, wanted) => any read_all(named_file) returned contents {
       named_file == file
-        and commands.check(
-          contents,
-          criteria_for(wanted),
-          layout_for(wanted),
-          allowed,
-        ) returned outcome
+        and check.run(contents, criteria_for(wanted), layout_for(wanted), allowed) returned outcome
     }
     :compare(old_file, new_file, wanted) =>
-      compare(old_file, new_file, wanted, allowed) returned outcome
+      compare_files(old_file, new_file, wanted, allowed) returned outcome
     :generate(_, _) => true
   }
 }
@@ -157,7 +156,7 @@ spec fn criteria_for(wanted: Checking) -> Criteria {
   Criteria { tolerance: wanted.tolerance, allows_doubles: wanted.doubles }
 }
 
-spec fn layout_for(wanted: Checking) -> commands.Layout {
+spec fn layout_for(wanted: Checking) -> Layout {
   if wanted.csv { :csv } else { :report }
 }
 
@@ -166,11 +165,10 @@ fn run(options: Options) -> Outcome {
 
   allowed = Budget { digits: options.max_work * 1_000_000 }
   match options.command {
-    :answer(formulas, printing) => commands.answer(formulas, printing.style(), allowed)
-    :key(file, printing) => commands.key(read_all(file), printing.style(), allowed)
-    :check(file, wanted) =>
-      commands.check(read_all(file), wanted.criteria(), wanted.layout(), allowed)
-    :compare(old_file, new_file, wanted) => compare(old_file, new_file, wanted, allowed)
+    :answer(formulas, printing) => answer.run(formulas, printing.style(), allowed)
+    :key(file, printing) => key.run(read_all(file), printing.style(), allowed)
+    :check(file, wanted) => check.run(read_all(file), wanted.criteria(), wanted.layout(), allowed)
+    :compare(old_file, new_file, wanted) => compare_files(old_file, new_file, wanted, allowed)
     :generate(titles, wanted) => {
       plan = Plan {
         functions: named(titles),
@@ -179,7 +177,7 @@ fn run(options: Options) -> Outcome {
         seed: wanted.seed,
       }
 
-      Outcome { output: generating.to_csv(plan, allowed) }
+      Outcome { output: generate.to_csv(plan, allowed) }
     }
   }
 }

@@ -1,11 +1,10 @@
-import ./commands
+import ./check
 
 test "every function's generated answers pass as outputs" {
   set_time_limit(120s)
   plan = Plan { functions: [each(Function.all)], rounds: 1, scale: 100, seed: 1 }
   filled = to_csv(plan, Budget {}).replace("answer,answer_from_doubles,output", "output,a,b")
-  expect commands.check(filled, checking.Criteria { tolerance: 16 }, :report, Budget {}).exit_code()
-    == 0
+  expect check.run(filled, checking.Criteria { tolerance: 16 }, :report, Budget {}).exit_code() == 0
 }
 
 fn from_doubles(call: Str) -> Text { cells(HardCase { call, kind: :on_jump }, Budget {})[3] }

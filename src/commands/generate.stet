@@ -1,19 +1,19 @@
-// Puts together a file of hard cases, with their answers.
+// The command that puts together a file of hard cases, with their answers.
 import csv
 import parallel
 import random
-import ./answering
-import ./budget { Budget }
-import ./checking { usual_digits }
-import ./doubles
-import ./formula { Formula, Function }
-import ./grading
-import ./jumps
-import ./large_counts { Pattern }
-import ./numeral
-import ./question { Answer }
-import ./sampling { Family, HardCase, Scale }
-import ./tails { Form }
+import ../answering
+import ../budget { Budget }
+import ../checking { usual_digits }
+import ../doubles
+import ../formula { Formula, Function }
+import ../grading
+import ../jumps
+import ../large_counts { Pattern }
+import ../numeral
+import ../question { Answer }
+import ../sampling { Family, HardCase, Scale }
+import ../tails { Form }
 
 pub data Plan { functions: List<Function>, rounds: Int, scale: Scale, seed: Int }
 
