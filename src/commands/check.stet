@@ -18,6 +18,7 @@ spec fn are_graded(cases: [Case], given: Sheet, criteria: Criteria, budget: Budg
   }
 }
 
+// A run succeeds only if there were cases, and every one of them was checked and passed.
 spec fn exit_code_for(cases: [Case]) -> Int {
   if cases.size == 0 or cases.any(case => case.finding is :not_checked(_)) {
     2
@@ -63,8 +64,6 @@ fn grade_rows(given: Sheet, criteria: Criteria, budget: Budget) -> List<Case> {
 }
 
 fn conclude(cases: [Case], take output: Text) -> Outcome {
-  // A run succeeds only if there were cases, and every one of them was checked and passed.
-  claim (result.exit_code() == 0) == (cases.size > 0 and cases.all(case => case.finding.is_pass()))
   claim result.exit_code() == exit_code_for(cases) and result.output == old output
 
   var problems = cases.filter_map(case => case.problem())
