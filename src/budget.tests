@@ -1,13 +1,11 @@
 // No claim says where the budget stops, so these compare it with the numbers that are really made.
 import ./formula { Function }
+import ./helpers { answer_to, parsed }
 import ./question
 
 // The digits in the longest number of the answer, or none if the case is refused.
 fn length_within(call: Str, budget: Budget) -> Int? {
-  answer = question.evaluate(formula.parse(call, Budget {}), budget) catch TooLarge(_) {
-    return none
-  }
-
+  answer = answer_to(call, budget) catch TooLarge(_) { return none }
   match answer {
     :ways(whole) | :inverse(whole) => whole.decimal().size
     :chance(chance) => chance.denominator.decimal().size
@@ -79,7 +77,7 @@ test "an inverse needs no more budget than its count's chance" (
   limit: Limit,
 ) {
   function = each(Function.binom_dist_rt, Function.negbinom_dist_rt, Function.hypgeom_dist_rt)
-  asked = question.ask(formula.parse(arguments.call(function), Budget {}), Budget {})
+  asked = question.ask(parsed(arguments.call(function)), Budget {})
   :chance(counts, :more_than(count)) = asked else panic("it's a right tail")
   target = counts.cumulative(count, Budget { digits: limit }) catch TooLarge(_) { return }
   expect counts.inverse(target, Budget { digits: limit }) == count

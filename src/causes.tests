@@ -1,11 +1,5 @@
 import ./checking { Criteria }
-import ./helpers { integer, ratio }
-
-fn cause_of(call: Str, cell: Str) -> Text {
-  :checked(found) =
-    checking.check(call, cell, Criteria { tolerance: 12 }, Budget {}) else return "not checked"
-  found.cause?.name else "pass"
-}
+import ./helpers { answer_to, cause_of, chance_of, integer, ratio }
 
 test cause_of {
   "BINOM.DIST(3,10,0.5,TRUE)", "0.828125"               => "wrong_tail"
@@ -70,20 +64,8 @@ test cause_of {
 
 test "a cause that's too large to try doesn't cost a failure its verdict" {
   // As a double, 0.1 has a denominator of 56 bits in place of 4.
-  :checked(found) = checking.check(
-    "BINOM.DIST(0,70000,0.1,TRUE)",
-    "0.5",
-    Criteria { tolerance: 12 },
-    Budget { digits: 1_000_000 },
-  ) else panic("the answer itself is within the budget")
-
-  expect found.cause == :unexplained
-}
-
-fn chance_of(call: Str) -> Fraction {
-  :chance(chance) =
-    question.evaluate(formula.parse(call, Budget {}), Budget {}) else panic("the call is a chance")
-  chance
+  small = Budget { digits: 1_000_000 }
+  expect cause_of("BINOM.DIST(0,70000,0.1,TRUE)", "0.5", budget: small) == "unexplained"
 }
 
 // In the tails, several of these values are close to each other. Doubles hold the chances exactly.
@@ -101,12 +83,11 @@ test "an output gets the first mix-up whose value it's within the tolerance of" 
 
     for (_, given) in mix_ups {
       shown = numeral.round(given, 15)
-      :checked(found) = checking.check(call, "{shown}", Criteria { tolerance }, Budget {})
-        else panic("the row can be checked")
-      if found.grade.passes { continue }
+      cause = cause_of(call, "{shown}", Criteria { tolerance })
+      if cause == "pass" { continue }
       first =
         mix_ups.first_where(((_, value)) => grading.measure(value, shown).is_at_least(tolerance))
-      expect (call, found.cause?.name) == (call, first?.0)
+      expect (call, cause) == (call, first?.0 else "a mix-up")
     }
   }
 }
@@ -119,7 +100,7 @@ test "an inverse is near a jump just if the last one before its output is near t
   target =
     around.mul(ratio(1_000_000_000_000, 1_000_000_000_000 + each(0, 1, 999, 1000, 1001, 5000)))
   call = "{family}.INV({law},{target})"
-  :inverse(count) = question.evaluate(formula.parse(call, Budget {}), Budget {}) else return
+  :inverse(count) = answer_to(call) else return
   for output in 1..=45 {
     if integer(output).compare(count.add_int(1)) <= 0 { continue }
     cause = cause_of(call, "{output}")
@@ -135,13 +116,7 @@ test "the cause of an inverse that's far too high needs no more work than a few 
     ("NEGBINOM.INV(3,0.3,0.999999999)", Cause.unexplained),
     ("BINOM.INV(2000,0.001,0.9999999999)", Cause.near_jump),
   )
-  :checked(found) = checking.check(
-    call,
-    "2000",
-    Criteria { tolerance: 12 },
-    Budget { digits: 7000 },
-  ) else panic("the answer is within the budget")
-  expect found.cause == cause
+  expect cause_of(call, "2000", budget: Budget { digits: 7000 }) == cause.name
 }
 
 data Guess { significand: Int, exponent: i8 }
@@ -169,8 +144,7 @@ test "an output that's one off is never called far off" (n: Few, k: Few, target:
     "NEGBINOM.INV({n},{k}/12,{target}/11)",
     "HYPGEOM.INV({n},{k},12,{target}/10)",
   )
-  answer = question.evaluate(formula.parse(call, Budget {}), Budget {})
-  :ways(whole) | :inverse(whole) = answer else panic("the call is valid")
+  :ways(whole) | :inverse(whole) = answer_to(call) else panic("the call is valid")
   cause = cause_of(call, "{whole.add_int(each(-1, 1))}")
   expect cause is "off_by_one" | "missed_tie" | "near_jump" | "input_rounding"
 }

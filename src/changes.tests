@@ -1,12 +1,9 @@
 import ./budget { Budget }
+import ./helpers { allowing_doubles, usual_criteria }
 
 // "-" stands for no row.
 fn examined(call: Str, cell: Str) -> Examined? {
-  if cell == "-" {
-    none
-  } else {
-    checking.examine(call, cell, checking.Criteria { tolerance: 12 }, Budget {})
-  }
+  if cell == "-" { none } else { checking.examine(call, cell, usual_criteria, Budget {}) }
 }
 
 fn change(call: Str, old_output: Str, new_output: Str) -> Change {
@@ -63,7 +60,6 @@ test change {
 test "where doubles are allowed, two failures are still ranked against the answer as typed" {
   // The answer is 90 as typed, and 100 for the stored arguments.
   call = "BINOM.INV(100,0.5,0.99999999999999999)"
-  criteria = checking.Criteria { tolerance: 12, allows_doubles: true }
-  was = checking.examine(call, "93", criteria, Budget {})
-  expect between(was, checking.examine(call, "98", criteria, Budget {})) == :worse
+  was = checking.examine(call, "93", allowing_doubles, Budget {})
+  expect between(was, checking.examine(call, "98", allowing_doubles, Budget {})) == :worse
 }

@@ -1,11 +1,6 @@
-fn verdict(call: Str, cell: Str, criteria: Criteria, budget: Budget = Budget {}) -> Text {
-  :checked(found) = check(call, cell, criteria, budget) else return "not checked"
-  found.cause?.name else "pass"
-}
+import ./helpers { allowing_doubles, cause_of, checked, inverse_of, parsed }
 
-const allowing_doubles = Criteria { tolerance: 12, allows_doubles: true }
-
-fn with_doubles(call: Str, cell: Str) -> Text { verdict(call, cell, allowing_doubles) }
+fn with_doubles(call: Str, cell: Str) -> Text { cause_of(call, cell, allowing_doubles) }
 
 test with_doubles {
   // Either answer will do, but not a number between them.
@@ -48,8 +43,8 @@ test "only an answer that's within the budget can pass an output" {
 
   // As a double, 0.9 has a denominator of 53 bits in place of 4.
   (call, cell) = ("BINOM.DIST(0,1000,0.9,FALSE)", "9.99999999999778E-1001")
-  expect verdict(call, cell, Criteria { ..allowing_doubles, tolerance: 14 }) == "pass"
-  expect verdict(call, cell, Criteria { ..allowing_doubles, tolerance: 14 }, small)
+  expect cause_of(call, cell, Criteria { ..allowing_doubles, tolerance: 14 }) == "pass"
+  expect cause_of(call, cell, Criteria { ..allowing_doubles, tolerance: 14 }, small)
     == "beyond_doubles"
 
   // The stored arguments are invalid, but there's no answer as typed.
@@ -57,9 +52,8 @@ test "only an answer that's within the budget can pass an output" {
 }
 
 fn brief_answer(chance: Str, cell: Str, tolerance: Tolerance) -> Text {
-  :checked(found) = check("BINOM.DIST(1,1,{chance},FALSE)", cell, Criteria { tolerance }, Budget {})
-    else return "not checked"
-  found.brief_answer
+  checked("BINOM.DIST(1,1,{chance},FALSE)", cell, Criteria { tolerance })?.brief_answer
+    else "not checked"
 }
 
 test "a chance is shortened if it passes and has more than 40 characters" {
@@ -72,11 +66,10 @@ test "a chance is shortened if it passes and has more than 40 characters" {
 // Storing moves these targets so far that the answer is several counts higher.
 test "an inverse that's well above the answer as typed may still be right as stored" {
   call = each("NEGBINOM.INV(1,0.1,0.99999999999999984)", "NEGBINOM.INV(3,0.1,0.99999999999999984)")
-  parsed = formula.parse(call, Budget {})
-  :inverse(typed) = question.evaluate(parsed, Budget {}) else panic("the call is valid")
-  some(:inverse(stored)) = doubles.answer_from_doubles(parsed, Budget {}) else panic("so is this")
-  expect stored.compare(typed.add_int(1)) > 0
+  some(:inverse(stored)) =
+    doubles.answer_from_doubles(parsed(call), Budget {}) else panic("the stored call is valid")
+  expect stored.compare(inverse_of(call).add_int(1)) > 0
   expect with_doubles(call, "{stored}") == "pass"
-  expect verdict(call, "{stored}", Criteria { tolerance: 12 }) == "input_rounding"
+  expect cause_of(call, "{stored}") == "input_rounding"
   expect with_doubles(call, "{stored.add_int(each(1, 1000))}") == "near_jump"
 }

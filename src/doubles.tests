@@ -1,4 +1,4 @@
-import ./helpers { ratio }
+import ./helpers { parsed, ratio }
 
 test "the nearest double is given exactly" {
   expect nearest(ratio(1, 10))?.text() == "3602879701896397/36028797018963968"
@@ -13,7 +13,7 @@ test "the ends of the range" {
 }
 
 fn from_doubles(call: Str) -> Text {
-  answer_from_doubles(formula.parse(call, Budget {}), Budget {})?.rounded(6) else "unchanged"
+  answer_from_doubles(parsed(call), Budget {})?.rounded(6) else "unchanged"
 }
 
 test from_doubles {

@@ -1,8 +1,8 @@
-import ./formula
+import ./helpers { answer_to }
 
 fn graded(call: Str, cell: Str, tolerance: Tolerance) -> Text {
   output = parse_output(cell, Budget {}) else return "unreadable"
-  found = grade(question.evaluate(formula.parse(call, Budget {}), Budget {}), output, tolerance)
+  found = grade(answer_to(call), output, tolerance)
   "{if found.passes { "pass" } else { "fail" }} {found.accuracy}"
 }
 

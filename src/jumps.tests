@@ -1,5 +1,4 @@
-import ./helpers { ratio }
-import ./question
+import ./helpers { inverse_of, ratio }
 
 fn around(top: Int, bottom: Int) -> Text {
   targets = targets_around(ratio(top, bottom))
@@ -9,12 +8,6 @@ fn around(top: Int, bottom: Int) -> Text {
 test around {
   1, 3 => "0.333333333333333 - 0.333333333333334"
   1, 4 => "0.249999999999999 0.25 0.250000000000001"
-}
-
-fn count_for(case: HardCase) -> Integer {
-  :inverse(count) =
-    question.evaluate(formula.parse(case.call, Budget {}), Budget {}) else panic("it's valid")
-  count
 }
 
 test "as they're printed, the cases around a jump have answers that are one apart" (seed: Int) {
@@ -29,7 +22,7 @@ test "as they're printed, the cases around a jump have answers that are one apar
   expect cases.count(case => case.kind == :on_jump) >= 2
   for at, case in cases {
     if case.kind is :below_jump { continue }
-    expect count_for(case)
-      == count_for(cases[at - 1]).add_int(if case.kind is :above_jump { 1 } else { 0 })
+    expect inverse_of(case.call)
+      == inverse_of(cases[at - 1].call).add_int(if case.kind is :above_jump { 1 } else { 0 })
   }
 }

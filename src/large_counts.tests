@@ -1,14 +1,12 @@
+import ./helpers { ways_of }
+
 test "the factorials at a double's limits" {
   var rng = random.new(1)
   expect hard_cases(:fact, :n_only, edit rng, Budget {}).map(case => case.call).join(" ")
     == "FACT(18) FACT(19) FACT(170)"
 }
 
-fn bits(case: HardCase) -> Int {
-  :ways(ways) =
-    question.evaluate(formula.parse(case.call, Budget {}), Budget {}) else panic("it's a count")
-  ways.sub_int(1).magnitude.bit_length()
-}
+fn bits(case: HardCase) -> Int { ways_of(case.call).sub_int(1).magnitude.bit_length() }
 
 test "the cases are on either side of 2^53, and just short of overflow" (seed: Int) {
   set_time_limit(120s)

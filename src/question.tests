@@ -1,4 +1,6 @@
-fn exactly(text: Str) -> Text { evaluate(formula.parse(text, Budget {}), Budget {}).exact() }
+import ./helpers { answer_to }
+
+fn exactly(text: Str) -> Text { answer_to(text).exact() }
 
 test exactly {
   "FACT(5.9)"                                  => "120"

@@ -1,3 +1,5 @@
+import ./helpers { chance_of }
+
 test "every case asks for a tiny chance that a double can hold" (seed: Int) {
   set_time_limit(120s)
   (function, family, form) = each(
@@ -11,8 +13,7 @@ test "every case asks for a tiny chance that a double can hold" (seed: Int) {
   cases = hard_cases(function, family, form, 100, edit rng, Budget {})
   expect cases.any(case => case.kind == :upper_tail)
   for case in cases {
-    :chance(chance) =
-      question.evaluate(formula.parse(case.call, Budget {}), Budget {}) else panic("it's a chance")
+    chance = chance_of(case.call)
     expect chance.compare(decimal(1, -300).value()) >= 0
       and chance.compare(decimal(1, -5).value()) < 0
   }
