@@ -1,6 +1,13 @@
 import server/scenarios { CommandResult, run_command }
 import ../main { refused, with_tool }
 
+// Runs `command` on these formulas, and expects each one's answer.
+fn expect_answers(command: Str, cases: [(Str, Str)]) {
+  formulas = cases.map(((call, _)) => "'{call}'").join(" ")
+  answers = cases.map(((_, answer)) => "{answer}\n").join("")
+  expect run_command("{command} {formulas}") == CommandResult { stdout: answers }
+}
+
 test "answer prints a line for each formula" with scenarios {
   with_tool(() => {
     expect run_command("answer 'HYPGEOM.DIST(1,4,8,20,FALSE)' 'FACT(-1)'")
@@ -9,6 +16,17 @@ test "answer prints a line for each formula" with scenarios {
       == CommandResult { stdout: "8.71E-603\n2432902008176640000\n" }
     expect run_command("answer --fraction 'BINOM.DIST(1,3,0.1,TRUE)'")
       == CommandResult { stdout: "243/250\n" }
+  })
+}
+
+test "--digits rounds a chance's tie to even, and leaves a whole number alone" with scenarios {
+  with_tool(() => {
+    expect_answers("answer --digits 2", [
+      ("BINOM.DIST(0,3,0.5,FALSE)", "0.12"),
+      ("BINOM.DIST(1,3,0.5,FALSE)", "0.38"),
+      ("BINOM.DIST(0,20,0.5,FALSE)", "9.5E-7"),
+      ("FACT(10)", "3628800"),
+    ])
   })
 }
 
@@ -36,13 +54,6 @@ test "a huge case that's only near an edge, or has too long an argument, is refu
     expect run_command("answer 'BINOM.INV(1E999999999,0.5,0)'")
       == CommandResult { ..refused("BINOM.INV(1E999999999,0.5,0): {reason}"), stdout: "\n" }
   })
-}
-
-// Runs `command` on these formulas, and expects each one's answer.
-fn expect_answers(command: Str, cases: [(Str, Str)]) {
-  formulas = cases.map(((call, _)) => "'{call}'").join(" ")
-  answers = cases.map(((_, answer)) => "{answer}\n").join("")
-  expect run_command("{command} {formulas}") == CommandResult { stdout: answers }
 }
 
 test "a huge inverse is answered if it's invalid, or its target is 0 or 1" with scenarios {

@@ -192,6 +192,30 @@ test "#NAME? fails even where another error would pass" with scenarios {
   })
 }
 
+test "an error needs a letter from A to Z, and a count above 2^53 an exponent" with scenarios {
+  input = """
+    formula,output
+    FACT(-1),#ZAHL!
+    FACT(-1),#ЧИСЛО!
+    FACT(23),2.5852016738884978E+22
+    FACT(23),25852016738884978212864
+    """
+  expected = """
+    formula,output,answer,correct_digits,verdict,cause
+    FACT(-1),#ZAHL!,#NUM!,exact,pass,
+    FACT(-1),#ЧИСЛО!,,,not checked,
+    FACT(23),2.5852016738884978E+22,25852016738884976640000,16,pass,
+    FACT(23),25852016738884978212864,25852016738884976640000,16,fail,rounded_count
+
+    """
+  with_tool(() => {
+    expect run_command("check - --csv", input: input) == CommandResult {
+      ..refused("line 3: the output '#ЧИСЛО!' isn't a number or an error"),
+      stdout: expected,
+    }
+  })
+}
+
 test "a count above 2^53 fails at one off, though further off may pass" with scenarios {
   with_tool(() => {
     input = """
@@ -233,6 +257,64 @@ test "a huge case with an evident answer is graded like any other" with scenario
 
         """,
     }
+  })
+}
+
+test "a wrong chance gets the cause that fits it" with scenarios {
+  input = """
+    formula,output
+    "BINOM.DIST(2,4,0.5,TRUE)",0.9375
+    "BINOM.DIST(2,4,0.5,TRUE)",0.3125
+    "BINOM.DIST(2,4,0.5,TRUE)",0.37500001
+    "BINOM.DIST(2,4,0.5,TRUE)",0.69
+    "BINOM.DIST.RT(9,10,0.1)",1.000000082740371E-10
+    "BINOM.DIST(0,100,0.5,FALSE)",0
+    """
+  expected = """
+    formula,output,answer,correct_digits,verdict,cause
+    "BINOM.DIST(2,4,0.5,TRUE)",0.9375,0.6875,0,fail,boundary
+    "BINOM.DIST(2,4,0.5,TRUE)",0.3125,0.6875,0,fail,wrong_tail
+    "BINOM.DIST(2,4,0.5,TRUE)",0.37500001,0.6875,0,fail,cumulative_flag
+    "BINOM.DIST(2,4,0.5,TRUE)",0.69,0.6875,2,fail,short_output
+    "BINOM.DIST.RT(9,10,0.1)",1.000000082740371E-10,1E-10,7,fail,cancellation
+    "BINOM.DIST(0,100,0.5,FALSE)",0,7.8886090522101181E-31,0,fail,early_underflow
+
+    """
+  with_tool(() => {
+    expect run_command("check - --csv", input: input)
+      == CommandResult { exit_code: 1, stdout: expected }
+  })
+}
+
+test "a wrong inverse is blamed on a jump that's within a billionth of its target" with scenarios {
+  input = """
+    formula,output
+    "BINOM.INV(4,0.5,0.3125)",2
+    "BINOM.INV(4,0.5,0.3125000001)",1
+    "BINOM.INV(4,0.5,0.3124999999)",2
+    "BINOM.INV(4,0.5,0.312499999)",2
+    "BINOM.INV(60,0.5,0.9999999999)",60
+    "BINOM.INV(60,0.5,0.9999999999)",61
+    "BINOM.INV(60,0.5,1)",55
+    "BINOM.INV(60,0.5,1)",40
+    "BINOM.INV(4,0.5,0.5)",2.5
+    """
+  expected = """
+    formula,output,answer,correct_digits,verdict,cause
+    "BINOM.INV(4,0.5,0.3125)",2,1,0,fail,missed_tie
+    "BINOM.INV(4,0.5,0.3125000001)",1,2,0,fail,near_jump
+    "BINOM.INV(4,0.5,0.3124999999)",2,1,0,fail,near_jump
+    "BINOM.INV(4,0.5,0.312499999)",2,1,0,fail,off_by_one
+    "BINOM.INV(60,0.5,0.9999999999)",60,53,0,fail,near_jump
+    "BINOM.INV(60,0.5,0.9999999999)",61,53,0,fail,unexplained
+    "BINOM.INV(60,0.5,1)",55,60,1,fail,near_jump
+    "BINOM.INV(60,0.5,1)",40,60,0,fail,unexplained
+    "BINOM.INV(4,0.5,0.5)",2.5,2,0,fail,unexplained
+
+    """
+  with_tool(() => {
+    expect run_command("check - --csv", input: input)
+      == CommandResult { exit_code: 1, stdout: expected }
   })
 }
 

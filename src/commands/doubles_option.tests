@@ -113,6 +113,28 @@ test "--doubles applies to inverses, counts and invalid arguments" with scenario
   })
 }
 
+test "--doubles passes just the stored inverse, even if it's several counts higher" with scenarios {
+  input = """
+    formula,output
+    "NEGBINOM.INV(1,0.1,0.99999999999999984)",345
+    "NEGBINOM.INV(1,0.1,0.99999999999999984)",348
+    "NEGBINOM.INV(1,0.1,0.99999999999999984)",349
+    "NEGBINOM.INV(1,0.1,0.99999999999999984)",1000000
+    """
+  expected = """
+    formula,output,answer,correct_digits,verdict,cause
+    "NEGBINOM.INV(1,0.1,0.99999999999999984)",345,345,exact,pass,
+    "NEGBINOM.INV(1,0.1,0.99999999999999984)",348,345,2,pass,
+    "NEGBINOM.INV(1,0.1,0.99999999999999984)",349,345,1,fail,near_jump
+    "NEGBINOM.INV(1,0.1,0.99999999999999984)",1000000,345,0,fail,near_jump
+
+    """
+  with_tool(() => {
+    expect run_command("check - --csv --doubles", input: input)
+      == CommandResult { exit_code: 1, stdout: expected }
+  })
+}
+
 test "an output that's only near the stored arguments' answer has lost precision" with scenarios {
   input = """
     formula,output
@@ -219,6 +241,23 @@ test "a pass by the stored arguments doesn't fail a comparison" with scenarios {
     """
   with_tool([("old.csv", olds), ("new.csv", news)], () => {
     expect run_command("compare old.csv - --doubles --csv", input: news)
+      == CommandResult { stdout: expected }
+  })
+}
+
+test "compare shortens the long chance of a row that only passes by --doubles" with scenarios {
+  call = "BINOM.DIST(1,1,0.500000000000000000000000000000000000000000001,FALSE)"
+  (olds, news) = ("formula,output\n\"{call}\",#NUM!\n", "formula,output\n\"{call}\",0.5\n")
+  expected = """
+    1 case: 1 fixed. The tolerance is 50 correct digits, for the arguments as typed or as doubles.
+    
+    Fixed: 1 case
+    line  formula                                                                old    new  answer  cause
+       2  BINOM.DIST(1,1,0.500000000000000000000000000000000000000000001,FALSE)  #NUM!  0.5  0.5     -
+
+    """
+  with_tool([("old.csv", olds), ("new.csv", news)], () => {
+    expect run_command("compare old.csv new.csv --doubles --tolerance 50")
       == CommandResult { stdout: expected }
   })
 }

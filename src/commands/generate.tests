@@ -1,4 +1,4 @@
-import server/scenarios { run_command }
+import server/scenarios { CommandResult, run_command }
 import ../main { refused, with_tool }
 import ./check
 
@@ -13,6 +13,31 @@ test "generate gives each case once, with its answer and room for an output" wit
     expect run_command("generate fact").stdout.lines().size == 4
     expect run_command("generate SUM") == refused("there's no function named 'SUM'")
     expect run_command("generate --size 99").exit_code == 2
+  })
+}
+
+test "the factorials' cases are at a double's limits, with their answers in full" with scenarios {
+  fact_170 = "72574156153079989673967282111292631147169916812964513765435777989005618434017061"
+    + "57852350749242617459511490991237838520776666022565442753025328900773207510902400"
+    + "43028005829560396661259965825710439855829425756896631343961226257109494680671120"
+    + "5568880457193340212661452800000000000000000000000000000000000000000"
+  factdouble_300 =
+    "81544140693805943455614969189432362136551223844617222210901524242971226177070576"
+      + "44283318120118997290588054763925204215174621905774628792434674458283281763811619"
+      + "37042619390700490827996074830438026055630012247735095338998183813581343096849126"
+      + "74310209954493291264242855444480000000000000000000000000000000000000"
+  expected = """
+    formula,kind,answer,answer_from_doubles,output
+    FACT(18),within_2_53,6402373705728000,,
+    FACT(19),past_2_53,121645100408832000,,
+    FACT(170),near_overflow,{fact_170},,
+    FACTDOUBLE(29),within_2_53,6190283353629375,,
+    FACTDOUBLE(30),past_2_53,42849873690624000,,
+    FACTDOUBLE(300),near_overflow,{factdouble_300},,
+
+    """
+  with_tool(() => {
+    expect run_command("generate FACT FACTDOUBLE") == CommandResult { stdout: expected }
   })
 }
 

@@ -12,6 +12,26 @@ test "key adds a column of answers, and keeps the other columns" with scenarios 
   })
 }
 
+test "key --fraction gives each answer exactly" with scenarios {
+  input = """
+    id,Answer,formula
+    a,old,"BINOM.DIST(2,3,1/6,FALSE)"
+    b,old,SUM(1)
+    c,old,"COMBIN(2,3)"
+    """
+  expected = """
+    id,Answer,formula
+    a,5/72,"BINOM.DIST(2,3,1/6,FALSE)"
+    b,,SUM(1)
+    c,#NUM!,"COMBIN(2,3)"
+
+    """
+  with_tool(() => {
+    expect run_command("key - --fraction", input: input)
+      == CommandResult { ..refused("line 3: there's no function named 'SUM'"), stdout: expected }
+  })
+}
+
 test "a file that can't be used is refused" with scenarios {
   with_tool(() => {
     expect run_command("key missing") == refused("\"missing\": no such file or folder")
