@@ -1,5 +1,8 @@
 #!/usr/bin/env python3
-"""Compares the built program with the textbook formulas, in Python's own exact arithmetic."""
+"""Compares the built program with the textbook formulas, in Python's own exact arithmetic.
+
+Each check is a function that stands alone. main, at the end, gives each one what it needs.
+"""
 import csv
 import decimal
 import io
@@ -14,6 +17,9 @@ from fractions import Fraction
 from math import comb
 
 sys.set_int_max_str_digits(0)
+
+
+# Running the program.
 
 
 def printed_by(*arguments, input=None, exit_code=0, timeout=None):
@@ -37,6 +43,8 @@ def to_csv(rows):
     csv.writer(text).writerows([("formula", "output"), *rows])
     return text.getvalue()
 
+
+# The textbook's answers, and how right an output is.
 
 COUNTS = {
     "FACT": math.factorial,
@@ -91,40 +99,64 @@ def printed(value):
     return Fraction(decimal.Context(prec=17).divide(value.numerator, value.denominator))
 
 
-cases = run("generate", "--size", "120", "--rounds", "2", *FUNCTIONS)
-exact = {case["formula"]: answer(case["formula"]) for case in cases}
-assert len(exact) == len(cases) > 200
-for case in cases:
-    assert Fraction(case["answer"]) == printed(exact[case["formula"]]), case
-
-for row in run("key", "-", "--fraction", input=to_csv((formula, "") for formula in exact)):
-    assert row["answer"] == str(exact[row["formula"]]), row
-
-# A product that rounds each exact answer to a double passes.
-best = [(f, v if isinstance(v, int) and v <= 2**53 else f"{float(v):.14E}") for f, v in exact.items()]
-for row in run("check", "-", "--csv", input=to_csv(best)):
-    value = exact[row["formula"]]
-    error = abs(Fraction(row["output"]) - value)
-    digits = "exact" if error == 0 else str(len(str(value // error)) - 1)
-    assert row["correct_digits"] == digits, row
-
-# A product whose whole numbers are all one too high fails every time.
-high = [(formula, value + 1) for formula, value in exact.items() if isinstance(value, int)]
-for row in run("check", "-", "--csv", "--tolerance", "1", input=to_csv(high), exit_code=1):
-    assert row["verdict"] == "fail", row
-
-# The hunt finds cases that doubles get wrong, and a product that does so is told why.
-fragile = [case for case in cases if case["answer_from_doubles"]]
-assert {"near_certain", "below_jump", "above_jump"} <= {case["kind"] for case in fragile}
-for case in fragile:
-    from_doubles = answer(case["formula"], read=lambda word: Fraction(float(word)))
-    assert Fraction(case["answer_from_doubles"]) == printed(from_doubles), case
-outputs = to_csv((case["formula"], case["answer_from_doubles"]) for case in fragile)
-for row in run("check", "-", "--csv", input=outputs, exit_code=1):
-    assert row["cause"] == "input_rounding", row
+def digits_in(output, value):
+    error = abs(Fraction(output) - value)
+    return math.inf if error == 0 else len(str(value // error)) - 1
 
 
-# The proofs say nothing of a case that's refused, so every small valid one has to be answered here.
+def as_double(word):
+    return Fraction(float(Fraction(word)))
+
+
+# Generated cases. `cases` is generate's rows, and `exact` has the answer to each of their formulas.
+
+
+def check_generated_answers(cases, exact):
+    assert len(exact) == len(cases) > 200
+    for case in cases:
+        assert Fraction(case["answer"]) == printed(exact[case["formula"]]), case
+
+
+def check_generated_fractions(exact):
+    for row in run("key", "-", "--fraction", input=to_csv((formula, "") for formula in exact)):
+        assert row["answer"] == str(exact[row["formula"]]), row
+
+
+def check_best_product_passes(exact):
+    """A product that rounds each exact answer to a double passes."""
+    best = [
+        (formula, value if isinstance(value, int) and value <= 2**53 else f"{float(value):.14E}")
+        for formula, value in exact.items()
+    ]
+    for row in run("check", "-", "--csv", input=to_csv(best)):
+        value = exact[row["formula"]]
+        error = abs(Fraction(row["output"]) - value)
+        digits = "exact" if error == 0 else str(len(str(value // error)) - 1)
+        assert row["correct_digits"] == digits, row
+
+
+def check_one_too_high_fails(exact):
+    """A product whose whole numbers are all one too high fails every time."""
+    high = [(formula, value + 1) for formula, value in exact.items() if isinstance(value, int)]
+    for row in run("check", "-", "--csv", "--tolerance", "1", input=to_csv(high), exit_code=1):
+        assert row["verdict"] == "fail", row
+
+
+def check_answers_from_doubles(cases):
+    """The hunt finds cases that doubles get wrong, and a product that does so is told why."""
+    fragile = [case for case in cases if case["answer_from_doubles"]]
+    assert {"near_certain", "below_jump", "above_jump"} <= {case["kind"] for case in fragile}
+    for case in fragile:
+        from_doubles = answer(case["formula"], read=lambda word: Fraction(float(word)))
+        assert Fraction(case["answer_from_doubles"]) == printed(from_doubles), case
+    outputs = to_csv((case["formula"], case["answer_from_doubles"]) for case in fragile)
+    for row in run("check", "-", "--csv", input=outputs, exit_code=1):
+        assert row["cause"] == "input_rounding", row
+
+
+# Small formulas. `small` has the answer to each of them.
+
+
 def small_formulas():
     chances = ["0", "0.25", "0.3", "2/3", "1"]
     for n, k in itertools.product(range(6), repeat=2):
@@ -146,13 +178,18 @@ def small_formulas():
             yield from (f"HYPGEOM.INV({n},{marked},5,{target})" for target in chances)
 
 
-small = {formula: answer(formula) for formula in small_formulas()}
-rows = run("key", "-", "--fraction", input=to_csv((formula, "") for formula in small))
-assert [(row["formula"], row["answer"]) for row in rows] == [(f, str(v)) for f, v in small.items()]
+def check_small_answers(small):
+    """The proofs say nothing of a refused case, so every small valid one has to be answered."""
+    rows = run("key", "-", "--fraction", input=to_csv((formula, "") for formula in small))
+    found = [(row["formula"], row["answer"]) for row in rows]
+    assert found == [(formula, str(value)) for formula, value in small.items()]
 
 
-# Gives formulas with their answers, which go only by the lowest and highest counts that can happen.
+# Evident answers.
+
+
 def evident_cases(n):
+    """Gives formulas with their answers, going only by the lowest and highest possible counts."""
     laws = [("BINOM", f"{n},{p}", n * (p == "1"), n * (p != "0"), n) for p in ("0", "0.3", "1")]
     laws.append(("NEGBINOM", f"{n},1", 0, 0, n))
     for draws, marked in itertools.product((0, n, 2 * n, 3 * n), repeat=2):
@@ -175,38 +212,43 @@ def evident_cases(n):
                 yield f"BINOM.DIST.RANGE({law},{low},{high})", chance
 
 
-# Where the counts are small, those are the answers that the full calculation gives.
-for formula, value in evident_cases(4):
-    assert answer(formula) == value, formula
-
-# Where they're huge, a low --max-work doesn't refuse them, and a high one doesn't start the work.
-huge = [(f, str(value)) for n in (2**31, 10**11, 10**400) for f, value in evident_cases(n)]
-huge += [(f"NEGBINOM.INV({n},0.3,1)", "#NUM!") for n in (2**31, 10**400)]
-for max_work, command in itertools.product(("1", "1000000"), (["key"], ["check", "--csv"])):
-    rows = run("--max-work", max_work, *command, "-", input=to_csv(huge), timeout=20)
-    assert [(row["formula"], row["answer"]) for row in rows] == huge
+def check_small_evident_cases():
+    """Where the counts are small, those are the answers that the full calculation gives."""
+    for formula, value in evident_cases(4):
+        assert answer(formula) == value, formula
 
 
-def digits_in(output, value):
-    error = abs(Fraction(output) - value)
-    return math.inf if error == 0 else len(str(value // error)) - 1
+def check_huge_evident_cases():
+    """A low --max-work doesn't refuse them, and a high one doesn't start the work."""
+    huge = [(f, str(value)) for n in (2**31, 10**11, 10**400) for f, value in evident_cases(n)]
+    huge += [(f"NEGBINOM.INV({n},0.3,1)", "#NUM!") for n in (2**31, 10**400)]
+    for max_work, command in itertools.product(("1", "1000000"), (["key"], ["check", "--csv"])):
+        rows = run("--max-work", max_work, *command, "-", input=to_csv(huge), timeout=20)
+        assert [(row["formula"], row["answer"]) for row in rows] == huge
 
 
-def passes(formula, output, tolerance):
-    is_chance = "DIST" in formula
-    return digits_in(output, small[formula]) >= (tolerance if is_chance else math.inf)
+# Thousands of different rows, which are graded on all the cores at once.
 
 
-# Thousands of different rows are graded on all the cores at once, with outputs of every accuracy.
-# The report isn't proved, so its counts and its failures are compared too.
-rng = random.Random(1)
-mixed = [
-    (formula, f"{float(value) * (1 + rng.choice([0, 1, -1]) * 10 ** -rng.uniform(0, 16)):.17G}")
-    for formula, value in rng.choices(list(small.items()), k=5000)
-]
-for tolerance in (1, 7, 12, 15):
+def mixed_rows(small):
+    """Gives formulas with outputs of every accuracy."""
+    rng = random.Random(1)
+    return [
+        (formula, f"{float(value) * (1 + rng.choice([0, 1, -1]) * 10 ** -rng.uniform(0, 16)):.17G}")
+        for formula, value in rng.choices(list(small.items()), k=5000)
+    ]
+
+
+def check_mixed_rows(small, tolerance):
+    """The report isn't proved, so its counts and its failures are compared, as the verdicts are."""
+
+    def passes(formula, output):
+        is_chance = "DIST" in formula
+        return digits_in(output, small[formula]) >= (tolerance if is_chance else math.inf)
+
+    mixed = mixed_rows(small)
     options = {"input": to_csv(mixed), "exit_code": 1}
-    verdicts = [passes(formula, output, tolerance) for formula, output in mixed]
+    verdicts = [passes(formula, output) for formula, output in mixed]
     rows = run("check", "-", "--csv", "--tolerance", str(tolerance), **options)
     assert [(row["formula"], row["output"], row["verdict"]) for row in rows] == [
         (*case, "pass" if is_pass else "fail") for case, is_pass in zip(mixed, verdicts)
@@ -228,21 +270,22 @@ for tolerance in (1, 7, 12, 15):
     assert sum(int(checked) for _, checked, _, _ in totals) == len(mixed)
     for name, *cells in totals:
         own = [(f, output) for f, output in mixed if f.startswith(f"{name}(")]
-        failed = sum(not passes(f, output, tolerance) for f, output in own)
+        failed = sum(not passes(f, output) for f, output in own)
         fewest = min(digits_in(output, small[f]) for f, output in own)
         assert cells == [str(len(own)), str(failed), str(fewest).replace("inf", "exact")], name
 
 
-# Two releases are compared with a plain reading of the rules. They have repeats, other spellings,
-# rows in another order, errors, and rows that can't be checked.
+# Two releases, which are compared with a plain reading of the rules. `values` has the answer to
+# each formula in them, or None if it has none.
+
 CHANGES = (
     "broken worse missing added_failing fixed better added_passing still_failing still_passing "
     "not_checked"
 ).split()
-values = {**dict(rng.sample(list(small.items()), 400)), "FACT(-1)": None, "FACT(x)": None}
 
 
-def release():
+def release(values, rng):
+    """Gives rows in any order, with repeats, other spellings, errors and unreadable outputs."""
     rows = []
     for formula in rng.choices(list(values), k=3000) + ["FACT(-1)"] * 50:
         value = float(values[formula] or 0)
@@ -254,6 +297,7 @@ def release():
 
 
 def as_checked(rows, name):
+    """Saves the rows under this name, and gives each with what check finds in it."""
     with open(name, "w") as file:
         file.write(to_csv((row["formula"], row["output"]) for row in rows))
     found = run("check", name, "--csv", "--tolerance", "4", exit_code=2)
@@ -267,7 +311,7 @@ def identity(row):
     return name, [Fraction({"TRUE": 1, "FALSE": 0}.get(word, word)) for word in inside.split(",")]
 
 
-def is_worse(one, other):
+def is_worse(one, other, values):
     outputs, value = [one["output"], other["output"]], values[one["call"]]
     if outputs.count("#NAME?") == 1:
         return one["output"] == "#NAME?"
@@ -277,12 +321,14 @@ def is_worse(one, other):
     return far > near if "INV" in one["call"] else far >= 10 * near
 
 
-def change_of(old, new):
+def change_of(old, new, values):
     verdicts = old.get("verdict"), new.get("verdict")
     if "not checked" in verdicts:
         return "not_checked"
     if verdicts == ("fail", "fail"):
-        return "worse" if is_worse(new, old) else "better" if is_worse(old, new) else "still_failing"
+        if is_worse(new, old, values):
+            return "worse"
+        return "better" if is_worse(old, new, values) else "still_failing"
     return {
         ("pass", "fail"): "broken",
         ("fail", "pass"): "fixed",
@@ -292,7 +338,7 @@ def change_of(old, new):
     }.get(verdicts, "missing")
 
 
-def compared(olds, news):
+def compared(olds, news, values):
     left, calls, pairs = list(olds), [identity(row) for row in olds], []
     for new in news:
         call = identity(new)
@@ -307,7 +353,7 @@ def compared(olds, news):
             **{f"new_{column}": new.get(column, "") for column in ("line", "output")},
             "old_digits": old.get("correct_digits", ""),
             "new_digits": new.get("correct_digits", ""),
-            "change": change_of(old, new),
+            "change": change_of(old, new, values),
             "cause": new.get("cause", ""),
         }
 
@@ -321,24 +367,28 @@ def group_of(change, cases):
     ]
 
 
-releases = {name: as_checked(release(), name) for name in ("a.csv", "b.csv")}
-for names in itertools.permutations(releases):
-    expected = list(compared(*(releases[name] for name in names)))
-    assert run("compare", *names, "--csv", "--tolerance", "4", exit_code=2) == expected
+def check_comparison(small):
+    rng = random.Random(1)
+    values = {**dict(rng.sample(list(small.items()), 400)), "FACT(-1)": None, "FACT(x)": None}
+    releases = {name: as_checked(release(values, rng), name) for name in ("a.csv", "b.csv")}
+    for old, new in itertools.permutations(releases):
+        expected = list(compared(releases[old], releases[new], values))
+        command = "compare", old, new, "--tolerance", "4"
+        assert run(*command, "--csv", exit_code=2) == expected
+        assert_report_shows(printed_by(*command, exit_code=2), expected)
 
-    groups = {change: [case for case in expected if case["change"] == change] for change in CHANGES}
+
+def assert_report_shows(report, cases):
+    groups = {change: [case for case in cases if case["change"] == change] for change in CHANGES}
     counts = ", ".join(f"{len(own):,} {change.replace('_', ' ')}" for change, own in groups.items())
-    first, *printed_groups = printed_by("compare", *names, "--tolerance", "4", exit_code=2).split("\n\n")
-    assert first == f"{len(expected):,} cases: {counts}. The tolerance is 4 correct digits."
+    first, *printed_groups = report.split("\n\n")
+    assert first == f"{len(cases):,} cases: {counts}. The tolerance is 4 correct digits."
     assert [
         [re.split("  +", line.strip()) for line in group.splitlines()] for group in printed_groups
     ] == [group_of(change, groups[change]) for change in CHANGES[:6]]
 
 
-# With --doubles, the hard cases get outputs on and around both of their answers. Only the verdicts
-# and the causes of new passes may differ from those without it.
-def as_double(word):
-    return Fraction(float(Fraction(word)))
+# The option --doubles.
 
 
 def is_right(output, value, tolerance):
@@ -351,35 +401,77 @@ def outputs_around(value):
     return [f"{float(value) * (1 + error):.16E}" for error in (0, 3e-14, -3e-12, 3e-8)]
 
 
-stored = {formula: answer(formula, read=as_double) for formula in exact}
-around = [(f, output) for f in exact for v in (exact[f], stored[f]) for output in outputs_around(v)]
-for tolerance in (7, 12, 15):
-    options = "--csv", "--tolerance", str(tolerance)
-    strict = run("check", "-", *options, input=to_csv(around), exit_code=1)
-    expected, kept_failing = [], 0
-    for row in strict:
-        typed, output = exact[row["formula"]], Fraction(row["output"])
-        is_excused = is_right(output, stored[row["formula"]], tolerance)
-        if is_excused and isinstance(typed, int) and abs(output - typed) == 1:
-            is_excused, kept_failing = False, kept_failing + 1
-        expected.append({**row, "verdict": "pass", "cause": ""} if is_excused else row)
-    assert expected != strict and kept_failing > 0
-    assert run("check", "-", "--doubles", *options, input=to_csv(around), exit_code=1) == expected
+def check_doubles_option(exact):
+    """The hard cases get outputs on and around both of their answers.
 
-# Finding the nearest double isn't proved. These formulas give back their argument, so of the three
-# doubles around it, just the nearest passes. The arguments are on and beside ties, at every scale.
-edges = [5e-324, 1e-323, 1.5e-323, 2.0**-1022, 0.5, 2.0**60, 2.0**1023]
-scattered = [math.ldexp(1 + rng.random(), rng.randrange(-1074, -1)) for _ in range(150)]
-scattered += [math.ldexp(1 + rng.random(), rng.randrange(60, 1023)) for _ in range(50)]
-rows, expected = [], []
-for double in edges + scattered:
-    below = math.nextafter(double, 0)
-    gap = Fraction(double) - Fraction(below)
-    for nudge in (0, gap / 3**20, -gap / 3**20, gap / 3**200, -gap / 3**200, gap / 7):
-        argument = Fraction(below) + gap / 2 + nudge
-        formula = f"BINOM.DIST(1,1,{argument},FALSE)" if double < 1 else f"COMBIN({argument},1)"
-        for output in (below, double, math.nextafter(double, math.inf)):
-            rows.append((formula, str(decimal.Decimal(output))))
-            expected.append("pass" if output == float(argument) else "fail")
-found = run("check", "-", "--doubles", "--csv", "--tolerance", "99", input=to_csv(rows), exit_code=1)
-assert [row["verdict"] for row in found] == expected
+    Only the verdicts and the causes of new passes may differ from those without the option.
+    """
+    stored = {formula: answer(formula, read=as_double) for formula in exact}
+    around = [
+        (formula, output)
+        for formula in exact
+        for value in (exact[formula], stored[formula])
+        for output in outputs_around(value)
+    ]
+    for tolerance in (7, 12, 15):
+        options = "--csv", "--tolerance", str(tolerance)
+        strict = run("check", "-", *options, input=to_csv(around), exit_code=1)
+        expected, kept_failing = [], 0
+        for row in strict:
+            typed, output = exact[row["formula"]], Fraction(row["output"])
+            is_excused = is_right(output, stored[row["formula"]], tolerance)
+            if is_excused and isinstance(typed, int) and abs(output - typed) == 1:
+                is_excused, kept_failing = False, kept_failing + 1
+            expected.append({**row, "verdict": "pass", "cause": ""} if is_excused else row)
+        assert expected != strict and kept_failing > 0
+        lenient = run("check", "-", "--doubles", *options, input=to_csv(around), exit_code=1)
+        assert lenient == expected
+
+
+def check_nearest_doubles():
+    """Finding the nearest double isn't proved.
+
+    These formulas give back their argument, so of the three doubles around it, just the nearest
+    passes. The arguments are on and beside ties, at every scale.
+    """
+    rng = random.Random(1)
+    edges = [5e-324, 1e-323, 1.5e-323, 2.0**-1022, 0.5, 2.0**60, 2.0**1023]
+    scattered = [math.ldexp(1 + rng.random(), rng.randrange(-1074, -1)) for _ in range(150)]
+    scattered += [math.ldexp(1 + rng.random(), rng.randrange(60, 1023)) for _ in range(50)]
+    rows, expected = [], []
+    for double in edges + scattered:
+        below = math.nextafter(double, 0)
+        gap = Fraction(double) - Fraction(below)
+        for nudge in (0, gap / 3**20, -gap / 3**20, gap / 3**200, -gap / 3**200, gap / 7):
+            argument = Fraction(below) + gap / 2 + nudge
+            formula = f"BINOM.DIST(1,1,{argument},FALSE)" if double < 1 else f"COMBIN({argument},1)"
+            for output in (below, double, math.nextafter(double, math.inf)):
+                rows.append((formula, str(decimal.Decimal(output))))
+                expected.append("pass" if output == float(argument) else "fail")
+    options = "--doubles", "--csv", "--tolerance", "99"
+    found = run("check", "-", *options, input=to_csv(rows), exit_code=1)
+    assert [row["verdict"] for row in found] == expected
+
+
+def main():
+    cases = run("generate", "--size", "120", "--rounds", "2", *FUNCTIONS)
+    exact = {case["formula"]: answer(case["formula"]) for case in cases}
+    small = {formula: answer(formula) for formula in small_formulas()}
+
+    check_generated_answers(cases, exact)
+    check_generated_fractions(exact)
+    check_best_product_passes(exact)
+    check_one_too_high_fails(exact)
+    check_answers_from_doubles(cases)
+    check_small_answers(small)
+    check_small_evident_cases()
+    check_huge_evident_cases()
+    for tolerance in (1, 7, 12, 15):
+        check_mixed_rows(small, tolerance)
+    check_comparison(small)
+    check_doubles_option(exact)
+    check_nearest_doubles()
+
+
+if __name__ == "__main__":
+    main()
