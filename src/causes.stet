@@ -8,6 +8,7 @@ import ./formula { Formula }
 import ./fraction { Fraction }
 import ./grading { Accuracy, Output, Tolerance }
 import ./numeral { Numeral }
+import ./probing
 import ./question { Answer, Question }
 
 // The report lists them in this order, from mistakes in logic to the limits of any spreadsheet.
@@ -209,40 +210,56 @@ fn Failure.inverse_cause(
   shown: Numeral,
 ) -> Cause {
   is_next = grading.is_off_by_one(count, shown)
-
-  // This is the cause unless a jump explains the output.
-  otherwise: Cause = if is_next {
-    :off_by_one
-  } else if is_count_cut_short(count, shown) {
-    :short_output
-  } else {
-    :unexplained
+  if as_count(shown) is some(given)
+      and @jump_cause(counts, target, count, given, is_next) is some(cause) {
+    return cause
   }
 
-  given = shown.value().to_whole(:down)
-  if Fraction.whole(given).compare(shown.value()) != 0 or given.negative { return otherwise }
+  if is_next { return :off_by_one }
+  if is_count_cut_short(count, shown) { :short_output } else { :unexplained }
+}
 
-  // This is the farthest of the jumps that lie between the output and the answer.
-  is_high = given.compare(count) > 0
-  before_jump = given.sub_int(Int(is_high))
+fn as_count(shown: Numeral) -> Integer? {
+  whole = shown.value().to_whole(:down)
+  if Fraction.whole(whole).compare(shown.value()) != 0 or whole.negative { none } else { whole }
+}
+
+// A jump is near a target if it's within a billionth of it.
+const near_digits = 9
+
+// Returns none unless the jumps between the answer, `count`, and the output, `given`, explain it.
+fn Failure.jump_cause(
+  self,
+  counts: Distribution,
+  target: Fraction,
+  count: Integer,
+  given: Integer,
+  is_next: Bool,
+) -> Cause? {
+  // No target gives a count that can't happen, though going past a tie can.
+  is_possible = counts.is_possible(given)
+  if not is_possible and not is_next { return none }
+
+  // All of those jumps are near the target if the one that's farthest from the answer is.
+  before_jump = if given.compare(count) > 0 { given.sub_int(1) } else { given }
 
   // Only a jump at 0 is near a target of 0, so no other needs working out.
-  if target.sign() == 0 and not counts.is_evident(:at_most(before_jump)) { return otherwise }
+  if target.sign() == 0 and not counts.is_evident(:at_most(before_jump)) { return none }
 
-  // A billionth of the target is near.
-  slack = target.shifted(-9)
-  if is_high and not is_next {
-    if not counts.is_possible(given) { return otherwise }
-    limit = target.add(slack)
-    is_near = counts.stays_within(before_jump, limit, count, @budget) catch TooLarge(_) { false }
-    return if is_near { :near_jump } else { otherwise }
+  slack = target.shifted(-near_digits)
+  jump = probing.rough_cumulative(
+    counts,
+    before_jump,
+    target.add(slack),
+    count,
+    @budget,
+  ) catch TooLarge(_) {
+    return none
   }
 
-  jump = counts.cumulative(before_jump, @budget) catch TooLarge(_) { return otherwise }
   gap = jump.sub(target).abs()
-  if gap.sign() == 0 and is_next { return :missed_tie }
-  if gap.compare(slack) <= 0 and counts.is_possible(given) { return :near_jump }
-  otherwise
+  if is_next and gap.sign() == 0 { return :missed_tie }
+  if is_possible and gap.compare(slack) <= 0 { :near_jump } else { none }
 }
 
 fn Failure.count_cause(self, ways: Integer, shown: Numeral) -> Cause {

@@ -12,7 +12,7 @@ import ./textbook { Count, Law }
 // The counts from `least` to `most` are possible, and `chances` has a term for each, in order.
 // Making one takes no long calculation, however large the counts are.
 pub type Distribution {
-  least: Integer,
+  pub readonly least: Integer,
   pub readonly most: Integer?,
   chances: Series,
   pub readonly law: ProofOnly<Law>,
@@ -253,32 +253,6 @@ pub fn Distribution.cumulative(self, count: Integer, budget: Budget) -> Fraction
   if count.compare(@least) < 0 { return Fraction.from_int(0) }
   if @most is some(most) and count.compare(most) >= 0 { return Fraction.from_int(1) }
   @chances.total(count.sub(@least).add_int(1), budget)
-}
-
-// Returns a count whose cumulative chance takes about half as much work again as that of `from`, or
-// `to` if that's lower.
-pub fn Distribution.step_toward(self, from: Integer, to: Integer) -> Integer {
-  start = if from.compare(@least) > 0 { from } else { @least }
-  next = start.add(start.sub(@least).shr(1)).add_int(1)
-  if next.compare(to) < 0 { next } else { to }
-}
-
-// Whether the cumulative chance of `count` is at most `limit`. That chance never falls, so this
-// works up from `start` and stops once it's over the limit, however far off `count` is.
-pub fn Distribution.stays_within(
-  self,
-  count: Integer,
-  limit: Fraction,
-  start: Integer,
-  budget: Budget,
-) -> Bool {
-  if limit.complement().sign() <= 0 { return true }
-  var reached = start
-  loop {
-    reached = @step_toward(reached, count)
-    if @cumulative(reached, budget).compare(limit) > 0 { return false }
-    if reached == count { return true }
-  }
 }
 
 // Returns the smallest count whose cumulative chance reaches `target`. There's none if the target

@@ -8,6 +8,7 @@ import ./fraction { Fraction }
 import ./grading { Output, Tolerance }
 import ./meaning
 import ./numeral { Numeral }
+import ./probing
 import ./question { Answer, Question }
 
 fn exact_value(double: F64) -> Fraction {
@@ -145,7 +146,7 @@ fn is_too_high(
   if stored_size.to_whole(:down) != size or size.sign() <= 0 { return false }
   if stored_chance.compare(chance) == 0 or stored_target.is_0_or_1() { return false }
 
-  ceiling = counts.step_toward(count, output.sub_int(1))
+  ceiling = probing.step_toward(counts, count, output.sub_int(1))
   spec model = drift.Trials { waits: given.function is :negbinom_inv, size: size.value() }
   trials = if given.function is :negbinom_inv { size.add(ceiling) } else { size }
   if not drift.is_slight(chance, stored_chance, trials) { return false }
