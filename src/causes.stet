@@ -138,23 +138,34 @@ fn Failure.chance_cause(
 // An output can fit several of these causes. It gets the first that it's within the tolerance of,
 // or else the first that it fits roughly.
 fn Failure.mix_up(self, counts: Distribution, event: Event, chance: Fraction) -> Cause? {
-  tail = @fit(:chance(chance.complement()))
-  if tail is :within_tolerance { return :wrong_tail }
-  flag = with_other_flag(event).map(other => @fit_to_event(counts, other)) else :poor
-  if flag is :within_tolerance { return :cumulative_flag }
+  tried = @try_mix_ups(counts, event, chance)
+  first_with(:within_tolerance, tried) else first_with(:rough, tried)
+}
 
-  rough: Cause? = match (tail, flag) {
-    (:rough, _) => :wrong_tail
-    (_, :rough) => :cumulative_flag
-    else => none
+data MixUp { cause: Cause, fit: Fit }
+
+fn first_with(fit: Fit, tried: [MixUp]) -> Cause? {
+  tried.first_where(mix_up => mix_up.fit == fit)?.cause
+}
+
+// Each try can take as long as the answer did, so this stops once the rest can't change the cause.
+fn Failure.try_mix_ups(self, counts: Distribution, event: Event, chance: Fraction) -> List<MixUp> {
+  var tried: List<MixUp> = [MixUp { cause: :wrong_tail, fit: @fit(:chance(chance.complement())) }]
+  if with_other_flag(event) is some(other) and not is_settled(tried) {
+    tried.push(MixUp { cause: :cumulative_flag, fit: @fit_to_event(counts, other) })
   }
 
   for next in neighbors(event) {
-    fit = @fit_to_event(counts, next)
-    if fit is :within_tolerance or (fit is :rough and rough is none) { return :boundary }
+    if is_settled(tried) { break }
+    tried.push(MixUp { cause: :boundary, fit: @fit_to_event(counts, next) })
   }
 
-  rough
+  tried
+}
+
+// Boundaries are tried last, so once one is the first rough fit, a better fit has the same cause.
+fn is_settled(tried: [MixUp]) -> Bool {
+  first_with(:within_tolerance, tried) is not none or first_with(:rough, tried) == :boundary
 }
 
 fn with_other_flag(event: Event) -> Event? {
