@@ -35,8 +35,14 @@ pub table Cause    | title: Str                   | explanation: Str {
 // This many correct digits are unlikely to be a coincidence.
 const convincing_digits = 6
 
+// An output is convincingly nearer to another answer if it has this many more of that one's digits.
+const convincing_lead = 2
+
 // The digits that a sound calculation in doubles keeps, once it's printed.
 const double_digits = 14
+
+// The most digits of a number that a spreadsheet shows.
+const spreadsheet_digits = 15
 
 // A case that has failed.
 pub data Failure {
@@ -95,7 +101,8 @@ fn Failure.fit(self, other: Answer) -> Fit {
   if grade.passes { return :within_tolerance }
   if other is not :chance(_) { return :poor }
   own_digits = if @accuracy is :digits(digits) { digits } else { panic("an exact output passes") }
-  if grade.accuracy.is_at_least(max(own_digits + 2, convincing_digits)) { :rough } else { :poor }
+  needed = max(own_digits + convincing_lead, convincing_digits)
+  if grade.accuracy.is_at_least(needed) { :rough } else { :poor }
 }
 
 // Here and below, a guess that's too large to try is left out, so the case still gets its verdict.
@@ -190,11 +197,18 @@ fn neighbors(event: Event) -> List<Event> {
   }
 }
 
+// A chance is small if it's below 10 to this power.
+const small_chance_place = -4
+
+// Two doubles near 1 have errors that add up to less than 10 to this power.
+const subtraction_error_place = -11
+
 // The difference of two doubles near 1 is a multiple of 2^-53, which a small number seldom is by
 // chance. It keeps their errors, which are small beside 1.
 fn looks_subtracted(chance: Fraction, shown: Numeral) -> Bool {
   value = shown.value()
-  if value.leading_place() >= -4 or value.sub(chance).leading_place() >= -11 { return false }
+  if value.leading_place() >= small_chance_place { return false }
+  if value.sub(chance).leading_place() >= subtraction_error_place { return false }
   scale = Integer.from_int(grading.exact_double_limit)
   multiple = Fraction(value.mul(Fraction.whole(scale)).to_whole(:half_even), scale)
   grading.measure(multiple, shown).is_at_least(double_digits)
@@ -276,12 +290,16 @@ fn Failure.jump_cause(
 fn Failure.count_cause(self, ways: Integer, shown: Numeral) -> Cause {
   if is_count_cut_short(ways, shown) { return :short_output }
 
-  // Below 2^53 a double holds the count, but a spreadsheet may still show only 15 of its digits.
-  is_rounded = grading.is_beyond_exact_doubles(ways)
-    or numeral.round(Fraction.whole(ways), 15, :half_up).value().compare(shown.value()) == 0
+  // Below 2^53 a double holds the count, but a spreadsheet may still not show all of its digits.
+  is_rounded = grading.is_beyond_exact_doubles(ways) or is_as_displayed(ways, shown)
   if is_rounded and shown.exponent <= 0 and @accuracy.is_at_least(double_digits) {
     return :rounded_count
   }
 
   if grading.is_off_by_one(ways, shown) { :off_by_one } else { @by_accuracy() }
+}
+
+fn is_as_displayed(ways: Integer, shown: Numeral) -> Bool {
+  displayed = numeral.round(Fraction.whole(ways), spreadsheet_digits, :half_up)
+  displayed.value().compare(shown.value()) == 0
 }
