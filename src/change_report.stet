@@ -31,7 +31,7 @@ fn listing(cases: [Compared], change: Change) -> Text {
       shown.call,
       case.earlier?.output else "-",
       case.later?.output else "-",
-      checked.brief_answer,
+      checked.listed_answer,
       cause_of(case) else "-",
     ])
   }
@@ -53,7 +53,7 @@ pub fn to_csv(cases: [Compared]) -> Text {
       now.line,
       was.output,
       now.output,
-      if shown.finding is :checked(checked) { checked.answer } else { "" },
+      if shown.finding is :checked(checked) { checked.full_answer } else { "" },
       was.digits,
       now.digits,
       case.change.name,

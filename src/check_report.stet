@@ -74,7 +74,7 @@ fn listing(failures: [Case]) -> Text {
       "{case.line}",
       case.call,
       case.output,
-      checked.brief_answer,
+      checked.listed_answer,
       "{checked.grade.accuracy}",
     ])
   }
@@ -103,7 +103,7 @@ spec fn shows_finding(filled: Sheet, at: Int, finding: Finding) -> Bool {
       and filled.holds(at, "verdict", "not checked")
 
   digits = if found.grade.accuracy is :digits(count) { signed_decimal(count) } else { "exact" }
-  filled.holds(at, "answer", found.answer)
+  filled.holds(at, "answer", found.full_answer)
     and filled.holds(at, "correct_digits", digits)
     and filled.holds(at, "verdict", if found.grade.passes { "pass" } else { "fail" })
 }
@@ -113,7 +113,7 @@ data FindingCells { answer: Text = "", correct_digits: Text = "", verdict: Text,
 fn finding_cells(finding: Finding) -> FindingCells {
   :checked(found) = finding else return FindingCells { verdict: "not checked" }
   FindingCells {
-    answer: found.answer,
+    answer: found.full_answer,
     correct_digits: "{found.grade.accuracy}",
     verdict: if found.grade.passes { "pass" } else { "fail" },
     cause: found.cause?.name else "",

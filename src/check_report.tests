@@ -20,8 +20,8 @@ fn Cell.text(self) -> Text {
 fn failure(line: Int, call: Str, output: Str, answer: Str) -> Case {
   checked = Checked {
     function: :fact,
-    answer,
-    brief_answer: answer,
+    full_answer: answer,
+    listed_answer: answer,
     grade: Grade { passes: false, accuracy: :digits(0) },
     cause: :unexplained,
   }

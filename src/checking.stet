@@ -5,17 +5,10 @@ import ./budget { Budget }
 import ./causes { Cause, Failure }
 import ./doubles
 import ./formula { Formula, Function }
-import ./fraction { Fraction }
-import ./grading { Accuracy, Grade, Output, Tolerance }
+import ./grading { Grade, Output, Tolerance }
 import ./meaning
-import ./numeral
 import ./question { Answer, Question }
-
-// Enough to tell any two doubles apart.
-pub const usual_digits = 17
-
-// A longer answer may be rounded where it has to fit in a table.
-const longest_brief_answer = 40
+import ./shortening
 
 // What it takes for an output to pass. With `allows_doubles`, it may instead be right for the
 // arguments as a product stores them, which is as the nearest doubles.
@@ -24,8 +17,8 @@ pub data Criteria { tolerance: Tolerance, allows_doubles: Bool = false }
 // The answer is kept as text, since the exact one may take megabytes.
 pub data Checked {
   function: Function,
-  answer: Text,
-  brief_answer: Text,
+  full_answer: Text,
+  listed_answer: Text,
   grade: Grade,
   cause: Cause?,
 } where (cause is none) == grade.passes
@@ -69,18 +62,10 @@ spec fn Checked.follows_from(
       or doubles.is_right(facts.formula, facts.output, criteria.tolerance, budget))
     and @function == facts.formula.function
     and facts.digits >= 17
-    and facts.answer.is_rounded_text(@answer, facts.digits)
-    and is_brief(@brief_answer, facts.answer, @answer, facts.digits, @grade.passes)
-}
-
-spec fn is_brief(text: [u8], answer: Answer, in_full: [u8], digits: Int, passes: Bool) -> Bool {
-  opaque
-
-  if answer is :chance(chance) and passes and in_full.size > 40 {
-    numeral.is_rounded_text(text, chance, 17)
-  } else {
-    text == in_full or is_shortened(text, answer, digits)
-  }
+    and facts.answer.is_rounded_text(@full_answer, facts.digits)
+    and shortening.is_listed_text(
+      @listed_answer, facts.answer, @full_answer, facts.digits, @grade.passes,
+    )
 }
 
 // An output passes just if it does as typed, or if it may pass by the stored arguments and does.
@@ -110,11 +95,6 @@ spec fn passes_wrong_inverse(grade: Grade, formula: Formula) -> Bool {
 // A product that never ran the function gets no credit, and nothing else gets the blame.
 spec fn Checked.fails_as_unknown(self) -> Bool {
   not @grade.passes and @grade.accuracy is :digits(0) and @cause == :unknown_function
-}
-
-spec fn is_shortened(text: [u8], answer: Answer, digits: Int) -> Bool {
-  answer is :ways(whole) | :inverse(whole)
-    and numeral.is_rounded_text(text, Fraction.whole(whole), digits)
 }
 
 pub type Finding = checked(Checked) | not_checked(reason: Text)
@@ -197,7 +177,7 @@ fn try_to_check(call: Str, cell: Str, criteria: Criteria, budget: Budget) -> Gra
     output,
     answer: exact,
     as_typed,
-    digits: digits_to_show(as_typed.accuracy),
+    digits: shortening.digits_to_show(as_typed.accuracy),
   }
 
   prove checked.follows_from(facts, call, cell, criteria, budget)
@@ -255,33 +235,13 @@ fn judge(
     }.likely_cause()
   }
 
-  digits = digits_to_show(grade.accuracy)
+  digits = shortening.digits_to_show(grade.accuracy)
   answer = exact.rounded(digits)
   Checked {
     function: parsed.function,
-    answer,
-    brief_answer: shortened(exact, answer, digits, passes),
+    full_answer: answer,
+    listed_answer: shortening.listed_text(exact, answer, digits, passes),
     grade,
     cause,
   }
-}
-
-// Enough of the answer to see where the output leaves it.
-fn digits_to_show(accuracy: Accuracy) -> Int {
-  if accuracy is :digits(correct) { max(correct + 3, usual_digits) } else { usual_digits }
-}
-
-// A chance that fails is left long, to show where the output went wrong.
-fn shortened(exact: Answer, in_full: Str, digits: Size, passes: Bool) -> Text {
-  claim is_brief(result, exact, in_full, digits, passes)
-
-  if exact is :chance(_) and passes and in_full.size > longest_brief_answer {
-    return exact.rounded(usual_digits)
-  }
-
-  if exact is :ways(whole) | :inverse(whole) and in_full.size > max(longest_brief_answer, digits) {
-    return numeral.rounded_text(Fraction.whole(whole), digits)
-  }
-
-  in_full
 }

@@ -1,4 +1,4 @@
-import ./helpers { allowing_doubles, cause_of, checked, inverse_of, parsed }
+import ./helpers { allowing_doubles, cause_of, inverse_of, parsed }
 
 fn with_doubles(call: Str, cell: Str) -> Text { cause_of(call, cell, allowing_doubles) }
 
@@ -49,18 +49,6 @@ test "only an answer that's within the budget can pass an output" {
 
   // The stored arguments are invalid, but there's no answer as typed.
   expect with_doubles("FACT(1E400)", "#NUM!") == "not checked"
-}
-
-fn brief_answer(chance: Str, cell: Str, tolerance: Tolerance) -> Text {
-  checked("BINOM.DIST(1,1,{chance},FALSE)", cell, Criteria { tolerance })?.brief_answer
-    else "not checked"
-}
-
-test "a chance is shortened if it passes and has more than 40 characters" {
-  (at_limit, over_limit) = ("0.{"3".repeat(38)}", "0.{"3".repeat(39)}")
-  expect brief_answer("1/3", "0.{"3".repeat(35)}", 12) == at_limit
-  expect brief_answer("1/3", "0.{"3".repeat(36)}", 12) == "0.33333333333333333"
-  expect brief_answer("1/3", "0.{"3".repeat(36)}", 50) == over_limit
 }
 
 // Storing moves these targets so far that the answer is several counts higher.

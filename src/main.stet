@@ -14,6 +14,7 @@ import ./commands/outcome { Layout, Outcome }
 import ./comparing { Release }
 import ./formula { Function, Malformed }
 import ./grading { Tolerance }
+import ./numeral
 import ./sampling { Scale }
 
 // Exact reference answers for a spreadsheet's counting and discrete probability functions.
@@ -36,8 +37,8 @@ type Formulas = List<Text> where it.size > 0
 type Positive = Int where it >= 1
 
 data Printing {
-  digits: Positive = checking.usual_digits,  // round a chance to N significant digits
-  fraction: Bool,                            // print a chance as a fraction in lowest terms
+  digits: Positive = numeral.usual_digits,  // round a chance to N significant digits
+  fraction: Bool,                           // print a chance as a fraction in lowest terms
 }
 
 data Checking {

@@ -49,6 +49,9 @@ fn parse_integer(text: Str) -> Integer? {
   Integer.parse_decimal(text, system.no_limit)
 }
 
+// Enough to tell any two doubles apart.
+pub const usual_digits = 17
+
 // Rounds to this many significant digits.
 pub fn round(value: Fraction, digits: Size, rounding: Round = :half_even) -> Numeral {
   require digits >= 1

@@ -4,13 +4,12 @@ import parallel
 import random
 import ../answering
 import ../budget { Budget }
-import ../checking { usual_digits }
 import ../doubles
 import ../formula { Formula, Function }
 import ../grading
 import ../jumps
 import ../large_counts { Pattern }
-import ../numeral
+import ../numeral { usual_digits }
 import ../question { Answer }
 import ../sampling { Family, HardCase, Scale }
 import ../tails { Form }

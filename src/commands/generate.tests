@@ -1,4 +1,5 @@
 import server/scenarios { CommandResult, run_command }
+import ../checking { Criteria }
 import ../main { refused, with_tool }
 import ./check
 
@@ -53,7 +54,7 @@ test "every function's generated answers pass as outputs" {
   set_time_limit(120s)
   plan = Plan { functions: [each(Function.all)], rounds: 1, scale: 100, seed: 1 }
   filled = to_csv(plan, Budget {}).replace("answer,answer_from_doubles,output", "output,a,b")
-  expect check.run(filled, checking.Criteria { tolerance: 16 }, :report, Budget {}).exit_code() == 0
+  expect check.run(filled, Criteria { tolerance: 16 }, :report, Budget {}).exit_code() == 0
 }
 
 fn from_doubles(call: Str) -> Text { cells(HardCase { call, kind: :on_jump }, Budget {})[3] }

@@ -48,13 +48,13 @@ proof fn judging_only_adds_passes(
 }
 
 spec fn differs_only_by_passing(was: Checked, now: Checked) -> Bool {
-  now.answer == was.answer
-    and (now.brief_answer == was.brief_answer or is_long_new_pass(was, now))
+  now.full_answer == was.full_answer
+    and (now.listed_answer == was.listed_answer or is_long_new_pass(was, now))
     and now.grade.accuracy == was.grade.accuracy
     and (now.grade.passes or (not was.grade.passes and now.cause == was.cause))
 }
 
 // A report shortens a long chance once its row passes, for whatever reason.
 spec fn is_long_new_pass(was: Checked, now: Checked) -> Bool {
-  now.grade.passes and not was.grade.passes and now.answer.size > 40
+  now.grade.passes and not was.grade.passes and now.full_answer.size > 40
 }
