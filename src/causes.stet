@@ -10,6 +10,7 @@ import ./grading { Accuracy, Output, Tolerance }
 import ./numeral { Numeral }
 import ./probing
 import ./question { Answer, Question }
+import ./storing
 
 // The report lists them in this order, from mistakes in logic to the limits of any spreadsheet.
 pub table Cause    | title: Str                   | explanation: Str {
@@ -112,7 +113,7 @@ fn Failure.fit_to_stored_answer(self) -> Fit {
 }
 
 fn Failure.try_doubles(self) -> Answer? {
-  doubles.answer_to_try(@formula, @question, @answer, @output, @budget)
+  storing.answer_to_try(@formula, @question, @answer, @output, @budget)
 }
 
 fn Failure.fit_to_event(self, counts: Distribution, event: Event) -> Fit {

@@ -3,12 +3,12 @@ part proofs/checking
 
 import ./budget { Budget }
 import ./causes { Cause, Failure }
-import ./doubles
 import ./formula { Formula, Function }
 import ./grading { Grade, Output, Tolerance }
 import ./meaning
 import ./question { Answer, Question }
 import ./shortening
+import ./storing
 
 // What it takes for an output to pass. With `allows_doubles`, it may instead be right for the
 // arguments as a product stores them, which is as the nearest doubles.
@@ -59,7 +59,7 @@ spec fn Checked.follows_from(
     and not (@grade.passes and grading.is_one_away(facts.answer, facts.output))
     and (not grading.says_unknown_name(cell) or @fails_as_unknown())
     and (@cause != :input_rounding
-      or doubles.is_right(facts.formula, facts.output, criteria.tolerance, budget))
+      or storing.is_right(facts.formula, facts.output, criteria.tolerance, budget))
     and @function == facts.formula.function
     and facts.digits >= 17
     and facts.answer.is_rounded_text(@full_answer, facts.digits)
@@ -81,9 +81,9 @@ spec fn is_verdict(
   if as_typed.passes or not criteria.allows_doubles or grading.is_one_away(answer, output) {
     passes == as_typed.passes
   } else if passes {
-    doubles.is_right(given, output, criteria.tolerance, budget)
+    storing.is_right(given, output, criteria.tolerance, budget)
   } else {
-    doubles.is_wrong(given, output, criteria.tolerance, budget)
+    storing.is_wrong(given, output, criteria.tolerance, budget)
   }
 }
 
@@ -193,7 +193,7 @@ fn judge(
   budget: Budget,
 ) -> Checked {
   claim if result.cause == :input_rounding {
-    doubles.is_right(parsed, output, criteria.tolerance, budget)
+    storing.is_right(parsed, output, criteria.tolerance, budget)
   }
 
   claim if asked.meaning() == meaning.of(parsed) {
@@ -210,7 +210,7 @@ fn judge(
 
   as_typed = grading.grade(exact, output, criteria.tolerance)
   stored_answer = if criteria.allows_doubles and not as_typed.passes {
-    doubles.answer_to_try(parsed, asked, exact, output, budget)
+    storing.answer_to_try(parsed, asked, exact, output, budget)
   } else {
     none
   }

@@ -1,4 +1,5 @@
 import ./helpers { allowing_doubles, cause_of, inverse_of, parsed }
+import ./storing
 
 fn with_doubles(call: Str, cell: Str) -> Text { cause_of(call, cell, allowing_doubles) }
 
@@ -55,7 +56,7 @@ test "only an answer that's within the budget can pass an output" {
 test "an inverse that's well above the answer as typed may still be right as stored" {
   call = each("NEGBINOM.INV(1,0.1,0.99999999999999984)", "NEGBINOM.INV(3,0.1,0.99999999999999984)")
   some(:inverse(stored)) =
-    doubles.answer_from_doubles(parsed(call), Budget {}) else panic("the stored call is valid")
+    storing.answer_from_doubles(parsed(call), Budget {}) else panic("the stored call is valid")
   expect stored.compare(inverse_of(call).add_int(1)) > 0
   expect with_doubles(call, "{stored}") == "pass"
   expect cause_of(call, "{stored}") == "input_rounding"

@@ -4,7 +4,6 @@ import parallel
 import random
 import ../answering
 import ../budget { Budget }
-import ../doubles
 import ../formula { Formula, Function }
 import ../grading
 import ../jumps
@@ -12,6 +11,7 @@ import ../large_counts { Pattern }
 import ../numeral { usual_digits }
 import ../question { Answer }
 import ../sampling { Family, HardCase, Scale }
+import ../storing
 import ../tails { Form }
 
 pub data Plan { functions: List<Function>, rounds: Int, scale: Scale, seed: Int }
@@ -84,7 +84,7 @@ fn cells(case: HardCase, budget: Budget) -> List<Text> {
 
 // Returns the answer for the nearest doubles, if that would fail at the default tolerance.
 fn changed_by_doubles(parsed: Formula, exact: Answer, budget: Budget) -> Answer? {
-  other = try doubles.answer_from_doubles(parsed, budget)
+  other = try storing.answer_from_doubles(parsed, budget)
   output: grading.Output = match other {
     :ways(whole) | :inverse(whole) => :number(numeral.Numeral { significand: whole, exponent: 0 })
     :chance(chance) => :number(numeral.round(chance, usual_digits))

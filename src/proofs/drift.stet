@@ -20,7 +20,7 @@ spec fn trial_keeps(now: Fraction, was: Fraction, parts: Int) -> Bool {
     )
 }
 
-pub spec fn are_close(one: Fraction, other: Fraction, parts: Int) -> Bool {
+spec fn are_close(one: Fraction, other: Fraction, parts: Int) -> Bool {
   opaque
 
   trial_keeps(one, other, parts) and trial_keeps(other, one, parts)
@@ -39,9 +39,9 @@ proof fn small_change_keeps(change: Fraction, now: Fraction, was: Fraction, part
 }
 
 // `size` is the number of trials, or the number of successes to wait for.
-pub spec data Trials { waits: Bool, size: Int }
+spec data Trials { waits: Bool, size: Int }
 
-pub spec fn Trials.law(self, chance: Fraction) -> Law {
+spec fn Trials.law(self, chance: Fraction) -> Law {
   if @waits {
     :negative_binomial(@size, chance.top(), chance.bottom())
   } else {
@@ -50,7 +50,7 @@ pub spec fn Trials.law(self, chance: Fraction) -> Law {
 }
 
 // This many trials settle whether the count is at most k.
-pub spec fn Trials.needed(self, k: Int) -> Int {
+spec fn Trials.needed(self, k: Int) -> Int {
   if @waits { @size + k } else { @size }
 }
 
@@ -188,7 +188,7 @@ proof fn losses_add(a: Int, was_a: Int, b: Int, was_b: Int, lost: Int, parts: In
 }
 
 // A cumulative chance that's well past a target still reaches it after a slight change.
-pub proof fn still_reaches(
+proof fn still_reaches(
   trials: Trials,
   k: Int,
   typed: Fraction,
@@ -210,7 +210,7 @@ pub proof fn still_reaches(
   prove is_past_by_margin(ways, all, target)
 }
 
-pub spec fn is_past_by_margin(top: Int, bottom: Int, target: Fraction) -> Bool {
+spec fn is_past_by_margin(top: Int, bottom: Int, target: Fraction) -> Bool {
   (margin - 1) * top * target.bottom() >= margin * target.top() * bottom
     or margin * (bottom - top) * target.bottom()
       <= (margin - 1) * (target.bottom() - target.top()) * bottom
