@@ -1,6 +1,7 @@
-// How far a cumulative chance can drift when the chance of each trial is changed slightly. This
-// puts a ceiling on the inverse for the stored arguments without working it out, since a double's
-// long fraction makes that about ten times as slow as the inverse for a short decimal.
+// A shortcut for an inverse whose output is far too high. A double's long fraction makes the
+// inverse for the stored arguments about ten times as slow as that for a short decimal. But storing
+// a trial's chance only lets a cumulative chance drift a little, so one that's worked out as typed
+// can put a ceiling on that inverse.
 part proofs/drift
 
 import big { Integer }
@@ -14,6 +15,93 @@ import ./meaning
 import ./probing
 import ./storing
 import ./textbook { Law }
+
+// Returns true if a quick look shows that the inverse for the stored arguments is below `output`.
+// `counts` is the distribution as typed, and `count` is its inverse. False means that it can't
+// tell.
+pub fn is_too_high(
+  given: Formula,
+  counts: Distribution,
+  count: Integer,
+  output: Integer,
+  budget: Budget,
+) -> Bool {
+  claim if result and meaning.of(given) is :inverse(law, _) and law == counts.law {
+    is_stored_inverse_below(given, output.value(), budget)
+  }
+
+  // The ceiling has to fit between the answer and the output.
+  if count.negative or output.compare(count) <= 0 { return false }
+
+  // Draws have no trial's chance for storing to lengthen.
+  typed = Inverse.of(given) else return false
+
+  // An argument that's too large for a double makes the stored ones invalid, which takes no work.
+  stored = typed.as_stored() else return false
+
+  ceiling = probing.step_toward(counts, count, output.sub_int(1))
+  is_slow(typed, stored) and is_ceiling(ceiling, counts, typed, stored, budget)
+}
+
+// The arguments of an inverse for repeated trials. `size` is the number of trials, or of successes
+// if it `waits` for them.
+data Inverse { waits: Bool, size: Fraction, chance: Fraction, target: Fraction }
+
+fn Inverse.of(given: Formula) -> Inverse? {
+  if given.function is not :binom_inv | :critbinom | :negbinom_inv { return none }
+  [size, chance, target] = given.arguments else panic("these functions take three arguments")
+  Inverse { waits: given.function is :negbinom_inv, size, chance, target }
+}
+
+fn Inverse.as_stored(self) -> Inverse? {
+  Inverse {
+    waits: @waits,
+    size: try doubles.nearest(@size),
+    chance: try doubles.nearest(@chance),
+    target: try doubles.nearest(@target),
+  }
+}
+
+// There's only time to save if storing lengthens the chance, and the stored inverse isn't evident.
+fn is_slow(typed: Inverse, stored: Inverse) -> Bool {
+  stored.chance.compare(typed.chance) != 0 and not stored.target.is_0_or_1()
+}
+
+// Returns true if it can show that the cumulative chance of `ceiling` reaches the target once the
+// arguments are stored.
+fn is_ceiling(
+  ceiling: Integer,
+  counts: Distribution,
+  typed: Inverse,
+  stored: Inverse,
+  budget: Budget,
+) -> Bool {
+  require stored.waits == typed.waits
+  claim if result and ceiling.value() >= 0 and counts.law == typed.law() {
+    stored.law().reaches(ceiling.value(), stored.target)
+  }
+
+  // The drift is only bounded if there are trials, and storing leaves as many.
+  size = typed.size.to_whole(:down)
+  if size.sign() <= 0 or stored.size.to_whole(:down) != size { return false }
+
+  spec model = Trials { waits: typed.waits, size: size.value() }
+  trials = if typed.waits { size.add(ceiling) } else { size }
+  if not is_slight(typed.chance, stored.chance, trials) { return false }
+
+  cumulative = counts.cumulative(ceiling, budget) catch TooLarge(_) { return false }
+  is_past = is_well_past(cumulative, stored.target)
+  proof if is_past and ceiling.value() >= 0 and counts.law == typed.law() {
+    prove meaning.count(typed.size) == model.size and meaning.count(stored.size) == model.size
+    still_reaches(model, ceiling.value(), typed.chance, stored.chance, cumulative, stored.target)
+  }
+
+  is_past
+}
+
+spec fn Inverse.law(self) -> Law {
+  if @waits { meaning.waiting(@size, @chance) } else { meaning.trials(@size, @chance) }
+}
 
 // A slight change moves an event's chance, and that of its opposite, by at most one part in this.
 const margin = 100
@@ -44,46 +132,6 @@ fn is_well_past(cumulative: Fraction, target: Fraction) -> Bool {
   kept = Fraction(Integer.from_int(margin - 1), Integer.from_int(margin))
   cumulative.mul(kept).compare(target) >= 0
     or cumulative.complement().compare(target.complement().mul(kept)) <= 0
-}
-
-// Returns true if a quick look at the chances as typed shows that the inverse for the stored
-// arguments is below `output`. That only saves time where storing lengthens a trial's chance, and
-// the stored inverse isn't evident.
-pub fn is_too_high(
-  given: Formula,
-  counts: Distribution,
-  count: Integer,
-  output: Integer,
-  budget: Budget,
-) -> Bool {
-  claim if result and meaning.of(given) is :inverse(law, _) and law == counts.law {
-    is_stored_inverse_below(given, output.value(), budget)
-  }
-
-  if given.function is not :binom_inv | :critbinom | :negbinom_inv { return false }
-  if count.negative or output.compare(count) <= 0 { return false }
-  (size, chance) = (given.arguments[0].to_whole(:down), given.arguments[1])
-  [some(stored_size), some(stored_chance), some(stored_target)] =
-    given.arguments.map(argument => doubles.nearest(argument)) else return false
-  if stored_size.to_whole(:down) != size or size.sign() <= 0 { return false }
-  if stored_chance.compare(chance) == 0 or stored_target.is_0_or_1() { return false }
-
-  ceiling = probing.step_toward(counts, count, output.sub_int(1))
-  spec model = Trials { waits: given.function is :negbinom_inv, size: size.value() }
-  trials = if given.function is :negbinom_inv { size.add(ceiling) } else { size }
-  if not is_slight(chance, stored_chance, trials) { return false }
-  cumulative = counts.cumulative(ceiling, budget) catch TooLarge(_) { return false }
-  if not is_well_past(cumulative, stored_target) { return false }
-  proof if meaning.of(given) is :inverse(law, _) and law == counts.law {
-    prove law == model.law(chance)
-    still_reaches(model, ceiling.value(), chance, stored_chance, cumulative, stored_target)
-    rounded = storing.with_stored_arguments(given)
-    prove meaning.count(stored_size) == model.size
-    prove meaning.of(rounded) is :invalid
-      or meaning.of(rounded) == :inverse(model.law(stored_chance), stored_target)
-  }
-
-  true
 }
 
 spec fn is_stored_inverse_below(given: Formula, bound: Int, budget: Budget) -> Bool {
