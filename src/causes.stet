@@ -4,13 +4,12 @@ import big { Integer }
 import ./budget { Budget, TooLarge }
 import ./distribution { Distribution, Event }
 import ./doubles
-import ./formula { Formula }
 import ./fraction { Fraction }
 import ./grading { Accuracy, Output, Tolerance }
 import ./numeral { Numeral }
 import ./probing
 import ./question { Answer, Question }
-import ./storing
+import ./storing { StoredAnswer }
 
 // The report lists them in this order, from mistakes in logic to the limits of any spreadsheet.
 pub table Cause    | title: Str                   | explanation: Str {
@@ -45,33 +44,38 @@ const double_digits = 14
 // The most digits of a number that a spreadsheet shows.
 const spreadsheet_digits = 15
 
-// A case that has failed.
+// An output that fails against the answer as typed.
 pub data Failure {
-  formula: read Formula,
   question: read Question,
   answer: read Answer,
-  // Whether grading has already looked for the stored arguments' answer, and what it found.
-  has_tried_doubles: Bool,
-  stored_answer: read Answer?,
   output: read Output,
   accuracy: Accuracy,
   tolerance: Tolerance,
   budget: Budget,
 }
 
-pub fn Failure.likely_cause(self) -> Cause {
-  claim (result is :unknown_function) == (@output is :unknown_name)
-  claim if result is :input_rounding {
-    (if @has_tried_doubles { @stored_answer } else { @try_doubles() }) is some(stored)
-      and grading.grade(stored, @output, @tolerance).passes
-  }
+// These causes come before any other, and need no further answer to be worked out.
+pub fn Failure.obvious_cause(self) -> Cause? {
+  claim (result == :unknown_function) == (@output is :unknown_name)
+  claim result != :input_rounding
 
   if @output is :unknown_name { return :unknown_function }
-  if @is_beyond_doubles() { return :beyond_doubles }
-  match @fit_to_stored_answer() {
-    :within_tolerance => return :input_rounding
-    :rough => return :lost_precision  // Storing the arguments explains only some of the error.
-    :poor => {}
+  if @is_beyond_doubles() { :beyond_doubles } else { none }
+}
+
+// This is for a failure that has no obvious cause.
+pub fn Failure.likely_cause(self, stored: StoredAnswer) -> Cause {
+  claim result is not :unknown_function
+  claim if result is :input_rounding {
+    stored is :found(other) and grading.grade(other, @output, @tolerance).passes
+  }
+
+  if stored is :found(other) {
+    match @fit(other) {
+      :within_tolerance => return :input_rounding
+      :rough => return :lost_precision  // Storing the arguments explains only some of the error.
+      :poor => {}
+    }
   }
 
   :number(shown) = @output else return :needless_error
@@ -107,15 +111,6 @@ fn Failure.fit(self, other: Answer) -> Fit {
 }
 
 // Here and below, a guess that's too large to try is left out, so the case still gets its verdict.
-fn Failure.fit_to_stored_answer(self) -> Fit {
-  if @has_tried_doubles { return @fit(@stored_answer else return :poor) }
-  @fit(@try_doubles() else return :poor)
-}
-
-fn Failure.try_doubles(self) -> Answer? {
-  storing.answer_to_try(@formula, @question, @answer, @output, @budget)
-}
-
 fn Failure.fit_to_event(self, counts: Distribution, event: Event) -> Fit {
   @fit(:chance(counts.chance(event, @budget) catch TooLarge(_) { return :poor }))
 }

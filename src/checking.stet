@@ -209,39 +209,42 @@ fn judge(
   }
 
   as_typed = grading.grade(exact, output, criteria.tolerance)
-  stored_answer = if criteria.allows_doubles and not as_typed.passes {
-    storing.answer_to_try(parsed, asked, exact, output, budget)
-  } else {
-    none
+  failure = Failure {
+    question: asked,
+    answer: exact,
+    output,
+    accuracy: as_typed.accuracy,
+    tolerance: criteria.tolerance,
+    budget,
   }
 
-  passes = as_typed.passes
-    or (stored_answer is some(stored)
-      and grading.passes_as_stored(exact, stored, output, criteria.tolerance))
-  grade = Grade { ..as_typed, passes }
-  cause = if grade.passes {
-    none
-  } else {
-    Failure {
-      formula: parsed,
-      question: asked,
-      answer: exact,
-      has_tried_doubles: criteria.allows_doubles,
-      stored_answer,
-      output,
-      accuracy: grade.accuracy,
-      tolerance: criteria.tolerance,
-      budget,
-    }.likely_cause()
-  }
-
+  cause = if as_typed.passes { none } else { blame(failure, parsed, criteria.allows_doubles) }
+  grade = Grade { ..as_typed, passes: cause is none }
   digits = shortening.digits_to_show(grade.accuracy)
   answer = exact.rounded(digits)
   Checked {
     function: parsed.function,
     full_answer: answer,
-    listed_answer: shortening.listed_text(exact, answer, digits, passes),
+    listed_answer: shortening.listed_text(exact, answer, digits, grade.passes),
     grade,
     cause,
   }
+}
+
+// Returns the failure's cause, or none if the stored arguments may pass the output, and do.
+fn blame(failure: Failure, given: Formula, allows_doubles: Bool) -> Cause? {
+  obvious = failure.obvious_cause()
+
+  // The stored arguments' answer is slow to find, and here neither verdict nor cause needs it.
+  if obvious is not none and not allows_doubles { return obvious }
+
+  (exact, output) = (failure.answer, failure.output)
+  stored = storing.answer_to_try(given, failure.question, exact, output, failure.budget)
+  if allows_doubles
+      and stored is :found(other)
+      and grading.passes_as_stored(exact, other, output, failure.tolerance) {
+    return none
+  }
+
+  obvious else failure.likely_cause(stored)
 }

@@ -63,17 +63,23 @@ pub spec fn is_wrong(given: Formula, output: Output, tolerance: Tolerance, budge
   }
 }
 
-// This is `answer_from_doubles`, except that it also returns none if the answer plainly can't pass
-// the output, or if it's too large, so that a case which has its own answer still gets a verdict.
+// What came of looking for the stored arguments' answer, to try it on an output that fails as
+// typed.
+pub type StoredAnswer =
+  | found(Answer)
+  | unchanged     // Doubles hold the arguments exactly, so it's the answer as typed.
+  | below_output  // It's an inverse that plainly can't pass the output, so it wasn't worked out.
+  | too_large     // It's over the budget, which mustn't cost the row its verdict.
+
 pub fn answer_to_try(
   given: Formula,
   asked: Question,
   exact: Answer,
   output: Output,
   budget: Budget,
-) -> Answer? {
+) -> StoredAnswer {
   claim every tolerance: Tolerance {
-    if result is some(stored) {
+    if result is :found(stored) {
       if grading.grade(stored, output, tolerance) returns grade {
         if grade.passes {
           is_right(given, output, tolerance, budget)
@@ -97,8 +103,9 @@ pub fn answer_to_try(
       }
     }
 
-    return none
+    return :below_output
   }
 
-  answer_from_doubles(given, budget) catch TooLarge(_) { none }
+  stored = answer_from_doubles(given, budget) catch TooLarge(_) { return :too_large }
+  :found(stored else return :unchanged)
 }
