@@ -1,8 +1,8 @@
 // What a comparison prints.
 import csv
 import ./changes { Change }
-import ./check_report { Case }
-import ./checking { Criteria }
+import ./check_report
+import ./checking { CheckedRow, Criteria }
 import ./columns
 import ./comparing { Compared }
 
@@ -27,10 +27,10 @@ fn listing(cases: [Compared], change: Change) -> Text {
     shown = case.shown()
     :checked(checked) = shown.finding else panic("a case in a group has been checked")
     rows.push([
-      "{shown.line}",
-      shown.call,
-      case.earlier?.output else "-",
-      case.later?.output else "-",
+      "{shown.row.line}",
+      shown.row.call,
+      case.earlier?.row.output else "-",
+      case.later?.row.output else "-",
       checked.listed_answer,
       cause_of(case) else "-",
     ])
@@ -48,7 +48,7 @@ pub fn to_csv(cases: [Compared]) -> Text {
   for case in cases {
     (shown, was, now) = (case.shown(), cells_for(case.earlier), cells_for(case.later))
     writer.write_row([
-      shown.call,
+      shown.row.call,
       was.line,
       now.line,
       was.output,
@@ -66,11 +66,11 @@ pub fn to_csv(cases: [Compared]) -> Text {
 
 data RowCells { line: Text = "", output: Str = "", digits: Text = "" }
 
-fn cells_for(row: Case?) -> RowCells {
+fn cells_for(row: CheckedRow?) -> RowCells {
   case = row else return RowCells {}
   RowCells {
-    line: "{case.line}",
-    output: case.output,
+    line: "{case.row.line}",
+    output: case.row.output,
     digits: if case.finding is :checked(checked) { "{checked.grade.accuracy}" } else { "" },
   }
 }

@@ -1,19 +1,13 @@
 // What a check prints: a report for people to read, or the file with its findings added.
 import unicode { format_table }
 import ./causes { Cause }
-import ./checking { Checked, Criteria, Finding }
+import ./checking { Checked, CheckedRow, Criteria, Finding }
 import ./columns
 import ./formula { Function }
 import ./grading { Accuracy }
 import ./sheet { Sheet }
 
-pub data Case { line: Int, call: Text, output: Text, finding: Finding }
-
-pub fn Case.problem(self) -> Text? {
-  if @finding is :not_checked(reason) { "line {@line}: {reason}" } else { none }
-}
-
-pub fn write(cases: [Case], criteria: Criteria) -> Text {
+pub fn write(cases: [CheckedRow], criteria: Criteria) -> Text {
   var sections: List<Text> = [summary(cases, criteria)]
   checked = cases.filter_map(case => if case.finding is :checked(found) { found } else { none })
   if not checked.is_empty() { sections.push(by_function(checked)) }
@@ -28,7 +22,7 @@ pub fn write(cases: [Case], criteria: Criteria) -> Text {
   sections.join("\n")
 }
 
-fn summary(cases: [Case], criteria: Criteria) -> Text {
+fn summary(cases: [CheckedRow], criteria: Criteria) -> Text {
   passed = cases.count(case => case.finding.is_pass())
   failed = cases.count(case => case.finding.is_failure())
   left = cases.size - passed - failed
@@ -66,14 +60,14 @@ fn by_function(checked: [Checked]) -> Text {
   format_table(rows, [:left, :right, :right, :right])
 }
 
-fn listing(failures: [Case]) -> Text {
+fn listing(failures: [CheckedRow]) -> Text {
   var rows: List<List<Text>> = [["line", "formula", "output", "answer", "digits"]]
   for case in failures {
     :checked(checked) = case.finding else panic("a failure has been checked")
     rows.push([
-      "{case.line}",
-      case.call,
-      case.output,
+      "{case.row.line}",
+      case.row.call,
+      case.row.output,
       checked.listed_answer,
       "{checked.grade.accuracy}",
     ])
@@ -82,7 +76,7 @@ fn listing(failures: [Case]) -> Text {
   columns.line_up(rows, [:right, :left, :left, :left, :right])
 }
 
-pub fn with_findings(take given: Sheet, cases: [Case]) -> Sheet {
+pub fn with_findings(take given: Sheet, cases: [CheckedRow]) -> Sheet {
   require cases.size == given.rows.size
   claim result.keeps(given, ["answer", "correct_digits", "verdict", "cause"])
   claim every at, case in cases { shows_finding(result, at, case.finding) }

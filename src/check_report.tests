@@ -2,6 +2,7 @@
 import ./change_report
 import ./comparing { Compared }
 import ./grading { Grade }
+import ./rows { Row }
 
 table Length | characters: Int {
   short      | 1
@@ -17,7 +18,7 @@ fn Cell.text(self) -> Text {
   (if @has_accents { "é" } else { "x" }).repeat(@length.characters)
 }
 
-fn failure(line: Int, call: Str, output: Str, answer: Str) -> Case {
+fn failure(row: Row, answer: Str) -> CheckedRow {
   checked = Checked {
     function: :fact,
     full_answer: answer,
@@ -26,7 +27,7 @@ fn failure(line: Int, call: Str, output: Str, answer: Str) -> Case {
     cause: :unexplained,
   }
 
-  Case { line, call, output, finding: :checked(checked) }
+  CheckedRow { row, finding: :checked(checked) }
 }
 
 fn laid_out(rows: [List<Text>], right_aligned: [Int]) -> Text {
@@ -50,19 +51,22 @@ type Rows = List<(Cell, Cell, Cell, Cell)> where 1 <= it.size <= 8
 test "a column is as wide as its widest cell of up to 80 characters" (rows: Rows) {
   var checks: List<List<Text>> = [["line", "formula", "output", "answer", "digits"]]
   var changes: List<List<Text>> = [["line", "formula", "old", "new", "answer", "cause"]]
-  var cases = List<Case>(), compared = List<Compared>()
+  var olds = List<Row>(), news = List<Row>(), answers = List<Text>()
   for line, row in rows {
     (call, was, now, answer) = (row.0.text(), row.1.text(), row.2.text(), row.3.text())
-    cases.push(failure(line, call, now, answer))
+    olds.push(Row { line, call, output: was })
+    news.push(Row { line, call, output: now })
+    answers.push(answer)
     checks.push(["{line}", call, now, answer, "0"])
-    compared.push(Compared {
-      earlier: failure(line, call, was, answer),
-      later: cases[line],
-      change: :worse,
-    })
-
     changes.push(["{line}", call, was, now, answer, "unexplained"])
   }
+
+  cases = List.filled_by(rows.size, at => failure(news[at], answers[at]))
+  compared = List.filled_by(rows.size, at => Compared {
+    earlier: failure(olds[at], answers[at]),
+    later: cases[at],
+    change: :worse,
+  })
 
   criteria = Criteria { tolerance: 12 }
   expect write(cases, criteria).ends_with("\n{laid_out(checks, right_aligned: [0, 4])}")

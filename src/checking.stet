@@ -7,6 +7,7 @@ import ./formula { Formula, Function }
 import ./grading { Grade, Output, Tolerance }
 import ./meaning
 import ./question { Answer, Question }
+import ./rows { Row }
 import ./shortening
 import ./storing
 
@@ -102,6 +103,13 @@ pub type Finding = checked(Checked) | not_checked(reason: Text)
 pub fn Finding.is_pass(self) -> Bool { self is :checked(checked) and checked.grade.passes }
 
 pub fn Finding.is_failure(self) -> Bool { self is :checked(checked) and not checked.grade.passes }
+
+// A row, with what checking it found.
+pub data CheckedRow { row: read Row, finding: Finding }
+
+pub fn CheckedRow.problem(self) -> Text? {
+  if @finding is :not_checked(reason) { "line {@row.line}: {reason}" } else { none }
+}
 
 pub fn check(call: Str, cell: Str, criteria: Criteria, budget: Budget) -> Finding {
   claim if result is :checked(checked) { checked.is_for(call, cell, criteria, budget) }

@@ -4,57 +4,36 @@ part proofs/comparing
 import parallel
 import ./budget { Budget }
 import ./changes { Change }
-import ./check_report { Case }
-import ./checking { Criteria, Examined }
+import ./checking { CheckedRow, Criteria, Examined }
 import ./pairing { Call, Pair }
+import ./rows { NoCases, Row }
 import ./sheet
-
-pub data Row { line: Int, call: Text, output: Text }
 
 // `name` is the file's, for messages.
 pub data Release { name: Text, rows: List<Row> }
 
-pub data NoCases {}
-
-pub NoCases is Shown {
-  fn text(self) -> Text { "the file has no cases" }
-}
-
 pub fn Release.parse(name: Str, file: [u8]) -> Release {
   claim if succeeds {
-    sheet.parse(file) returns given
-      and result.rows.size == given.rows.size > 0
-      and every at, row in result.rows {
-        row.line == given.rows[at].line
-          and given.holds(at, "formula", row.call)
-          and given.holds(at, "output", row.output)
-      }
+    sheet.parse(file) returns given and rows.are_from(result.rows, given) and result.rows.size > 0
   }
 
-  given = sheet.parse(file)
-  (formulas, outputs) = (given.column("formula"), given.column("output"))
-  if given.rows.is_empty() { fail NoCases {} }
-  rows = given.rows.map(row => Row {
-    line: row.line,
-    call: row.cells[formulas],
-    output: row.cells[outputs],
-  })
-
-  Release { name, rows }
+  release = Release { name, rows: rows.from(sheet.parse(file)) }
+  if release.rows.is_empty() { fail NoCases {} }
+  release
 }
 
 // A case's rows in the old file and the new one.
-pub data Compared { earlier: Case?, later: Case?, change: Change }
+pub data Compared { earlier: CheckedRow?, later: CheckedRow?, change: Change }
 
 // The row whose formula, answer and line are shown.
-pub fn Compared.shown(self) -> read Case {
+pub fn Compared.shown(self) -> read CheckedRow {
   if @later is some(row) { return row }
   @earlier else panic("a case has a row")
 }
 
 // Whether `case` is the row at this position, with just what `check` finds in it.
 spec fn is_row(
-  case: Case?,
+  case: CheckedRow?,
   rows: [Row],
   position: Int?,
   criteria: Criteria,
@@ -63,9 +42,7 @@ spec fn is_row(
   at = position else return case is none
   0 <= at < rows.size
     and case is some(found)
-    and found.line == rows[at].line
-    and found.call == rows[at].call
-    and found.output == rows[at].output
+    and found.row == rows[at]
     and found.finding == checking.check(rows[at].call, rows[at].output, criteria, budget)
 }
 
@@ -116,7 +93,9 @@ pub spec fn Compared.has_unchecked_row(self) -> Bool {
   is_unchecked(@earlier) or is_unchecked(@later)
 }
 
-spec fn is_unchecked(row: Case?) -> Bool { row is some(case) and case.finding is :not_checked(_) }
+spec fn is_unchecked(row: CheckedRow?) -> Bool {
+  row is some(case) and case.finding is :not_checked(_)
+}
 
 pub fn compare(olds: [Row], news: [Row], criteria: Criteria, budget: Budget) -> List<Compared> {
   claim is_comparison(result, olds, news, criteria, budget)
@@ -160,7 +139,7 @@ fn examine(rows: [Row], at: Int?, criteria: Criteria, budget: Budget) -> Examine
   checking.examine(row.call, row.output, criteria, budget)
 }
 
-fn case_for(rows: [Row], at: Int?, take examined: Examined?) -> Case? {
+fn case_for(rows: [Row], at: Int?, take examined: Examined?) -> CheckedRow? {
   row = rows[try at]
-  Case { line: row.line, call: row.call, output: row.output, finding: (try examined).finding() }
+  CheckedRow { row, finding: (try examined).finding() }
 }

@@ -1,9 +1,10 @@
 // A CSV file of cases. Columns that this program doesn't know, such as ids, are passed through.
 import csv
 
-pub data Row { line: Int, cells: List<Text> }
+// A row with all its cells, whatever they mean.
+pub data RawRow { line: Int, cells: List<Text> }
 
-pub type Sheet { names: List<Text>, pub readonly rows: List<Row> }
+pub type Sheet { names: List<Text>, pub readonly rows: List<RawRow> }
   claim every row in @rows { row.cells.size == @names.size }
 
 pub type Unusable = not_utf8 | not_csv(csv.ParseError) | no_column(Text) | two_columns(Text)
@@ -44,13 +45,13 @@ fn with_blank_lines_emptied(text: Str) -> Text {
 }
 
 fn read_rows(text: Str) -> Sheet {
-  var reader = csv.named_reader(text, ','), rows = List<Row>()
+  var reader = csv.named_reader(text, ','), rows = List<RawRow>()
   while reader.next() {
     if reader.row.size != reader.names.size { panic("the reader refuses a row of another length") }
 
     // A spreadsheet saves a blank row as ",,".
     if reader.row.all(cell => cell.is_blank()) { continue }
-    rows.push(Row { line: reader.line, cells: reader.row })
+    rows.push(RawRow { line: reader.line, cells: reader.row })
   }
 
   Sheet { names: reader.names, rows }

@@ -37,11 +37,11 @@ test "each row keeps its cells and its line" (
 ) {
   ending = if ends_in_cr_lf { "\r\n" } else { "\n" }
   mark = if has_mark { "\u{feff}" } else { "" }
-  var file = "{mark}{lines_of(top, ending)}formula,output{ending}", expected = List<Row>()
+  var file = "{mark}{lines_of(top, ending)}formula,output{ending}", expected = List<RawRow>()
   for (first, second, gap) in rows {
     cells: List<Text> = [first, second].map(cell => cell.map(piece => piece.text).join(""))
     if not cells.all(cell => cell.is_blank()) {
-      expected.push(Row { line: file.count("\n") + 1, cells })
+      expected.push(RawRow { line: file.count("\n") + 1, cells })
     }
 
     file.add("{quoted(cells[0])},{quoted(cells[1])}{ending}{lines_of(gap, ending)}")
