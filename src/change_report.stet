@@ -25,13 +25,13 @@ fn listing(cases: [Compared], change: Change) -> Text {
   for case in cases {
     if case.change != change { continue }
     shown = case.shown()
-    :checked(checked) = shown.finding else panic("a case in a group has been checked")
+    :checked(verdict) = shown.finding else panic("a case in a group has been checked")
     rows.push([
       "{shown.row.line}",
       shown.row.call,
       case.earlier?.row.output else "-",
       case.later?.row.output else "-",
-      checked.listed_answer,
+      verdict.listed_answer,
       cause_of(case) else "-",
     ])
   }
@@ -53,7 +53,7 @@ pub fn to_csv(cases: [Compared]) -> Text {
       now.line,
       was.output,
       now.output,
-      if shown.finding is :checked(checked) { checked.full_answer } else { "" },
+      if shown.finding is :checked(verdict) { verdict.full_answer } else { "" },
       was.digits,
       now.digits,
       case.change.name,
@@ -71,11 +71,11 @@ fn cells_for(row: CheckedRow?) -> RowCells {
   RowCells {
     line: "{case.row.line}",
     output: case.row.output,
-    digits: if case.finding is :checked(checked) { "{checked.grade.accuracy}" } else { "" },
+    digits: if case.finding is :checked(verdict) { "{verdict.grade.accuracy}" } else { "" },
   }
 }
 
 fn cause_of(case: Compared) -> Str? {
-  :checked(checked) = (try case.later).finding else return none
-  checked.cause?.name
+  :checked(verdict) = (try case.later).finding else return none
+  verdict.cause?.name
 }

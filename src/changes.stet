@@ -1,5 +1,5 @@
 // How a case has changed from one release to the next.
-import ./checking { Examined, Graded }
+import ./checking { ExactVerdict, Finding }
 import ./fraction { Fraction }
 import ./grading
 import ./question { Answer }
@@ -18,8 +18,11 @@ pub table Change | words: Str      | heading: Str?   | is_regression: Bool {
   not_checked    | "not checked"   | none            | false
 }
 
-// Whether README.md's rules give this change to a case with these rows.
-pub spec fn Change.is_between(self, earlier: Examined?, later: Examined?) -> Bool {
+// What one file has for a case. It's none if the file has no row for it.
+pub type Side = Finding<ExactVerdict>?
+
+// Whether the rules give this change to a case with these rows.
+pub spec fn Change.is_between(self, earlier: Side, later: Side) -> Bool {
   opaque
 
   match self {
@@ -39,19 +42,19 @@ pub spec fn Change.is_between(self, earlier: Examined?, later: Examined?) -> Boo
   }
 }
 
-spec fn is_pass(row: Examined?) -> Bool {
-  row is some(:graded(graded)) and graded.checked.grade.passes
+spec fn is_pass(row: Side) -> Bool { row is some(:checked(found)) and found.verdict.grade.passes }
+
+spec fn is_failure(row: Side) -> Bool {
+  row is some(:checked(found)) and not found.verdict.grade.passes
 }
 
-spec fn is_failure(row: Examined?) -> Bool {
-  row is some(:graded(graded)) and not graded.checked.grade.passes
+spec fn is_worse(one: Side, other: Side) -> Bool {
+  one is some(:checked(first))
+    and other is some(:checked(second))
+    and is_worse_failure(first, second)
 }
 
-spec fn is_worse(one: Examined?, other: Examined?) -> Bool {
-  one is some(:graded(first)) and other is some(:graded(second)) and is_worse_failure(first, second)
-}
-
-spec fn is_worse_failure(one: Graded, other: Graded) -> Bool {
+spec fn is_worse_failure(one: ExactVerdict, other: ExactVerdict) -> Bool {
   if one.output is :unknown_name and other.output is not :unknown_name { return true }
   if other.output is :unknown_name and one.output is not :unknown_name { return false }
   if one.output is :number(shown)
@@ -67,8 +70,8 @@ spec fn is_worse_failure(one: Graded, other: Graded) -> Bool {
     return far > near and (is_inverse or far >= 10 * near)
   }
 
-  one.checked.grade.accuracy is :digits(fewer)
-    and other.checked.grade.accuracy is :digits(more)
+  one.verdict.grade.accuracy is :digits(fewer)
+    and other.verdict.grade.accuracy is :digits(more)
     and fewer < more
 }
 
@@ -92,31 +95,30 @@ pub spec fn Change.mirrors(self, other: Change) -> Bool {
     and (self is :better) == (other is :worse)
 }
 
-pub proof fn swapping_mirrors(forward: Change, backward: Change, one: Examined?, other: Examined?) {
+pub proof fn swapping_mirrors(forward: Change, backward: Change, one: Side, other: Side) {
   claim if forward.is_between(one, other) and backward.is_between(other, one) {
     forward.mirrors(backward)
   }
 }
 
-// A side is none if its file has no row for the case.
-pub fn between(earlier: Examined?, later: Examined?) -> Change {
+pub fn between(earlier: Side, later: Side) -> Change {
   require earlier is not none or later is not none
   claim result.is_between(earlier, later)
 
   match (earlier, later) {
     (some(:not_checked(_)), _) | (_, some(:not_checked(_))) => :not_checked
     (_, none) => :missing
-    (none, some(:graded(now))) => if now.checked.grade.passes {
+    (none, some(:checked(now))) => if now.verdict.grade.passes {
       :added_passing
     } else {
       :added_failing
     }
-    (some(:graded(was)), some(:graded(now))) => between_grades(was, now)
+    (some(:checked(was)), some(:checked(now))) => between_verdicts(was, now)
   }
 }
 
-fn between_grades(was: Graded, now: Graded) -> Change {
-  match (was.checked.grade.passes, now.checked.grade.passes) {
+fn between_verdicts(was: ExactVerdict, now: ExactVerdict) -> Change {
+  match (was.verdict.grade.passes, now.verdict.grade.passes) {
     (true, true) => :still_passing
     (true, false) => :broken
     (false, true) => :fixed
@@ -132,7 +134,7 @@ fn between_grades(was: Graded, now: Graded) -> Change {
 const telling_factor = 10
 
 // Returns 1 if `one` is the worse failure, -1 if `other` is, and 0 if neither is.
-fn compare_failures(one: Graded, other: Graded) -> Int {
+fn compare_failures(one: ExactVerdict, other: ExactVerdict) -> Int {
   claim (result == 1) == is_worse_failure(one, other)
   claim (result == -1) == is_worse_failure(other, one)
 
@@ -156,22 +158,22 @@ fn compare_failures(one: Graded, other: Graded) -> Int {
 }
 
 // Returns none if the output is an error, or the arguments are invalid.
-fn distance(graded: Graded) -> Fraction? {
-  claim (result is none) == (graded.output is not :number(_) or graded.answer is :invalid)
-  claim if result is some(gap) and graded.output is :number(shown) {
-    gap.top() == grading.miss(top(graded.answer), bottom(graded.answer), shown)
-      and gap.bottom() == shown.bottom() * bottom(graded.answer)
+fn distance(found: ExactVerdict) -> Fraction? {
+  claim (result is none) == (found.output is not :number(_) or found.answer is :invalid)
+  claim if result is some(gap) and found.output is :number(shown) {
+    gap.top() == grading.miss(top(found.answer), bottom(found.answer), shown)
+      and gap.bottom() == shown.bottom() * bottom(found.answer)
   }
 
-  :number(shown) = graded.output else return none
-  match graded.answer {
+  :number(shown) = found.output else return none
+  match found.answer {
     :ways(whole) | :inverse(whole) => shown.value().sub(Fraction.whole(whole)).abs()
     :chance(chance) => shown.value().sub(chance).abs()
     :invalid => none
   }
 }
 
-fn correct_digits(failure: Graded) -> Int {
-  :digits(digits) = failure.checked.grade.accuracy else panic("an exact output passes")
+fn correct_digits(failure: ExactVerdict) -> Int {
+  :digits(digits) = failure.verdict.grade.accuracy else panic("an exact output passes")
   digits
 }

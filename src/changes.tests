@@ -1,13 +1,16 @@
 import ./budget { Budget }
+import ./checking { Criteria }
 import ./helpers { allowing_doubles, usual_criteria }
+import ./rows { Row }
 
 // "-" stands for no row.
-fn examined(call: Str, cell: Str) -> Examined? {
-  if cell == "-" { none } else { checking.examine(call, cell, usual_criteria, Budget {}) }
+fn side(call: Str, cell: Str, criteria: Criteria = usual_criteria) -> Side {
+  if cell == "-" { return none }
+  checking.check_keeping_exact(Row { line: 2, call, output: cell }, criteria, Budget {})
 }
 
 fn change(call: Str, old_output: Str, new_output: Str) -> Change {
-  between(examined(call, old_output), examined(call, new_output))
+  between(side(call, old_output), side(call, new_output))
 }
 
 test change {
@@ -60,6 +63,5 @@ test change {
 test "where doubles are allowed, two failures are still ranked against the answer as typed" {
   // The answer is 90 as typed, and 100 for the stored arguments.
   call = "BINOM.INV(100,0.5,0.99999999999999999)"
-  was = checking.examine(call, "93", allowing_doubles, Budget {})
-  expect between(was, checking.examine(call, "98", allowing_doubles, Budget {})) == :worse
+  expect between(side(call, "93", allowing_doubles), side(call, "98", allowing_doubles)) == :worse
 }

@@ -1,7 +1,7 @@
 // What a check prints: a report for people to read, or the file with its findings added.
 import unicode { format_table }
 import ./causes { Cause }
-import ./checking { Checked, CheckedRow, Criteria, Finding }
+import ./checking { CheckedRow, Criteria, Finding, Verdict }
 import ./columns
 import ./formula { Function }
 import ./grading { Accuracy }
@@ -9,8 +9,8 @@ import ./sheet { Sheet }
 
 pub fn write(cases: [CheckedRow], criteria: Criteria) -> Text {
   var sections: List<Text> = [summary(cases, criteria)]
-  checked = cases.filter_map(case => if case.finding is :checked(found) { found } else { none })
-  if not checked.is_empty() { sections.push(by_function(checked)) }
+  verdicts = cases.filter_map(case => if case.finding is :checked(found) { found } else { none })
+  if not verdicts.is_empty() { sections.push(by_function(verdicts)) }
   for cause in Cause.all {
     failures = cases.filter(case => case.finding is :checked(found) and found.cause == cause)
     if failures.is_empty() { continue }
@@ -23,8 +23,8 @@ pub fn write(cases: [CheckedRow], criteria: Criteria) -> Text {
 }
 
 fn summary(cases: [CheckedRow], criteria: Criteria) -> Text {
-  passed = cases.count(case => case.finding.is_pass())
-  failed = cases.count(case => case.finding.is_failure())
+  passed = cases.count(case => case.is_pass())
+  failed = cases.count(case => case.is_failure())
   left = cases.size - passed - failed
   unchecked = if left > 0 { ", {left.with_commas()} not checked" } else { "" }
   counts = "{passed.with_commas()} passed, {failed.with_commas()} failed{unchecked}"
@@ -42,10 +42,11 @@ pub fn first_line(cases: Int, counts: Str, criteria: Criteria) -> Text {
   "{cases.with_noun("case")}: {counts}. The tolerance is {digits}{arguments}.\n"
 }
 
-fn by_function(checked: [Checked]) -> Text {
+fn by_function(verdicts: [Verdict]) -> Text {
   var rows: List<List<Text>> = [["function", "checked", "failed", "fewest digits"]]
   for function in Function.all {
-    grades = checked.filter_map(case => if case.function == function { case.grade } else { none })
+    grades =
+      verdicts.filter_map(found => if found.function == function { found.grade } else { none })
     if grades.is_empty() { continue }
     digits = grades.filter_map(grade => if grade.accuracy is :digits(count) { count } else { none })
     worst: Accuracy = if digits.min() is some(fewest) { :digits(fewest) } else { :exact }
@@ -63,13 +64,13 @@ fn by_function(checked: [Checked]) -> Text {
 fn listing(failures: [CheckedRow]) -> Text {
   var rows: List<List<Text>> = [["line", "formula", "output", "answer", "digits"]]
   for case in failures {
-    :checked(checked) = case.finding else panic("a failure has been checked")
+    :checked(verdict) = case.finding else panic("a failure has been checked")
     rows.push([
       "{case.row.line}",
       case.row.call,
       case.row.output,
-      checked.listed_answer,
-      "{checked.grade.accuracy}",
+      verdict.listed_answer,
+      "{verdict.grade.accuracy}",
     ])
   }
 
@@ -90,7 +91,7 @@ pub fn with_findings(take given: Sheet, cases: [CheckedRow]) -> Sheet {
   filled
 }
 
-spec fn shows_finding(filled: Sheet, at: Int, finding: Finding) -> Bool {
+spec fn shows_finding(filled: Sheet, at: Int, finding: Finding<Verdict>) -> Bool {
   :checked(found) = finding
     else return filled.holds(at, "answer", "")
       and filled.holds(at, "correct_digits", "")
@@ -104,7 +105,7 @@ spec fn shows_finding(filled: Sheet, at: Int, finding: Finding) -> Bool {
 
 data FindingCells { answer: Text = "", correct_digits: Text = "", verdict: Text, cause: Text = "" }
 
-fn finding_cells(finding: Finding) -> FindingCells {
+fn finding_cells(finding: Finding<Verdict>) -> FindingCells {
   :checked(found) = finding else return FindingCells { verdict: "not checked" }
   FindingCells {
     answer: found.full_answer,

@@ -19,7 +19,7 @@ fn Cell.text(self) -> Text {
 }
 
 fn failure(row: Row, answer: Str) -> CheckedRow {
-  checked = Checked {
+  verdict = Verdict {
     function: :fact,
     full_answer: answer,
     listed_answer: answer,
@@ -27,7 +27,7 @@ fn failure(row: Row, answer: Str) -> CheckedRow {
     cause: :unexplained,
   }
 
-  CheckedRow { row, finding: :checked(checked) }
+  CheckedRow { row, finding: :checked(verdict) }
 }
 
 fn laid_out(rows: [List<Text>], right_aligned: [Int]) -> Text {

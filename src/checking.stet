@@ -1,4 +1,4 @@
-// Checks one case: a formula, and the output that the product gave for it.
+// Checks one row: a formula, and the output that the product gave for it.
 part proofs/checking
 
 import ./budget { Budget }
@@ -15,8 +15,9 @@ import ./storing
 // arguments as a product stores them, which is as the nearest doubles.
 pub data Criteria { tolerance: Tolerance, allows_doubles: Bool = false }
 
-// The answer is kept as text, since the exact one may take megabytes.
-pub data Checked {
+// What's kept of checking a row. The answer is kept as text, since the exact one may take
+// megabytes.
+pub data Verdict {
   function: Function,
   full_answer: Text,
   listed_answer: Text,
@@ -24,41 +25,75 @@ pub data Checked {
   cause: Cause?,
 } where (cause is none) == grade.passes
 
-// What a case says, and what it should have said.
-spec data Facts { formula: Formula, output: Output, answer: Answer, as_typed: Grade, digits: Int }
+// A verdict with the exact values that it came from, which `compare` needs to rank two failures.
+// These are too large to keep for every row of a file.
+pub data ExactVerdict { verdict: Verdict, answer: Answer, output: Output }
 
-// Whether this has the exact answer to `call`, and the grade that `cell` earns.
-pub spec fn Checked.is_for(
-  self,
-  call: [u8],
-  cell: Str,
-  criteria: Criteria,
-  budget: Budget,
-) -> Bool {
-  opaque
+// Either kind of verdict, or why the row has none.
+pub type Finding<T> = checked(T) | not_checked(reason: Text)
 
-  any facts: Facts { @follows_from(facts, call, cell, criteria, budget) }
+// A row with its finding, which is what the reports are made from.
+pub data CheckedRow { row: read Row, finding: Finding<Verdict> }
+
+// This drops the exact values.
+pub fn CheckedRow.new(row: Row, take found: Finding<ExactVerdict>) -> CheckedRow {
+  finding: Finding<Verdict> = match take found {
+    :checked(exact) => :checked(exact.verdict)
+    :not_checked(reason) => :not_checked(reason)
+  }
+
+  CheckedRow { row, finding }
 }
 
-spec fn Checked.follows_from(
+pub fn CheckedRow.is_pass(self) -> Bool { @finding is :checked(verdict) and verdict.grade.passes }
+
+pub fn CheckedRow.is_failure(self) -> Bool {
+  @finding is :checked(verdict) and not verdict.grade.passes
+}
+
+pub fn CheckedRow.problem(self) -> Text? {
+  if @finding is :not_checked(reason) { "line {@row.line}: {reason}" } else { none }
+}
+
+// What a row says, and what it should have said.
+spec data Facts { formula: Formula, output: Output, answer: Answer, as_typed: Grade, digits: Int }
+
+// Whether this has the exact answer to the row's formula, and the grade that its output earns.
+pub spec fn Verdict.is_for(self, row: Row, criteria: Criteria, budget: Budget) -> Bool {
+  opaque
+
+  any facts: Facts { @follows_from(facts, row, criteria, budget) }
+}
+
+// The same, and whether the exact values are the row's too.
+pub spec fn ExactVerdict.is_for(self, row: Row, criteria: Criteria, budget: Budget) -> Bool {
+  opaque
+
+  any facts: Facts {
+    facts.answer == @answer
+      and facts.output == @output
+      and @verdict.follows_from(facts, row, criteria, budget)
+  }
+}
+
+spec fn Verdict.follows_from(
   self,
   facts: Facts,
-  call: [u8],
-  cell: Str,
+  row: Row,
   criteria: Criteria,
   budget: Budget,
 ) -> Bool {
-  facts.formula.is_written_as(call)
-    and facts.output.is_written_as(cell)
+  facts.formula.is_written_as(row.call)
+    and facts.output.is_written_as(row.output)
     and meaning.is_answer(facts.answer, facts.formula)
     and facts.as_typed.is_for(facts.answer, facts.output, criteria.tolerance)
     and not passes_wrong_inverse(facts.as_typed, facts.formula)
     and @grade.accuracy == facts.as_typed.accuracy
-    and is_verdict(
+    and is_pass_or_fail(
       @grade.passes, facts.formula, facts.answer, facts.output, facts.as_typed, criteria, budget,
     )
     and not (@grade.passes and grading.is_one_away(facts.answer, facts.output))
-    and (not grading.says_unknown_name(cell) or @fails_as_unknown())
+    and (not grading.says_unknown_name(row.output) or @fails_as_unknown())
     and (@cause != :input_rounding
       or storing.is_right(facts.formula, facts.output, criteria.tolerance, budget))
     and @function == facts.formula.function
@@ -70,7 +105,7 @@ spec fn Checked.follows_from(
 }
 
 // An output passes just if it does as typed, or if it may pass by the stored arguments and does.
-spec fn is_verdict(
+spec fn is_pass_or_fail(
   passes: Bool,
   given: Formula,
   answer: Answer,
@@ -94,66 +129,49 @@ spec fn passes_wrong_inverse(grade: Grade, formula: Formula) -> Bool {
 }
 
 // A product that never ran the function gets no credit, and nothing else gets the blame.
-spec fn Checked.fails_as_unknown(self) -> Bool {
+spec fn Verdict.fails_as_unknown(self) -> Bool {
   not @grade.passes and @grade.accuracy is :digits(0) and @cause == :unknown_function
 }
 
-pub type Finding = checked(Checked) | not_checked(reason: Text)
-
-pub fn Finding.is_pass(self) -> Bool { self is :checked(checked) and checked.grade.passes }
-
-pub fn Finding.is_failure(self) -> Bool { self is :checked(checked) and not checked.grade.passes }
-
-// A row, with what checking it found.
-pub data CheckedRow { row: read Row, finding: Finding }
-
-pub fn CheckedRow.problem(self) -> Text? {
-  if @finding is :not_checked(reason) { "line {@row.line}: {reason}" } else { none }
-}
-
-pub fn check(call: Str, cell: Str, criteria: Criteria, budget: Budget) -> Finding {
-  claim if result is :checked(checked) { checked.is_for(call, cell, criteria, budget) }
+pub fn check(row: Row, criteria: Criteria, budget: Budget) -> CheckedRow {
+  claim result.row == row
+  claim if result.finding is :checked(verdict) { verdict.is_for(row, criteria, budget) }
 
   // If a row can be read and its answer is evident, it gets a verdict.
-  claim if formula.parse(call, budget) returns given
+  claim if formula.parse(row.call, budget) returns given
       and meaning.of(given).is_evident()
-      and grading.parse_output(cell, budget) returns some(_) {
-    result is :checked(_)
+      and grading.parse_output(row.output, budget) returns some(_) {
+    result.finding is :checked(_)
   }
 
-  examine(call, cell, criteria, budget).finding()
+  CheckedRow(row, check_keeping_exact(row, criteria, budget))
 }
 
-// A checked case with its exact answer, which is too large to keep for every row of a file.
-pub data Graded { checked: Checked, answer: Answer, output: Output }
-
-// Whether this holds the exact answer to `call` and the output in `cell`, with their grade.
-pub spec fn Graded.is_for(self, call: [u8], cell: Str, criteria: Criteria, budget: Budget) -> Bool {
-  opaque
-
-  any facts: Facts {
-    facts.answer == @answer
-      and facts.output == @output
-      and @checked.follows_from(facts, call, cell, criteria, budget)
-  }
-}
-
-pub type Examined = graded(Graded) | not_checked(reason: Text)
-
-pub fn Examined.finding(take self) -> Finding {
-  match take self {
-    :graded(graded) => :checked(graded.checked)
-    :not_checked(reason) => :not_checked(reason)
-  }
-}
-
-pub fn examine(call: Str, cell: Str, criteria: Criteria, budget: Budget) -> Examined {
-  claim if result is :graded(graded) {
-    graded.is_for(call, cell, criteria, budget)
-      and graded.checked.is_for(call, cell, criteria, budget)
+pub fn check_keeping_exact(row: Row, criteria: Criteria, budget: Budget) -> Finding<ExactVerdict> {
+  claim if result is :checked(found) {
+    found.is_for(row, criteria, budget) and found.verdict.is_for(row, criteria, budget)
   }
 
-  :graded(try_to_check(call, cell, criteria, budget) catch e { return :not_checked("{e}") })
+  {
+    parsed = formula.parse(row.call, budget)
+    output = grading.parse_output(row.output, budget) else fail BadOutput { cell: row.output }
+    asked = question.ask(parsed, budget)
+    exact = asked.answer(budget)
+    verdict = judge(parsed, asked, exact, output, criteria, budget)
+    spec as_typed = grading.grade(exact, output, criteria.tolerance)
+    spec facts = Facts {
+      formula: parsed,
+      output,
+      answer: exact,
+      as_typed,
+      digits: shortening.digits_to_show(as_typed.accuracy),
+    }
+
+    prove verdict.follows_from(facts, row, criteria, budget)
+    :checked(ExactVerdict { verdict, answer: exact, output })
+  } catch e {
+    :not_checked("{e}")
+  }
 }
 
 data BadOutput { cell: Text }
@@ -168,30 +186,7 @@ BadOutput is Shown {
   }
 }
 
-fn try_to_check(call: Str, cell: Str, criteria: Criteria, budget: Budget) -> Graded {
-  claim if succeeds {
-    result.is_for(call, cell, criteria, budget)
-      and result.checked.is_for(call, cell, criteria, budget)
-  }
-
-  parsed = formula.parse(call, budget)
-  output = grading.parse_output(cell, budget) else fail BadOutput { cell }
-  asked = question.ask(parsed, budget)
-  exact = asked.answer(budget)
-  checked = judge(parsed, asked, exact, output, criteria, budget)
-  spec as_typed = grading.grade(exact, output, criteria.tolerance)
-  spec facts = Facts {
-    formula: parsed,
-    output,
-    answer: exact,
-    as_typed,
-    digits: shortening.digits_to_show(as_typed.accuracy),
-  }
-
-  prove checked.follows_from(facts, call, cell, criteria, budget)
-  Graded { checked, answer: exact, output }
-}
-
+// Gives the verdict on a row that has been read and answered.
 fn judge(
   parsed: Formula,
   asked: Question,
@@ -199,13 +194,13 @@ fn judge(
   output: Output,
   criteria: Criteria,
   budget: Budget,
-) -> Checked {
+) -> Verdict {
   claim if result.cause == :input_rounding {
     storing.is_right(parsed, output, criteria.tolerance, budget)
   }
 
   claim if asked.meaning() == meaning.of(parsed) {
-    is_verdict(
+    is_pass_or_fail(
       result.grade.passes,
       parsed,
       exact,
@@ -230,7 +225,7 @@ fn judge(
   grade = Grade { ..as_typed, passes: cause is none }
   digits = shortening.digits_to_show(grade.accuracy)
   answer = exact.rounded(digits)
-  Checked {
+  Verdict {
     function: parsed.function,
     full_answer: answer,
     listed_answer: shortening.listed_text(exact, answer, digits, grade.passes),

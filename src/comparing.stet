@@ -3,8 +3,8 @@ part proofs/comparing
 
 import parallel
 import ./budget { Budget }
-import ./changes { Change }
-import ./checking { CheckedRow, Criteria, Examined }
+import ./changes { Change, Side }
+import ./checking { CheckedRow, Criteria }
 import ./pairing { Call, Pair }
 import ./rows { NoCases, Row }
 import ./sheet
@@ -43,7 +43,7 @@ spec fn is_row(
   0 <= at < rows.size
     and case is some(found)
     and found.row == rows[at]
-    and found.finding == checking.check(rows[at].call, rows[at].output, criteria, budget)
+    and found.finding == checking.check(rows[at], criteria, budget).finding
 }
 
 // Whether this has the pair's two rows, and the change between them.
@@ -60,8 +60,8 @@ pub spec fn Compared.is_for(
   is_row(@earlier, olds, pair.old_at, criteria, budget)
     and is_row(@later, news, pair.new_at, criteria, budget)
     and @change.is_between(
-      examine(olds, pair.old_at, criteria, budget),
-      examine(news, pair.new_at, criteria, budget),
+      side_at(olds, pair.old_at, criteria, budget),
+      side_at(news, pair.new_at, criteria, budget),
     )
 }
 
@@ -83,8 +83,7 @@ pub spec fn is_comparison(
 pub spec fn Compared.agrees_with_verdicts(self) -> Bool {
   (@change is :not_checked) == @has_unchecked_row()
     and (@is_flagged()
-      or (@later is some(now)
-        and (now.finding.is_pass() or (@earlier is some(was) and was.finding.is_failure()))))
+      or (@later is some(now) and (now.is_pass() or (@earlier is some(was) and was.is_failure()))))
 }
 
 spec fn Compared.is_flagged(self) -> Bool { @change is :not_checked or @change.is_regression }
@@ -124,22 +123,20 @@ fn compare_pair(
   claim result.is_for(pair, olds, news, criteria, budget)
   claim result.agrees_with_verdicts()
 
-  was = examine(olds, pair.old_at, criteria, budget)
-  now = examine(news, pair.new_at, criteria, budget)
+  was = side_at(olds, pair.old_at, criteria, budget)
+  now = side_at(news, pair.new_at, criteria, budget)
   change = changes.between(was, now)
   Compared {
-    earlier: case_for(olds, pair.old_at, was),
-    later: case_for(news, pair.new_at, now),
+    earlier: checked_row(olds, pair.old_at, was),
+    later: checked_row(news, pair.new_at, now),
     change,
   }
 }
 
-fn examine(rows: [Row], at: Int?, criteria: Criteria, budget: Budget) -> Examined? {
-  row = rows[try at]
-  checking.examine(row.call, row.output, criteria, budget)
+fn side_at(rows: [Row], at: Int?, criteria: Criteria, budget: Budget) -> Side {
+  checking.check_keeping_exact(rows[try at], criteria, budget)
 }
 
-fn case_for(rows: [Row], at: Int?, take examined: Examined?) -> CheckedRow? {
-  row = rows[try at]
-  CheckedRow { row, finding: (try examined).finding() }
+fn checked_row(rows: [Row], at: Int?, take side: Side) -> CheckedRow? {
+  CheckedRow(rows[try at], try side)
 }

@@ -1,9 +1,10 @@
 import big { Integer }
 import ./budget { Budget }
-import ./checking { Checked, Criteria }
+import ./checking { Criteria, Verdict }
 import ./formula { Formula }
 import ./fraction { Fraction }
 import ./question { Answer }
+import ./rows { Row }
 
 pub fn ratio(top: Int, bottom: Int) -> Fraction {
   Fraction(Integer.from_int(top), Integer.from_int(bottom))
@@ -36,9 +37,15 @@ pub const usual_criteria = Criteria { tolerance: 12 }
 pub const allowing_doubles = Criteria { tolerance: 12, allows_doubles: true }
 
 // Returns none if the row can't be checked.
-pub fn checked(call: Str, cell: Str, criteria: Criteria, budget: Budget = Budget {}) -> Checked? {
-  :checked(found) = checking.check(call, cell, criteria, budget) else return none
-  found
+pub fn verdict_on(
+  call: Str,
+  cell: Str,
+  criteria: Criteria,
+  budget: Budget = Budget {},
+) -> Verdict? {
+  row = Row { line: 2, call, output: cell }
+  :checked(verdict) = checking.check(row, criteria, budget).finding else return none
+  verdict
 }
 
 // Returns the name of a failure's cause, or else "pass" or "not checked".
@@ -48,6 +55,6 @@ pub fn cause_of(
   criteria: Criteria = usual_criteria,
   budget: Budget = Budget {},
 ) -> Text {
-  found = checked(call, cell, criteria, budget) else return "not checked"
+  found = verdict_on(call, cell, criteria, budget) else return "not checked"
   found.cause?.name else "pass"
 }

@@ -1,9 +1,9 @@
 import ./checking { Criteria }
 import ./grading { Tolerance }
-import ./helpers { checked }
+import ./helpers { verdict_on }
 
 fn listed_answer(call: Str, cell: Str, tolerance: Tolerance = 12) -> Text {
-  checked(call, cell, Criteria { tolerance })?.listed_answer else "not checked"
+  verdict_on(call, cell, Criteria { tolerance })?.listed_answer else "not checked"
 }
 
 test "a chance is shortened if it passes and has more than 40 characters" {

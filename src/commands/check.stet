@@ -12,8 +12,7 @@ spec fn are_graded(cases: [CheckedRow], given: [Row], criteria: Criteria, budget
   cases.size == given.size and every at, case in cases {
     case.row == given[at]
       and (case.finding is :not_checked(_)
-        or (case.finding is :checked(checked)
-          and checked.is_for(case.row.call, case.row.output, criteria, budget)))
+        or (case.finding is :checked(verdict) and verdict.is_for(given[at], criteria, budget)))
   }
 }
 
@@ -21,7 +20,7 @@ spec fn are_graded(cases: [CheckedRow], given: [Row], criteria: Criteria, budget
 spec fn exit_code_for(cases: [CheckedRow]) -> Int {
   if cases.size == 0 or cases.any(case => case.finding is :not_checked(_)) {
     2
-  } else if cases.all(case => case.finding is :checked(checked) and checked.grade.passes) {
+  } else if cases.all(case => case.finding is :checked(verdict) and verdict.grade.passes) {
     0
   } else {
     1
@@ -60,10 +59,7 @@ pub fn run(file: [u8], criteria: Criteria, layout: Layout, budget: Budget) -> Ou
 fn grade_rows(given: [Row], criteria: Criteria, budget: Budget) -> List<CheckedRow> {
   claim are_graded(result, given, criteria, budget)
 
-  parallel.map(given, row => CheckedRow {
-    row,
-    finding: checking.check(row.call, row.output, criteria, budget),
-  })
+  parallel.map(given, row => checking.check(row, criteria, budget))
 }
 
 fn conclude(cases: [CheckedRow], take output: Text) -> Outcome {
@@ -71,5 +67,5 @@ fn conclude(cases: [CheckedRow], take output: Text) -> Outcome {
 
   var problems = cases.filter_map(case => case.problem())
   if cases.is_empty() { problems.push("{NoCases {}}") }
-  Outcome { output, problems, has_failures: cases.any(case => case.finding.is_failure()) }
+  Outcome { output, problems, has_failures: cases.any(case => case.is_failure()) }
 }

@@ -1,18 +1,18 @@
 // Allowing doubles can turn a failure into a pass, and changes nothing else about a row.
 part of checking
 
-pub proof fn doubles_only_add_passes(call: Str, cell: Str, tolerance: Tolerance, budget: Budget) {
-  claim if check(call, cell, Criteria { tolerance, allows_doubles: false }, budget) returns strict
-      and check(call, cell, Criteria { tolerance, allows_doubles: true }, budget) returns lenient {
-    match (strict, lenient) {
+pub proof fn doubles_only_add_passes(row: Row, tolerance: Tolerance, budget: Budget) {
+  claim if check(row, Criteria { tolerance, allows_doubles: false }, budget) returns strict
+      and check(row, Criteria { tolerance, allows_doubles: true }, budget) returns lenient {
+    match (strict.finding, lenient.finding) {
       (:checked(was), :checked(now)) => differs_only_by_passing(was, now)
       (:not_checked(_), :not_checked(_)) => true
       else => false
     }
   }
 
-  if formula.parse(call, budget) returns parsed
-      and grading.parse_output(cell, budget) returns some(output)
+  if formula.parse(row.call, budget) returns parsed
+      and grading.parse_output(row.output, budget) returns some(output)
       and question.ask(parsed, budget) returns asked
       and asked.answer(budget) returns exact {
     judging_only_adds_passes(parsed, asked, exact, output, tolerance, budget)
@@ -47,7 +47,7 @@ proof fn judging_only_adds_passes(
   }
 }
 
-spec fn differs_only_by_passing(was: Checked, now: Checked) -> Bool {
+spec fn differs_only_by_passing(was: Verdict, now: Verdict) -> Bool {
   now.full_answer == was.full_answer
     and (now.listed_answer == was.listed_answer or is_long_new_pass(was, now))
     and now.grade.accuracy == was.grade.accuracy
@@ -55,6 +55,6 @@ spec fn differs_only_by_passing(was: Checked, now: Checked) -> Bool {
 }
 
 // A report shortens a long chance once its row passes, for whatever reason.
-spec fn is_long_new_pass(was: Checked, now: Checked) -> Bool {
+spec fn is_long_new_pass(was: Verdict, now: Verdict) -> Bool {
   now.grade.passes and not was.grade.passes and now.full_answer.size > 40
 }

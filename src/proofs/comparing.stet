@@ -36,8 +36,8 @@ pub proof fn swapping_mirrors_cases(
       changes.swapping_mirrors(
         backward[back].change,
         case.change,
-        examine(others, pairs[at].new_at, criteria, budget),
-        examine(ones, pairs[at].old_at, criteria, budget),
+        side_at(others, pairs[at].new_at, criteria, budget),
+        side_at(ones, pairs[at].old_at, criteria, budget),
       )
       prove backward[back].mirrors(case)
     }
@@ -65,8 +65,8 @@ pub spec fn loses_nothing(
 spec fn is_unbroken(was: Row, now: Row, criteria: Criteria, budget: Budget) -> Bool {
   opaque
 
-  checking.check(now.call, now.output, criteria, budget).is_pass()
-    or checking.check(was.call, was.output, criteria, budget).is_failure()
+  checking.check(now, criteria, budget).is_pass()
+    or checking.check(was, criteria, budget).is_failure()
 }
 
 pub proof fn loss_is_flagged(
