@@ -40,6 +40,11 @@ pub fn is_too_high(
   stored = typed.as_stored() else return false
 
   ceiling = probing.step_toward(counts, count, output.sub_int(1))
+
+  // The stored formula asks for this same inverse, unless its arguments are invalid.
+  prove meaning.of(storing.with_stored_arguments(given)) is :invalid
+    or meaning.of(storing.with_stored_arguments(given)) == :inverse(stored.law(), stored.target)
+  prove 0 <= ceiling.value() < output.value()
   is_slow(typed, stored) and is_ceiling(ceiling, counts, typed, stored, budget)
 }
 
