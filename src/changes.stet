@@ -21,7 +21,7 @@ pub table Change | words: Str      | heading: Str?   | is_regression: Bool {
 // What one file has for a case. It's none if the file has no row for it.
 pub type Side = Finding<ExactVerdict>?
 
-// Whether the rules give this change to a case with these rows.
+// Whether NOTES.md's rules give this change to a case with these rows.
 pub spec fn Change.is_between(self, earlier: Side, later: Side) -> Bool {
   opaque
 

@@ -1,5 +1,5 @@
-// What each function means, as README.md defines it, for claims to compare the code with. Nothing
-// here runs, and none of it may use question.stet's helpers.
+// What each function means, as README.md and NOTES.md define it, for claims to compare the code
+// with. Nothing here runs, and none of it may use question.stet's helpers.
 import big { power }
 import ./counting { descending, orders_within, pascal }
 import ./formula { Formula }
