@@ -32,6 +32,7 @@ proof fn small_change_keeps(change: Fraction, now: Fraction, was: Fraction, part
   claim if is_below_both_sides(change, was) { trial_keeps(now, was, parts) }
 
   if is_below_both_sides(change, was) {
+    // The change is below the chance of failure, and below that of success.
     rest = was.bottom() - was.top()
     prove change.top() * was.bottom() < rest * now.bottom() * was.bottom()
     prove change.top() < was.top() * now.bottom()

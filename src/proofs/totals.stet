@@ -108,7 +108,6 @@ proof fn some_but_not_all(counts: Distribution, low: Int, high: Int) {
     inside = Count { value: max(low, least) }
     textbook.range_has_chance(law, low, inside.value, high)
     textbook.range_has_chance(law, 0, least, low - 1)
-    facts_at(counts, high)
     totals_split(law, low, high)
     if not (counts.most is some(most) and high >= most.value()) { short_of_1(counts, high) }
   }
