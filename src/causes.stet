@@ -268,13 +268,8 @@ fn Failure.jump_cause(
   if target.sign() == 0 and not counts.is_evident(:at_most(before_jump)) { return none }
 
   slack = target.shifted(-near_digits)
-  jump = probing.rough_cumulative(
-    counts,
-    before_jump,
-    target.add(slack),
-    count,
-    @budget,
-  ) catch TooLarge(_) {
+  limit = target.add(slack)
+  jump = probing.rough_cumulative(counts, before_jump, limit, count, @budget) catch TooLarge(_) {
     return none
   }
 
